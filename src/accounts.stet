@@ -2,6 +2,7 @@
 import server/http { Anyone, NoLimit, Request, Response, SignedIn }
 import server/members
 import server/verbs { Verbs }
+import ./alphabet
 import ./state { database }
 
 pub fn add_routes(edit router: http.Router<Text>) {
@@ -14,13 +15,22 @@ pub fn add_routes(edit router: http.Router<Text>) {
   })
 }
 
+// The library compares names by Unicode's usual case rules, which would take "Ilgın" for "ilgın".
+// So it's only ever given names that are already in Turkish lower case.
+fn login_in(request: Request) -> members.Login {
+  typed = members.login_in(request, "name")
+  members.Login(alphabet.lower(typed.name), typed.password)
+}
+
 // server/members limits the rate of these two itself.
 fn join(_: Anyone<NoLimit>, request: Request) -> Response {
-  members.sign_up_by_name(request, database)
+  members.sign_up_and_log_in(request, login_in(request), database, (_, member) => {
+    member.to_member().to_response(201)
+  })
 }
 
 fn log_in(_: Anyone<NoLimit>, request: Request) -> Response {
-  members.log_in_by_name(request, database)
+  members.log_in(request, login_in(request), database, (_, member) => member.to_response())
 }
 
 fn log_out(caller: SignedIn<Text>, request: Request) -> Response {

@@ -20,6 +20,18 @@ fn log_in(name: Str) -> TestClient {
 
 fn named(name: Str) -> Text { json.object().put("name", name).finish() }
 
+test "dotted and dotless I tell two accounts apart, and case doesn't" with scenarios {
+  with_server(() => {
+    dotless = anonymous().post("/join", login("Ilgın"))
+    dotted = anonymous().post("/join", login("ilgın"))
+    expect dotless.status() == 201 and dotted.status() == 201
+    expect anonymous().post("/login", login("ILGIN")).text_at("id") == dotless.text_at("id")
+    expect anonymous().post("/login", login("İLGIN")).text_at("id") == dotted.text_at("id")
+    expect anonymous().post("/login", login("ilgin")).status() == 401
+    expect anonymous().post("/join", login("ılgın")).status() == 409
+  })
+}
+
 test "a circle is founded once for each idempotency key, even across a crash" with scenarios {
   with_server(() => {
     ann = sign_up("ann").with_header("idempotency-key", "k")
