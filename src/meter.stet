@@ -1,0 +1,97 @@
+// Reads a line as words, counts its syllables, and checks it against a meter.
+import ./alphabet
+
+pub type Word = List<Char>
+
+// A line as it's heard, without its case or punctuation. `unknown` has the characters that can't be
+// sounded out, and so may hide syllables.
+pub data Line { words: List<Word>, unknown: List<Char> }
+
+pub fn scan(text: Str) -> Line { scan_chars(alphabet.composed(text).char_list()) }
+
+fn scan_chars(chars: [Char]) -> Line {
+  // No vowel is lost or invented, and nothing that's unknown is passed over.
+  claim vowels_in(result.words) == chars.count(c => is_vowel_char(c))
+  claim result.unknown == chars.filter(c => alphabet.role_of(c) is :unknown)
+
+  var words = List<Word>(), word = List<Char>(), unknown = List<Char>()
+  for at, c in chars {
+    invariant vowels_in(words) + vowels_of(word) == chars[..at].count(each => is_vowel_char(each))
+
+    match alphabet.role_of(c) {
+      :letter(letter) => word.push(letter)
+      :separator => if not word.is_empty() { words.push(replace(edit word, [])) }
+      :joiner => {}
+      :unknown => unknown.push(c)
+    }
+  }
+
+  if not word.is_empty() { words.push(word) }
+  Line { words, unknown }
+}
+
+spec fn is_vowel_char(c: Char) -> Bool {
+  c is 'a' | 'e' | 'ı' | 'i' | 'o' | 'ö' | 'u' | 'ü' | 'â' | 'î' | 'û'
+    or c is 'A' | 'E' | 'I' | 'İ' | 'O' | 'Ö' | 'U' | 'Ü' | 'Â' | 'Î' | 'Û'
+}
+
+spec fn vowels_of(word: [Char]) -> Int { word.count(letter => alphabet.is_vowel(letter)) }
+spec fn vowels_in(words: [Word]) -> Int { words.sum(word => vowels_of(word)) }
+
+pub fn syllables(words: [Word]) -> Int {
+  claim result == vowels_in(words)
+
+  words.sum(word => word.count(letter => alphabet.is_vowel(letter)))
+}
+
+// The syllables in each part of a line, with a pause between parts, as in [6, 5] or [4, 4, 3].
+pub type Meter = List<Part> where 1 <= it.size <= 16, "must have 1 to 16 parts"
+pub type Part = Int where 1 <= it <= 32
+
+// The first few words have exactly `count` syllables.
+spec fn has_break(words: [Word], count: Int) -> Bool {
+  any n in 0..=words.size { vowels_in(words[..n]) == count }
+}
+
+pub spec fn is_in_meter(meter: Meter, line: Line) -> Bool {
+  line.unknown.is_empty()
+    and vowels_in(line.words) == meter.sum()
+    and every parts in 1..meter.size { has_break(line.words, meter[..parts].sum()) }
+}
+
+fn breaks_after(words: [Word], count: Int) -> Bool {
+  claim result == has_break(words, count)
+
+  var heard = 0
+  for at, word in words {
+    invariant heard == vowels_in(words[..at])
+    invariant every n in 0..at { vowels_in(words[..n]) != count }
+
+    if heard == count { return true }
+    heard += word.count(letter => alphabet.is_vowel(letter))
+  }
+
+  heard == count
+}
+
+// Returns the pauses that don't fall between the line's words, each as the syllables before it.
+pub fn missed_pauses(meter: Meter, line: Line) -> List<Int> {
+  claim result.is_empty()
+    == every parts in 1..meter.size { has_break(line.words, meter[..parts].sum()) }
+
+  var missed = List<Int>()
+  for parts in 1..meter.size {
+    pause = meter[..parts].sum()
+    if not breaks_after(line.words, pause) { missed.push(pause) }
+  }
+
+  missed
+}
+
+pub fn meets(meter: Meter, line: Line) -> Bool {
+  claim result == is_in_meter(meter, line)
+
+  line.unknown.is_empty()
+    and syllables(line.words) == meter.sum()
+    and missed_pauses(meter, line).is_empty()
+}
