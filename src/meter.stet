@@ -3,6 +3,8 @@ import ./alphabet
 
 pub type Word = List<Char>
 
+pub fn spell(letters: [Char]) -> Text { letters.map(letter => "{letter}").join("") }
+
 // A line as it's heard, without its case or punctuation. `unknown` has the characters that can't be
 // sounded out, and so may hide syllables.
 pub data Line { words: List<Word>, unknown: List<Char> }

@@ -1,4 +1,4 @@
-fn spelled(text: Str) -> List<Text> { scan(text).words.map(word => word.map(c => "{c}").join("")) }
+fn spelled(text: Str) -> List<Text> { scan(text).words.map(word => spell(word)) }
 
 expect spelled("  Gel, gör—beni “AŞK” n'eyledi!") == ["gel", "gör", "beni", "aşk", "neyledi"]
 expect spelled("Bâd-ı sabâ İzmir’e") == ["badı", "saba", "izmire"]

@@ -1,0 +1,79 @@
+// Compares the endings of two lines, after setting aside the refrain (redif) that they share.
+import ./meter { Word }
+
+// How many letters have to match: yarım, tam and zengin kafiye.
+pub table Strength | letters: Int {
+  half             | 1
+  full             | 2
+  rich             | 3
+}
+
+// `refrain` is the whole words that end both lines, and `ending` is the letters that both have just
+// before it. An ending may span words, as in "güle naz" and "gülen az".
+pub data Comparison { refrain: List<Word>, ending: List<Char> }
+
+pub fn compare(a: [Word], b: [Word]) -> Comparison {
+  claim every strength: Strength {
+    (result.ending.size >= strength.letters) == is_rhyme(strength, a, b)
+  }
+
+  repeated = common_ending(a, b)
+  proof refrain_is_set_aside(a, b, repeated)
+  (rest_a, rest_b) = (letters(a[..a.size - repeated]), letters(b[..b.size - repeated]))
+  shared = common_ending(rest_a, rest_b)
+  Comparison { refrain: a[a.size - repeated..], ending: rest_a[rest_a.size - shared..] }
+}
+
+pub fn rhymes(strength: Strength, a: [Word], b: [Word]) -> Bool {
+  claim result == is_rhyme(strength, a, b)
+
+  compare(a, b).ending.size >= strength.letters
+}
+
+fn letters(words: [Word]) -> List<Char> { words.flat_map(word => word) }
+
+// Returns how many items at the end of `a` and `b` are the same.
+fn common_ending<T: Equal>(a: [T], b: [T]) -> Size {
+  var count = 0
+  while count < min(a.size, b.size) and a[a.size - 1 - count] == b[b.size - 1 - count] {
+    count += 1
+  }
+
+  count
+}
+
+// Drops a last word for as long as both lines have it, and then compares their last letters.
+pub spec fn is_rhyme(strength: Strength, a: [Word], b: [Word]) -> Bool {
+  if a.size > 0 and b.size > 0 and a[a.size - 1] == b[b.size - 1] {
+    return is_rhyme(strength, a[..a.size - 1], b[..b.size - 1])
+  }
+
+  end_alike(a.flat_map(word => word), b.flat_map(word => word), strength.letters)
+}
+
+spec fn end_alike(a: [Char], b: [Char], count: Int) -> Bool {
+  a.size >= count
+    and b.size >= count
+    and every i in 0..count { a[a.size - 1 - i] == b[b.size - 1 - i] }
+}
+
+proof fn refrain_is_set_aside(a: [Word], b: [Word], count: Int) {
+  require 0 <= count <= min(a.size, b.size)
+  require every i in 0..count { a[a.size - 1 - i] == b[b.size - 1 - i] }
+  claim every strength: Strength {
+    is_rhyme(strength, a, b) == is_rhyme(strength, a[..a.size - count], b[..b.size - count])
+  }
+
+  if count > 0 { refrain_is_set_aside(a, b, count - 1) }
+}
+
+// Tacking the same word onto two lines neither makes a rhyme nor spoils one.
+pub proof fn repeating_changes_nothing(strength: Strength, a: [Word], b: [Word], word: Word) {
+  claim is_rhyme(strength, a + [word], b + [word]) == is_rhyme(strength, a, b)
+}
+
+pub proof fn no_line_rhymes_with_itself(strength: Strength, line: [Word]) {
+  claim not rhymes(strength, line, line)
+
+  refrain_is_set_aside(line, line, line.size)
+}
