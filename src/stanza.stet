@@ -1,0 +1,57 @@
+// Judges four lines together, against a meter and a rhyme pattern.
+import ./meter { Line, Meter }
+import ./rhyme { Comparison, Strength }
+
+// A letter for each line, as in "abab". Lines with the same letter have to rhyme, but x is free.
+pub type Pattern = Text
+  where it.size == 4 and it.bytes.all(b => b is 'a'..='z'), "must be four letters from a to z"
+
+pub data Form { meter: Meter, pattern: Pattern, strength: Strength }
+
+// A line's place in its stanza, counted from 0.
+pub type Place = Int where 0 <= it < 4
+
+pub fn Form.links(self, first: Place, second: Place) -> Bool {
+  @pattern[first] == @pattern[second] and @pattern[first] != 'x'
+}
+
+// How two lines compare that have to rhyme.
+pub data Link { first: Place, second: Place, comparison: Comparison, rhymes: Bool }
+
+pub data Verdict { is_sound: Bool, links: List<Link> }
+
+// Each two lines are compared by themselves. If a whole group shared one refrain, then a third line
+// that lacks it could let two others pass on nothing but a repeated word.
+pub fn judge(form: Form, lines: [Line; 4]) -> Verdict {
+  claim result.is_sound == is_sound(form, lines[0], lines[1], lines[2], lines[3])
+
+  var links = List<Link>()
+  for (first, second) in pairs {
+    if not form.links(first, second) { continue }
+    comparison = rhyme.compare(lines[first].words, lines[second].words)
+    rhymes = comparison.ending.size >= form.strength.letters
+    links.push(Link { first, second, comparison, rhymes })
+  }
+
+  are_in_meter = lines.all(line => meter.meets(form.meter, line))
+  Verdict { is_sound: are_in_meter and links.all(link => link.rhymes), links }
+}
+
+const pairs: [(Place, Place); 6] = [(0, 1), (0, 2), (0, 3), (1, 2), (1, 3), (2, 3)]
+
+pub spec fn is_sound(form: Form, a: Line, b: Line, c: Line, d: Line) -> Bool {
+  go_together(form, 0, a, 1, b)
+    and go_together(form, 0, a, 2, c)
+    and go_together(form, 0, a, 3, d)
+    and go_together(form, 1, b, 2, c)
+    and go_together(form, 1, b, 3, d)
+    and go_together(form, 2, c, 3, d)
+}
+
+// Both lines are in meter, and they rhyme if the pattern asks that of their places.
+pub spec fn go_together(form: Form, first: Place, a: Line, second: Place, b: Line) -> Bool {
+  is_free = form.pattern[first] == 'x' or form.pattern[first] != form.pattern[second]
+  meter.is_in_meter(form.meter, a)
+    and meter.is_in_meter(form.meter, b)
+    and (is_free or rhyme.is_rhyme(form.strength, a.words, b.words))
+}

@@ -1,0 +1,41 @@
+import arrays
+
+const mani = [
+  "Bahçelerde gül olsun",
+  "Dallarında tül olsun",
+  "Sen gelince sevdiğim",
+  "Dertlerimiz kül olsun",
+]
+
+fn is_sound_as(pattern: Pattern, texts: [Str; 4], strength: Strength = :full) -> Bool {
+  lines = arrays.map(texts, text => meter.scan(text))
+  judge(Form { meter: [4, 3], pattern, strength }, lines).is_sound
+}
+
+test "a stanza is held to its own pattern and strength" {
+  expect is_sound_as(each("aaxa", "aaba", "xaxa", "xxxx", "abcd"), mani)
+  expect not is_sound_as(each("aaaa", "abab", "aabb", "abba"), mani)
+  expect not is_sound_as("aaxa", mani, :rich)
+}
+
+test "one line out of meter spoils the stanza, even if it needn't rhyme" {
+  var lines = mani
+  lines[each(0..4)] =
+    each("Yâr bahçede bir gül olsun", "Bahçe bülbül tül olsun ya", "Sen bahçelerde olsun")
+  expect not is_sound_as("xxxx", lines)
+}
+
+test "a third line can't turn a repeated word into a rhyme" {
+  lines = ["Yüce dağdan kar gelir", "Derelerden su gelir", mani[2], "Bunu ancak yâr bilir"]
+  expect is_sound_as(each("axxa", "xaxa"), lines)
+  expect not is_sound_as("aaxa", lines)
+}
+
+test "a verdict says which lines were compared, and which of them clash" {
+  lines = arrays.map(mani, text => meter.scan(text))
+  verdict = judge(Form { meter: [4, 3], pattern: "abab", strength: :full }, lines)
+  expect verdict.links.map(link => (link.first, link.second, link.rhymes))
+    == [(0, 2, false), (1, 3, true)]
+}
+
+expect Pattern.of(each("", "aba", "ababa", "ABAB", "ab b", "ıab")) is none
