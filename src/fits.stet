@@ -1,0 +1,107 @@
+// Finds the combinations of variants that make a sound stanza.
+import ./meter { Line }
+import ./rhyme
+import ./stanza { Form, Place }
+
+// The variants of each of a stanza's lines.
+pub type Variants = [List<Line>; 4]
+
+// An index into each of those four lists.
+pub type Choice = (Int, Int, Int, Int)
+
+spec fn is_fit(form: Form, variants: Variants, choice: Choice) -> Bool {
+  (a, b, c, d) = choice
+  0 <= a < variants[0].size
+    and 0 <= b < variants[1].size
+    and 0 <= c < variants[2].size
+    and 0 <= d < variants[3].size
+    and stanza.is_sound(form, variants[0][a], variants[1][b], variants[2][c], variants[3][d])
+}
+
+// `found` is the sound choices from `from` up to `to`, in order.
+spec fn are_fits_between(
+  form: Form,
+  variants: Variants,
+  found: [Choice],
+  from: Choice,
+  to: Choice,
+) -> Bool {
+  (every choice in found {
+    is_fit(form, variants, choice) and from <= choice and choice < to
+  })
+    and (every i in 1..found.size { found[i - 1] < found[i] })
+    and every choice: Choice {
+      if is_fit(form, variants, choice) and from <= choice and choice < to { found.has(choice) }
+    }
+}
+
+// Returns the first `limit` sound choices, in order, beginning at `from`.
+pub fn find(form: Form, variants: Variants, from: Choice, limit: Int) -> List<Choice> {
+  require limit >= 1
+  claim result.size <= limit
+  claim every choice in result { is_fit(form, variants, choice) and choice >= from }
+  claim every i in 1..result.size { result[i - 1] < result[i] }
+
+  // A sound choice is only left out if it comes after the end of a full page.
+  claim every choice: Choice {
+    if is_fit(form, variants, choice) and choice >= from {
+      result.has(choice) or (result.size == limit and result[limit - 1] < choice)
+    }
+  }
+
+  // Compare each two variants once, and not once for each of the many choices that have them both.
+  ab = pairings(form, variants, 0, 1)
+  ac = pairings(form, variants, 0, 2)
+  ad = pairings(form, variants, 0, 3)
+  bc = pairings(form, variants, 1, 2)
+  bd = pairings(form, variants, 1, 3)
+  cd = pairings(form, variants, 2, 3)
+
+  var found = List<Choice>()
+  for a in 0..variants[0].size {
+    invariant found.size < limit and are_fits_between(form, variants, found, from, (a, 0, 0, 0))
+
+    for b in 0..variants[1].size {
+      invariant found.size < limit and are_fits_between(form, variants, found, from, (a, b, 0, 0))
+
+      if (a, b) < (from.0, from.1) or not ab[a][b] { continue }
+      for c in 0..variants[2].size {
+        invariant found.size < limit and are_fits_between(form, variants, found, from, (a, b, c, 0))
+
+        if not (ac[a][c] and bc[b][c]) { continue }
+        for d in 0..variants[3].size {
+          invariant found.size < limit
+            and are_fits_between(form, variants, found, from, (a, b, c, d))
+
+          if not (cd[c][d] and bd[b][d] and ad[a][d]) or (a, b, c, d) < from { continue }
+          found.push((a, b, c, d))
+          if found.size == limit { return found }
+        }
+      }
+    }
+  }
+
+  found
+}
+
+// Says, for each variant at `first` and each at `second`, whether they can share a sound stanza.
+fn pairings(form: Form, variants: Variants, first: Place, second: Place) -> List<List<Bool>> {
+  claim result.size == variants[first].size
+  claim every i, row in result {
+    row.size == variants[second].size and every j, is_pair in row {
+      is_pair == stanza.go_together(form, first, variants[first][i], second, variants[second][j])
+    }
+  }
+
+  is_linked = form.links(first, second)
+  others = variants[second]
+  others_in_meter = others.map(other => meter.meets(form.meter, other))
+  variants[first].map(line => {
+    is_in_meter = meter.meets(form.meter, line)
+    List.filled_by(others.size, j => {
+      is_in_meter
+        and others_in_meter[j]
+        and (not is_linked or rhyme.rhymes(form.strength, line.words, others[j].words))
+    })
+  })
+}
