@@ -56,15 +56,78 @@ test "a circle needs a signed-in founder, and a name of one line" with scenarios
   })
 }
 
+// Returns the path of a new circle.
+fn found_circle(host: TestClient, name: Str = "Âşıklar") -> Text {
+  "/circles/{host.post("/circles", named(name)).text_at("id")}"
+}
+
+// Signs someone up and adds them to the circle. Returns them, and the path of their membership.
+fn admit(host: TestClient, circle: Str, name: Str) -> (TestClient, Text) {
+  poet = sign_up(name)
+  (poet, "{circle}/members/{host.post("{circle}/members", named(name)).text_at("id")}")
+}
+
+test "the host admits members by name, and they can then see the circle" with scenarios {
+  with_server(() => {
+    (ann, dotless, dotted) = (sign_up("ann"), sign_up("ılgın"), sign_up("ilgın"))
+    circle = found_circle(ann)
+    expect ann.post("{circle}/members", named("Ilgın")).text_at("name") == "ılgın"
+    expect ann.post("{circle}/members", named("ılgın")).status() == 409
+    expect ann.post("{circle}/members", named("nobody")).status() == 422
+    expect dotless.post("{circle}/members", named("ilgın")).status() == 403
+
+    expect dotless.get(circle).int_at("members.size") == 2
+    expect dotless.get("/circles").text_at("circles.0.name") == "Âşıklar"
+    expect dotted.get(circle).status() == 404
+    expect dotted.get("/circles").int_at("circles.size") == 0
+  })
+}
+
+test "a member may leave or be dismissed, but the host stays" with scenarios {
+  with_server(() => {
+    ann = sign_up("ann")
+    circle = found_circle(ann)
+    (bo, bo_seat) = admit(ann, circle, "bo")
+    (can, can_seat) = admit(ann, circle, "can")
+    expect bo.delete(can_seat).status() == 403
+    expect bo.delete(bo_seat).status() == 204 and bo.get(circle).status() == 404
+    expect ann.delete(can_seat).status() == 204 and can.get(circle).status() == 404
+    expect ann.delete(can_seat).status() == 404
+    expect ann.delete("{circle}/members/{ann.get(circle).text_at("host")}").status() == 409
+  })
+}
+
+test "circles are listed a page at a time" with scenarios {
+  with_server(() => {
+    ann = sign_up("ann")
+    for name in ["a", "b", "c"] { _ = found_circle(ann, name) }
+    first = ann.get("/circles?limit=2")
+    second = ann.get("/circles?limit=2&from={first.text_at("next")}")
+    expect first.int_at("circles.size") == 2 and second.int_at("circles.size") == 1
+    expect second.json_at("next") == "null"
+  })
+}
+
 // Creates one circle. The tests below find each route by themselves.
 fn set_up_customer(name: Str) -> Customer {
-  (host, spare) = (sign_up(name), log_in(name))
-  Customer { people: [host], leavers: [(spare, spare.new_request("POST", "/logout", ""))] }
+  host = sign_up(name)
+  circle = found_circle(host, "{name} circle")
+  (poet, _) = admit(host, circle, "{name}-poet")
+  (spare, spare_seat) = admit(host, circle, "{name}-spare")
+  Customer {
+    people: [host, poet, log_in(name)],
+    leavers: [(spare, host.new_request("DELETE", spare_seat, ""))],
+    refused: [(poet, "POST /circles/:circle/members")],
+  }
 }
 
 test "each route keeps circles apart" with scenarios {
   set_time_limit(5m)
-  access_test.run(with_server, set_up_customer)
+
+  // A poet may be in several circles, so a host may name any account.
+  access_test.run(with_server, set_up_customer, [
+    :shared_input("POST /circles/:circle/members", "name"),
+  ])
 }
 
 // This fails if a generated request breaks a rule in state.stet, causes a panic or gets a 500.

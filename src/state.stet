@@ -16,12 +16,39 @@ pub type Title = Text where is_one_line(it, 200), "must be one line of 1 to 200 
 
 pub data Circle { name: Title, host: Text }
 
+// A member's place in a circle. The host has one too.
+pub data Seat { name: Text }
+
+pub data CircleIndexes { host: store.Index<Text> }
+
+pub CircleIndexes is store.Indexes<Text, Private<Circle>> {
+  fn add_keys(edit self, _id: Text, stored: Private<Circle>) {
+    @host.add(stored.read_for_index(@host).host)
+  }
+}
+
+pub data SeatIndexes { member: store.Index<Text> }
+
+pub SeatIndexes is store.Indexes<(Text, Text), Private<Seat>> {
+  fn add_keys(edit self, key: (Text, Text), _stored: Private<Seat>) { @member.add(key.1) }
+}
+
 // Every row belongs to a circle, whose id is the row's owner and the first part of its key. Only
 // access.stet and the rules below can look inside a row.
-pub type State { pub circles: store.Table<Text, Private<Circle>> = store.Table() }
+pub type State {
+  pub circles: store.Table<Text, Private<Circle>, store.InMemory, CircleIndexes> = store.Table(),
+
+  // By circle and member.
+  pub seats: store.Table<(Text, Text), Private<Seat>, store.InMemory, SeatIndexes> = store.Table(),
+}
+
 pub State is store.Tables
 
 pub const database = saved_state.Database<State>.new()
+
+fn State.is_host(self, circle: Str, member: Str) -> Bool {
+  @circles.get(circle) is some(stored) and stored.read(private_rows.read_as(circle))?.host == member
+}
 
 pub State is saved_state.Stored {
   keeps_members = true
@@ -29,12 +56,40 @@ pub State is saved_state.Stored {
   // This runs after every change, whichever route made it. If a rule is broken, nothing is saved.
   fn rules(before: State, after: State, edit tx: Tx) {
     // A new table won't compile until it's listed here.
-    State { circles } = after
+    State { circles, seats } = after
 
-    hosted_by_founder = circles.all_changes(before.circles, (id, was, now) => {
-      was is none and now?.read(private_rows.read_as(id))?.host == tx.user_id
+    hosted_by_founder = circles.all_changes(before.circles, (id, was, _) => {
+      was is none and after.is_host(id, tx.user_id)
     })
 
-    tx.guard_rule("a circle's founder is its host for good", hosted_by_founder)
+    kept_hosted_by_founder =
+      tx.keeps_rule("a circle's founder is its host for good", hosted_by_founder)
+    proved require kept_hosted_by_founder
+
+    seated_by_host = seats.all_changes(before.seats, ((circle, member), _, now) => {
+      if now is not none { return after.is_host(circle, tx.user_id) }
+      not after.is_host(circle, member)
+        and (member == tx.user_id or after.is_host(circle, tx.user_id))
+    })
+
+    kept_seated_by_host = tx.keeps_rule(
+      "only the host admits or dismisses a member, and the host stays",
+      seated_by_host,
+    )
+    proved require kept_seated_by_host
+
+    guard_quotas(before, after, edit tx)
   }
+}
+
+// A request may go over a quota, so these have a message, which is sent with a 409.
+fn guard_quotas(before: State, after: State, edit tx: Tx) {
+  State { circles, seats } = after
+
+  few_circles = circles.count_by(it => it.host, tx.user_id) <= 100
+  tx.guard_rule("circles per host", few_circles, message: "You can host 100 circles at most.")
+
+  few_seats =
+    seats.all_changes(before.seats, ((circle, _), _, _) => seats.count_under(circle) <= 500)
+  tx.guard_rule("members per circle", few_seats, message: "A circle has 500 members at most.")
 }

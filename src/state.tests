@@ -5,10 +5,15 @@ fn put_circle(edit state: State, id: Str, host: Str) {
   state.circles.put(id, Private(id, Circle { name: "Âşıklar", host }))
 }
 
-// Ann hosts the circle "c".
+fn put_seat(edit state: State, member: Str) {
+  state.seats.put(("c", member), Private("c", Seat { name: member }))
+}
+
+// Ann hosts the circle "c", and Bo and Can are in it.
 fn sample() -> State {
   var state = State {}
   put_circle(edit state, "c", "ann")
+  for member in ["ann", "bo", "can"] { put_seat(edit state, member) }
   state
 }
 
@@ -26,4 +31,23 @@ test "a circle's founder is its host for good" {
   expect not is_allowed("bo", state => put_circle(edit state, "d", "ann"))
   expect not is_allowed("bo", state => put_circle(edit state, "c", "bo"))
   expect not is_allowed("ann", state => state.circles.remove("c"))
+}
+
+test "only the host admits or dismisses a member, and the host stays" {
+  expect is_allowed("ann", state => put_seat(edit state, "dan"))
+  expect not is_allowed(each("bo", "dan", ""), state => put_seat(edit state, "dan"))
+  expect is_allowed(each("ann", "bo"), state => state.seats.remove(("c", "bo")))
+  expect not is_allowed("can", state => state.seats.remove(("c", "bo")))
+  expect not is_allowed("ann", state => state.seats.remove(("c", "ann")))
+}
+
+// Says whether `user_id` may call `add` with 1 to `room`, and not once more.
+fn has_room_for(room: Int, user_id: Str, add: fn(edit State, Int)) -> Bool {
+  is_allowed(user_id, state => for i in 1..=room { add(edit state, i) })
+    and not is_allowed(user_id, state => for i in 1..=room + 1 { add(edit state, i) })
+}
+
+test "a host has at most 100 circles, of 500 members each" {
+  expect has_room_for(100, "bo", (state, i) => put_circle(edit state, "{i}", "bo"))
+  expect has_room_for(497, "ann", (state, i) => put_seat(edit state, "{i}"))
 }

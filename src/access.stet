@@ -1,0 +1,53 @@
+// Who may do what. Handlers look inside rows only through a Viewer, and don't test the caller
+// themselves.
+import error
+import server/http
+import server/private_rows { Private, Reader }
+import server/saved_state { Tx }
+import ./state { Circle, State }
+
+// A member of one circle. The fields are private, so that a handler can't read as anyone else.
+pub check Viewer { reader: Reader, id: Text }
+
+// Someone else's circle gets 404, as if it didn't exist.
+pub fn viewer_for(state: State, caller: http.SignedIn<Text>, circle: Str) -> Viewer {
+  claim if succeeds {
+    result.reader.owner == circle and state.seats.has((circle, caller.id))
+  }
+
+  if not state.seats.has((circle, caller.id)) { fail error.not_found() }
+  Viewer { reader: private_rows.read_as(circle), id: caller.id }
+}
+
+// The same inside a change, so that the proofs of the rules know who the change is for.
+pub fn writer_for(state: State, tx: Tx, circle: Str) -> Viewer {
+  claim if succeeds {
+    result.reader.owner == circle and state.seats.has((circle, tx.user_id))
+  }
+
+  if not state.seats.has((circle, tx.user_id)) { fail error.not_found() }
+  Viewer { reader: private_rows.read_as(circle), id: tx.user_id }
+}
+
+// Looks inside a row that was found under the viewer's circle.
+pub fn Viewer.open<T: Copy + Owned>(self, stored: Private<T>) -> T {
+  stored.read(@reader) else panic("a row belongs to the circle in its key")
+}
+
+pub fn Viewer.circle(self, state: State) -> Circle {
+  @open(state.circles.get(@reader.owner) else panic("a seat's circle exists"))
+}
+
+pub fn Viewer.must_be_host(self, state: State) {
+  if @circle(state).host != @id {
+    fail error.forbidden("Only the circle's host may do that.", code: "not_host")
+  }
+}
+
+// A member may leave, and the host may dismiss anyone else.
+pub fn Viewer.must_be_able_to_remove(self, state: State, member: Str) {
+  if member != @id { @must_be_host(state) }
+  if member == @circle(state).host {
+    fail error.conflict("The host can't leave the circle.", code: "is_host")
+  }
+}
