@@ -4,7 +4,7 @@ import error
 import server/http
 import server/private_rows { Private, Reader }
 import server/saved_state { Tx }
-import ./state { Circle, State }
+import ./state { Circle, Poem, State }
 
 // A member of one circle. The fields are private, so that a handler can't read as anyone else.
 pub check Viewer { reader: Reader, id: Text }
@@ -36,6 +36,10 @@ pub fn Viewer.open<T: Copy + Owned>(self, stored: Private<T>) -> T {
 
 pub fn Viewer.circle(self, state: State) -> Circle {
   @open(state.circles.get(@reader.owner) else panic("a seat's circle exists"))
+}
+
+pub fn Viewer.poem(self, state: State, id: Str) -> Poem {
+  @open(error.found(state.poems.get((@reader.owner, id))))
 }
 
 pub fn Viewer.must_be_host(self, state: State) {

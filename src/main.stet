@@ -13,6 +13,7 @@ import server/saved_state
 import ./access
 import ./accounts
 import ./circles
+import ./poems
 import ./state { database }
 
 // A circle's rows can only be read for one of its members. That takes this claim and the two in
@@ -26,6 +27,7 @@ claim never uses private_rows.read_as except [
 fn add_routes(edit router: http.Router<Text>) {
   accounts.add_routes(edit router)
   circles.add_routes(edit router)
+  poems.add_routes(edit router)
   router.health("/healthz", () => true)
 }
 
@@ -38,7 +40,7 @@ fn main() {
   system.private_file_modes()  // so that this machine's other users can't read what it saves
   host = settings.host("HOST") else "127.0.0.1"
   port = settings.port("PORT") else 8080
-  http_config = http.Config { max_body: 65_536, logged_params: ["circle", "member"] }
+  http_config = http.Config { max_body: 65_536, logged_params: ["circle", "member", "poem"] }
 
   // Check the settings first, since opening the data may upgrade it, and that can't be undone.
   http_config.validate(host)

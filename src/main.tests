@@ -108,16 +108,63 @@ test "circles are listed a page at a time" with scenarios {
   })
 }
 
+// Returns the path of a new poem of one stanza, in 4+3 and aaxa.
+fn start_mani(host: TestClient, circle: Str, title: Str = "Mani") -> Text {
+  body = json.object().put("title", title).put("meter", [4, 3]).put("patterns", ["aaxa"]).finish()
+  "{circle}/poems/{host.post("{circle}/poems", body).text_at("id")}"
+}
+
+test "the host starts a poem and adds stanzas, each with its own pattern" with scenarios {
+  with_server(() => {
+    ann = sign_up("ann")
+    circle = found_circle(ann)
+    (bo, _) = admit(ann, circle, "bo")
+    body = `{"title":"Koşma","meter":[6,5],"patterns":["abab","cccb"],"strength":"half"}`
+    expect bo.post("{circle}/poems", body).status() == 403
+    poem = "{circle}/poems/{ann.post("{circle}/poems", body).text_at("id")}"
+    expect bo.post("{poem}/stanzas", `{"pattern":"dddb"}`).status() == 403
+    expect ann.post("{poem}/stanzas", `{"pattern":"dddb"}`).int_at("number") == 3
+    expect ann.post("{circle}/poems/other/stanzas", `{"pattern":"dddb"}`).status() == 404
+
+    shown = bo.get(poem)
+    expect shown.json_at("meter") == "[6,5]" and shown.text_at("strength") == "half"
+    expect [0, 1, 2].map(i => shown.text_at("stanzas.{i}.pattern")) == ["abab", "cccb", "dddb"]
+    expect bo.get("{circle}/poems").text_at("poems.0.title") == "Koşma"
+  })
+}
+
+test "a poem needs a form that makes sense" with scenarios {
+  with_server(() => {
+    ann = sign_up("ann")
+    circle = found_circle(ann)
+    for (body, field) in [
+      (`{"title":"a","meter":[],"patterns":["abab"]}`, "meter"),
+      (`{"title":"a","meter":[4,0],"patterns":["abab"]}`, "meter[1]"),
+      (`{"title":"a","meter":[7],"patterns":[]}`, "patterns"),
+      (`{"title":"a","meter":[7],"patterns":["aba"]}`, "patterns[0]"),
+      (`{"title":"a","meter":[7],"patterns":["abab"],"strength":"any"}`, "strength"),
+    ] {
+      refusal = ann.post("{circle}/poems", body)
+      expect refusal.status() == 400 and refusal.text_at("field") == field
+    }
+  })
+}
+
 // Creates one circle. The tests below find each route by themselves.
 fn set_up_customer(name: Str) -> Customer {
   host = sign_up(name)
   circle = found_circle(host, "{name} circle")
   (poet, _) = admit(host, circle, "{name}-poet")
   (spare, spare_seat) = admit(host, circle, "{name}-spare")
+  _ = start_mani(host, circle, "{name} poem")
   Customer {
     people: [host, poet, log_in(name)],
     leavers: [(spare, host.new_request("DELETE", spare_seat, ""))],
-    refused: [(poet, "POST /circles/:circle/members")],
+    refused: [
+      (poet, "POST /circles/:circle/members"),
+      (poet, "POST /circles/:circle/poems"),
+      (poet, "POST /circles/:circle/poems/:poem/stanzas"),
+    ],
   }
 }
 

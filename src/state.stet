@@ -4,6 +4,11 @@ import unicode
 import server/private_rows { Private }
 import server/saved_state { Tx }
 import server/store
+import ./meter { Meter }
+import ./rhyme { Strength }
+import ./stanza { Pattern }
+
+pub const max_stanzas = 100
 
 // Says whether `text` shows something, on a single line of at most `max_chars` characters.
 fn is_one_line(text: Str, max_chars: Int) -> Bool {
@@ -18,6 +23,12 @@ pub data Circle { name: Title, host: Text }
 
 // A member's place in a circle. The host has one too.
 pub data Seat { name: Text }
+
+pub data Poem { title: Title, meter: Meter, strength: Strength }
+pub data Stanza { pattern: Pattern }
+
+// A circle, a poem, and a stanza's number, counted from 1.
+pub type StanzaKey = (Text, Text, Int)
 
 pub data CircleIndexes { host: store.Index<Text> }
 
@@ -40,6 +51,10 @@ pub type State {
 
   // By circle and member.
   pub seats: store.Table<(Text, Text), Private<Seat>, store.InMemory, SeatIndexes> = store.Table(),
+
+  // By circle and poem.
+  pub poems: store.Table<(Text, Text), Private<Poem>> = store.Table(),
+  pub stanzas: store.Table<StanzaKey, Private<Stanza>> = store.Table(),
 }
 
 pub State is store.Tables
@@ -56,7 +71,7 @@ pub State is saved_state.Stored {
   // This runs after every change, whichever route made it. If a rule is broken, nothing is saved.
   fn rules(before: State, after: State, edit tx: Tx) {
     // A new table won't compile until it's listed here.
-    State { circles, seats } = after
+    State { circles, seats, poems, stanzas } = after
 
     hosted_by_founder = circles.all_changes(before.circles, (id, was, _) => {
       was is none and after.is_host(id, tx.user_id)
@@ -78,13 +93,24 @@ pub State is saved_state.Stored {
     )
     proved require kept_seated_by_host
 
+    form_is_fixed = poems.all_changes(before.poems, ((circle, _), was, _) => {
+      was is none and before.is_host(circle, tx.user_id)
+    })
+      and stanzas.all_changes(before.stanzas, ((circle, _, _), was, _) => {
+        was is none and before.is_host(circle, tx.user_id)
+      })
+
+    kept_form_is_fixed =
+      tx.keeps_rule("the host sets a poem's form, and it never changes", form_is_fixed)
+    proved require kept_form_is_fixed
+
     guard_quotas(before, after, edit tx)
   }
 }
 
 // A request may go over a quota, so these have a message, which is sent with a 409.
 fn guard_quotas(before: State, after: State, edit tx: Tx) {
-  State { circles, seats } = after
+  State { circles, seats, poems, stanzas } = after
 
   few_circles = circles.count_by(it => it.host, tx.user_id) <= 100
   tx.guard_rule("circles per host", few_circles, message: "You can host 100 circles at most.")
@@ -92,4 +118,11 @@ fn guard_quotas(before: State, after: State, edit tx: Tx) {
   few_seats =
     seats.all_changes(before.seats, ((circle, _), _, _) => seats.count_under(circle) <= 500)
   tx.guard_rule("members per circle", few_seats, message: "A circle has 500 members at most.")
+
+  few_poems =
+    poems.all_changes(before.poems, ((circle, _), _, _) => poems.count_under(circle) <= 1_000)
+  tx.guard_rule("poems per circle", few_poems, message: "A circle has 1,000 poems at most.")
+
+  few_stanzas = stanzas.all_changes(before.stanzas, ((_, _, number), _, _) => number <= max_stanzas)
+  tx.guard_rule("stanzas per poem", few_stanzas, message: "A poem has 100 stanzas at most.")
 }

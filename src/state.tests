@@ -9,11 +9,21 @@ fn put_seat(edit state: State, member: Str) {
   state.seats.put(("c", member), Private("c", Seat { name: member }))
 }
 
-// Ann hosts the circle "c", and Bo and Can are in it.
+fn put_poem(edit state: State, id: Str, strength: Strength = :full) {
+  state.poems.put(("c", id), Private("c", Poem { title: "Mani", meter: [4, 3], strength }))
+}
+
+fn put_stanza(edit state: State, number: Int, pattern: Pattern = "aaxa") {
+  state.stanzas.put(("c", "p", number), Private("c", Stanza { pattern }))
+}
+
+// Ann hosts the circle "c", and Bo and Can are in it. Its poem "p" has one stanza.
 fn sample() -> State {
   var state = State {}
   put_circle(edit state, "c", "ann")
   for member in ["ann", "bo", "can"] { put_seat(edit state, member) }
+  put_poem(edit state, "p")
+  put_stanza(edit state, 1)
   state
 }
 
@@ -41,6 +51,20 @@ test "only the host admits or dismisses a member, and the host stays" {
   expect not is_allowed("ann", state => state.seats.remove(("c", "ann")))
 }
 
+test "the host sets a poem's form, and it never changes" {
+  expect is_allowed("ann", state => {
+    put_poem(edit state, "q")
+    put_stanza(edit state, 2)
+  })
+
+  expect not is_allowed("bo", state => put_poem(edit state, "q"))
+  expect not is_allowed("bo", state => put_stanza(edit state, 2))
+  expect not is_allowed("ann", state => put_poem(edit state, "p", :half))
+  expect not is_allowed("ann", state => put_stanza(edit state, 1, "xxxx"))
+  expect not is_allowed("ann", state => state.poems.remove(("c", "p")))
+  expect not is_allowed("ann", state => state.stanzas.remove(("c", "p", 1)))
+}
+
 // Says whether `user_id` may call `add` with 1 to `room`, and not once more.
 fn has_room_for(room: Int, user_id: Str, add: fn(edit State, Int)) -> Bool {
   is_allowed(user_id, state => for i in 1..=room { add(edit state, i) })
@@ -50,4 +74,9 @@ fn has_room_for(room: Int, user_id: Str, add: fn(edit State, Int)) -> Bool {
 test "a host has at most 100 circles, of 500 members each" {
   expect has_room_for(100, "bo", (state, i) => put_circle(edit state, "{i}", "bo"))
   expect has_room_for(497, "ann", (state, i) => put_seat(edit state, "{i}"))
+}
+
+test "a circle has at most 1,000 poems, of 100 stanzas each" {
+  expect has_room_for(999, "ann", (state, i) => put_poem(edit state, "{i}"))
+  expect has_room_for(99, "ann", (state, i) => put_stanza(edit state, i + 1))
 }
