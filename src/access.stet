@@ -1,10 +1,12 @@
 // Who may do what. Handlers look inside rows only through a Viewer, and don't test the caller
 // themselves.
+import arrays
 import error
 import server/http
 import server/private_rows { Private, Reader }
 import server/saved_state { Tx }
-import ./state { Circle, Poem, State }
+import ./stanza { Form }
+import ./state { Circle, Poem, State, Variant }
 
 // A member of one circle. The fields are private, so that a handler can't read as anyone else.
 pub check Viewer { reader: Reader, id: Text }
@@ -38,8 +40,26 @@ pub fn Viewer.circle(self, state: State) -> Circle {
   @open(state.circles.get(@reader.owner) else panic("a seat's circle exists"))
 }
 
+pub fn Viewer.name(self, state: State) -> Text {
+  @open(state.seats.get((@reader.owner, @id)) else panic("a viewer has a seat")).name
+}
+
 pub fn Viewer.poem(self, state: State, id: Str) -> Poem {
   @open(error.found(state.poems.get((@reader.owner, id))))
+}
+
+// What a stanza is held to. Fails with 404 if there's no such stanza.
+pub fn Viewer.form(self, state: State, poem: Str, number: Int) -> Form {
+  Poem { meter, strength, .. } = @poem(state, poem)
+  stored = error.found(state.stanzas.get((@reader.owner, poem, number)))
+  Form { meter, pattern: @open(stored).pattern, strength }
+}
+
+// The variants of each of a stanza's lines. They're never removed, so variant n is at index n - 1.
+pub fn Viewer.variants(self, state: State, poem: Str, number: Int) -> [List<Variant>; 4] {
+  arrays.map([1, 2, 3, 4], line => {
+    state.variants.all().under((@reader.owner, poem, number, line)).values().map(row => @open(row))
+  })
 }
 
 pub fn Viewer.must_be_host(self, state: State) {

@@ -15,6 +15,7 @@ import ./accounts
 import ./circles
 import ./poems
 import ./state { database }
+import ./variants
 
 // A circle's rows can only be read for one of its members. That takes this claim and the two in
 // access.stet. The rules may read any row, but all that they give out is whether they hold.
@@ -28,6 +29,7 @@ fn add_routes(edit router: http.Router<Text>) {
   accounts.add_routes(edit router)
   circles.add_routes(edit router)
   poems.add_routes(edit router)
+  variants.add_routes(edit router)
   router.health("/healthz", () => true)
 }
 
@@ -40,7 +42,10 @@ fn main() {
   system.private_file_modes()  // so that this machine's other users can't read what it saves
   host = settings.host("HOST") else "127.0.0.1"
   port = settings.port("PORT") else 8080
-  http_config = http.Config { max_body: 65_536, logged_params: ["circle", "member", "poem"] }
+  http_config = http.Config {
+    max_body: 65_536,
+    logged_params: ["circle", "member", "poem", "stanza", "line"],
+  }
 
   // Check the settings first, since opening the data may upgrade it, and that can't be undone.
   http_config.validate(host)

@@ -1,5 +1,6 @@
 // These tests run the real server on a simulated network, disk and clock.
 import json
+import tasks
 import server/access_test { Customer }
 import server/request_search
 import server/scenarios { Reply, TestClient, anonymous, as_user, kill, start }
@@ -150,13 +151,114 @@ test "a poem needs a form that makes sense" with scenarios {
   })
 }
 
+// Ann hosts a circle, which Bo is in, and has started a mani. `stanza` is the path of its stanza.
+data Gathering { ann: TestClient, bo: TestClient, bo_seat: Text, poem: Text, stanza: Text }
+
+fn gather() -> Gathering {
+  ann = sign_up("ann")
+  circle = found_circle(ann)
+  (bo, bo_seat) = admit(ann, circle, "bo")
+  poem = start_mani(ann, circle)
+  Gathering { ann, bo, bo_seat, poem, stanza: "{poem}/stanzas/1" }
+}
+
+data Draft is json.Json { text: Text, rewrites: Int? }
+
+fn write_line(poet: TestClient, stanza: Str, line: Int, text: Str, rewrites: Int? = none) -> Reply {
+  poet.post("{stanza}/lines/{line}/variants", json.encode(Draft { text, rewrites }))
+}
+
+test "a line is kept as it was sent, and its poet is told how it scans" with scenarios {
+  with_server(() => {
+    Gathering { bo, stanza, .. } = gather()
+    good = write_line(bo, stanza, 2, " Bahc\u{327}elerde GÜL olsun!")
+    expect good.status() == 201 and good.json_at("meets_meter") == "true"
+    expect good.text_at("text") == " Bahc\u{327}elerde GÜL olsun!" and good.text_at("poet") == "bo"
+
+    bad = write_line(bo, stanza, 2, "Bahçelerinde 40 gül olsun", rewrites: 1)
+    expect bad.int_at("number") == 2 and bad.int_at("rewrites") == 1
+    expect bad.int_at("syllables") == 8 and bad.json_at("missed_pauses") == "[4]"
+    expect bad.text_at("unknown_characters") == "40" and bad.json_at("meets_meter") == "false"
+
+    lines = bo.get("{stanza}/lines")
+    expect lines.json_at("lines.1.variants") == "[{good.body},{bad.body}]"
+    expect lines.int_at("lines.size") == 4 and lines.int_at("lines.0.variants.size") == 0
+  })
+}
+
+test "a variant needs a line to go in, and one line of text" with scenarios {
+  with_server(() => {
+    Gathering { bo, poem, stanza, .. } = gather()
+    for line in [0, 5] { expect write_line(bo, stanza, line, "gül").status() == 404 }
+    expect write_line(bo, "{poem}/stanzas/2", 1, "gül").status() == 404
+    expect write_line(bo, stanza, 1, "gül", rewrites: 1).status() == 422
+    for text in ["", "gül\nkül", "ü".repeat(201)] {
+      expect write_line(bo, stanza, 1, text).status() == 400
+    }
+  })
+}
+
+test "rewrites made at the same time all become variants, beside the original" with scenarios {
+  with_server(() => {
+    Gathering { ann, bo, stanza, .. } = gather()
+    _ = write_line(ann, stanza, 1, "gül")
+    replies = simulate(only: [], () => tasks.map_index(3, i => {
+      write_line([ann, bo, bo][i], stanza, 1, ["kül", "tül", "bülbül"][i], rewrites: 1)
+    }))
+
+    lines = ann.get("{stanza}/lines")
+    expect replies.map(reply => reply.int_at("number")).sorted() == [2, 3, 4]
+    expect lines.text_at("lines.0.variants.0.text") == "gül"
+    for reply in replies {
+      expect lines.json_at("lines.0.variants.{reply.int_at("number") - 1}") == reply.body
+    }
+  })
+}
+
+// Each run has a different fault inside `simulate`, such as a crash, a power loss or a full disk.
+test "whatever fails, an acknowledged line is kept and a retry doesn't save it twice"
+    with scenarios {
+  set_time_limit(120s)
+  with_server(() => {
+    Gathering { bo, stanza, .. } = gather()
+    keyed = [0, 1, 2].map(i => bo.with_header("idempotency-key", "key-{i}"))
+    replies = simulate(() => tasks.map_index(3, i => write_line(keyed[i], stanza, 1, "gül {i}")))
+
+    saved = bo.get("{stanza}/lines")
+    for reply in replies {
+      if reply.end is :status(201) { expect saved.contains(reply.body) }
+    }
+
+    for i in 0..3 {
+      expect write_line(keyed[i], stanza, 1, "gül {i}").status() == 201
+    }
+
+    expect bo.get("{stanza}/lines").int_at("lines.0.variants.size") == 3
+  })
+}
+
+test "a poet's lines stay when they leave, and are closed to them" with scenarios {
+  with_server(() => {
+    Gathering { ann, bo, bo_seat, stanza, .. } = gather()
+    keyed = bo.with_header("idempotency-key", "k")
+    _ = write_line(keyed, stanza, 1, "gül")
+    _ = ann.delete(bo_seat)
+    expect ann.get("{stanza}/lines").text_at("lines.0.variants.0.poet") == "bo"
+    expect bo.get("{stanza}/lines").status() == 404
+    expect write_line(bo, stanza, 1, "kül").status() == 404
+    expect write_line(keyed, stanza, 1, "gül").status() == 409
+  })
+}
+
 // Creates one circle. The tests below find each route by themselves.
 fn set_up_customer(name: Str) -> Customer {
   host = sign_up(name)
   circle = found_circle(host, "{name} circle")
   (poet, _) = admit(host, circle, "{name}-poet")
   (spare, spare_seat) = admit(host, circle, "{name}-spare")
-  _ = start_mani(host, circle, "{name} poem")
+  stanza = "{start_mani(host, circle, "{name} poem")}/stanzas/1"
+  for line in 1..=4 { _ = write_line(poet, stanza, line, "{name} line") }
+  _ = write_line(host, stanza, 1, "{name} rewrite", rewrites: 1)
   Customer {
     people: [host, poet, log_in(name)],
     leavers: [(spare, host.new_request("DELETE", spare_seat, ""))],

@@ -18,6 +18,7 @@ fn is_one_line(text: Str, max_chars: Int) -> Bool {
 }
 
 pub type Title = Text where is_one_line(it, 200), "must be one line of 1 to 200 characters"
+pub type LineText = Text where is_one_line(it, 200), "must be one line of 1 to 200 characters"
 
 pub data Circle { name: Title, host: Text }
 
@@ -27,8 +28,23 @@ pub data Seat { name: Text }
 pub data Poem { title: Title, meter: Meter, strength: Strength }
 pub data Stanza { pattern: Pattern }
 
-// A circle, a poem, and a stanza's number, counted from 1.
-pub type StanzaKey = (Text, Text, Int)
+// Stanzas, lines and a line's variants are each numbered from 1.
+pub type LineNumber = Int where 1 <= it <= 4
+pub type VariantNumber = Int where it >= 1
+
+// One wording of a line, exactly as it was sent. `rewrites` is the variant that its poet worked
+// from.
+pub data Variant {
+  text: LineText,
+  poet: Text,
+  poet_name: Text,
+  rewrites: VariantNumber?,
+  written_at: Moment,
+}
+
+pub type StanzaKey = (Text, Text, Int)  // a circle, a poem and a stanza
+pub type LineKey = (Text, Text, Int, Int)
+pub type VariantKey = (Text, Text, Int, Int, Int)
 
 pub data CircleIndexes { host: store.Index<Text> }
 
@@ -44,6 +60,17 @@ pub SeatIndexes is store.Indexes<(Text, Text), Private<Seat>> {
   fn add_keys(edit self, key: (Text, Text), _stored: Private<Seat>) { @member.add(key.1) }
 }
 
+pub data VariantIndexes { poet: store.Index<Text>, poet_and_line: store.Index<(Text, LineKey)> }
+
+pub VariantIndexes is store.Indexes<VariantKey, Private<Variant>> {
+  fn add_keys(edit self, key: VariantKey, stored: Private<Variant>) {
+    (circle, poem, stanza, line, _) = key
+    poet = stored.read_for_index(@poet).poet
+    @poet.add(poet)
+    @poet_and_line.add((poet, (circle, poem, stanza, line)))
+  }
+}
+
 // Every row belongs to a circle, whose id is the row's owner and the first part of its key. Only
 // access.stet and the rules below can look inside a row.
 pub type State {
@@ -55,6 +82,8 @@ pub type State {
   // By circle and poem.
   pub poems: store.Table<(Text, Text), Private<Poem>> = store.Table(),
   pub stanzas: store.Table<StanzaKey, Private<Stanza>> = store.Table(),
+  pub variants: store.Table<VariantKey, Private<Variant>, store.InMemory, VariantIndexes> =
+    store.Table(),
 }
 
 pub State is store.Tables
@@ -71,7 +100,7 @@ pub State is saved_state.Stored {
   // This runs after every change, whichever route made it. If a rule is broken, nothing is saved.
   fn rules(before: State, after: State, edit tx: Tx) {
     // A new table won't compile until it's listed here.
-    State { circles, seats, poems, stanzas } = after
+    State { circles, seats, poems, stanzas, variants } = after
 
     hosted_by_founder = circles.all_changes(before.circles, (id, was, _) => {
       was is none and after.is_host(id, tx.user_id)
@@ -104,13 +133,26 @@ pub State is saved_state.Stored {
       tx.keeps_rule("the host sets a poem's form, and it never changes", form_is_fixed)
     proved require kept_form_is_fixed
 
+    lines_are_kept = variants.all_old_rows(before.variants, _ => false)
+    kept_lines_are_kept = tx.keeps_rule("a variant is never changed or removed", lines_are_kept)
+    proved require kept_lines_are_kept
+
+    signed_by_member = variants.all_changes(before.variants, ((circle, _, _, _, _), _, now) => {
+      seats.has((circle, tx.user_id))
+        and now?.read(private_rows.read_as(circle))?.poet == tx.user_id
+    })
+
+    kept_signed_by_member =
+      tx.keeps_rule("a variant is signed by the member who wrote it", signed_by_member)
+    proved require kept_signed_by_member
+
     guard_quotas(before, after, edit tx)
   }
 }
 
 // A request may go over a quota, so these have a message, which is sent with a 409.
 fn guard_quotas(before: State, after: State, edit tx: Tx) {
-  State { circles, seats, poems, stanzas } = after
+  State { circles, seats, poems, stanzas, variants } = after
 
   few_circles = circles.count_by(it => it.host, tx.user_id) <= 100
   tx.guard_rule("circles per host", few_circles, message: "You can host 100 circles at most.")
@@ -125,4 +167,26 @@ fn guard_quotas(before: State, after: State, edit tx: Tx) {
 
   few_stanzas = stanzas.all_changes(before.stanzas, ((_, _, number), _, _) => number <= max_stanzas)
   tx.guard_rule("stanzas per poem", few_stanzas, message: "A poem has 100 stanzas at most.")
+
+  // This bounds the search for fits.
+  few_rivals = variants.all_changes(before.variants, ((_, _, _, _, number), _, _) => number <= 200)
+  tx.guard_rule("variants per line", few_rivals, message: "A line has 200 variants at most.")
+
+  // So that one poet can't leave the others without room.
+  fair_share = variants.all_changes(before.variants, ((circle, poem, stanza, line, _), _, _) => {
+    variants.count_by(it => it.poet_and_line, (tx.user_id, (circle, poem, stanza, line))) <= 50
+  })
+
+  tx.guard_rule(
+    "a poet's share of a line",
+    fair_share,
+    message: "You can write 50 variants of a line at most.",
+  )
+
+  few_variants = variants.count_by(it => it.poet, tx.user_id) <= 100_000
+  tx.guard_rule(
+    "variants per poet",
+    few_variants,
+    message: "You can write 100,000 variants at most.",
+  )
 }

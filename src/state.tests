@@ -17,13 +17,20 @@ fn put_stanza(edit state: State, number: Int, pattern: Pattern = "aaxa") {
   state.stanzas.put(("c", "p", number), Private("c", Stanza { pattern }))
 }
 
-// Ann hosts the circle "c", and Bo and Can are in it. Its poem "p" has one stanza.
+fn put_variant(edit state: State, key: VariantKey, poet: Str, text: LineText = "gül") {
+  variant = Variant { text, poet, poet_name: poet, rewrites: none, written_at: Moment.epoch() }
+  state.variants.put(key, Private("c", variant))
+}
+
+// Ann hosts the circle "c", and Bo and Can are in it. Its poem "p" has one stanza, where Bo
+// has written each line once.
 fn sample() -> State {
   var state = State {}
   put_circle(edit state, "c", "ann")
   for member in ["ann", "bo", "can"] { put_seat(edit state, member) }
   put_poem(edit state, "p")
   put_stanza(edit state, 1)
+  for line in 1..=4 { put_variant(edit state, ("c", "p", 1, line, 1), "bo") }
   state
 }
 
@@ -65,6 +72,18 @@ test "the host sets a poem's form, and it never changes" {
   expect not is_allowed("ann", state => state.stanzas.remove(("c", "p", 1)))
 }
 
+test "a variant is never changed or removed, even by its poet or the host" {
+  who = each("ann", "bo")
+  expect not is_allowed(who, state => put_variant(edit state, ("c", "p", 1, 1, 1), who, "kül"))
+  expect not is_allowed(who, state => state.variants.remove(("c", "p", 1, 1, 1)))
+}
+
+test "a variant is signed by the member who wrote it" {
+  expect is_allowed("can", state => put_variant(edit state, ("c", "p", 1, 1, 2), "can"))
+  expect not is_allowed("can", state => put_variant(edit state, ("c", "p", 1, 1, 2), "bo"))
+  expect not is_allowed("dan", state => put_variant(edit state, ("c", "p", 1, 1, 2), "dan"))
+}
+
 // Says whether `user_id` may call `add` with 1 to `room`, and not once more.
 fn has_room_for(room: Int, user_id: Str, add: fn(edit State, Int)) -> Bool {
   is_allowed(user_id, state => for i in 1..=room { add(edit state, i) })
@@ -79,4 +98,23 @@ test "a host has at most 100 circles, of 500 members each" {
 test "a circle has at most 1,000 poems, of 100 stanzas each" {
   expect has_room_for(999, "ann", (state, i) => put_poem(edit state, "{i}"))
   expect has_room_for(99, "ann", (state, i) => put_stanza(edit state, i + 1))
+}
+
+test "a line has at most 200 variants, and 50 by one poet" {
+  expect is_allowed("can", state => put_variant(edit state, ("c", "p", 1, 1, 200), "can"))
+  expect not is_allowed("can", state => put_variant(edit state, ("c", "p", 1, 1, 201), "can"))
+  expect has_room_for(
+    50,
+    "can",
+    (state, i) => put_variant(edit state, ("c", "p", 1, 1, i + 1), "can"),
+  )
+}
+
+test "a poet has at most 100,000 variants" {
+  set_time_limit(120s)
+  expect has_room_for(
+    100_000,
+    "can",
+    (state, i) => put_variant(edit state, ("c", "p", i, 1, 2), "can"),
+  )
 }
