@@ -55,6 +55,20 @@ pub fn Viewer.form(self, state: State, poem: Str, number: Int) -> Form {
   Form { meter, pattern: @open(stored).pattern, strength }
 }
 
+// Fails with 422, since a variant's number comes from a request's body or query and not its path.
+pub fn Viewer.variant(
+  self,
+  state: State,
+  poem: Str,
+  stanza: Int,
+  line: Int,
+  number: Int,
+) -> Variant {
+  stored = state.variants.get((@reader.owner, poem, stanza, line, number))
+    else fail error.new(422, "Line {line} has no variant {number}.", code: "unknown_variant")
+  @open(stored)
+}
+
 // The variants of each of a stanza's lines. They're never removed, so variant n is at index n - 1.
 pub fn Viewer.variants(self, state: State, poem: Str, number: Int) -> [List<Variant>; 4] {
   arrays.map([1, 2, 3, 4], line => {

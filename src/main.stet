@@ -14,6 +14,7 @@ import ./access
 import ./accounts
 import ./circles
 import ./poems
+import ./readings
 import ./state { database }
 import ./variants
 
@@ -30,6 +31,7 @@ fn add_routes(edit router: http.Router<Text>) {
   circles.add_routes(edit router)
   poems.add_routes(edit router)
   variants.add_routes(edit router)
+  readings.add_routes(edit router)
   router.health("/healthz", () => true)
 }
 

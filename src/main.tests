@@ -250,6 +250,60 @@ test "a poet's lines stay when they leave, and are closed to them" with scenario
   })
 }
 
+// Lines 1, 2 and 4 rhyme on "ül" in their first variants, and on "aş" in their second ones.
+fn write_rivals(poet: TestClient, stanza: Str) {
+  for (line, text) in [
+    (1, "Bahçelerde gül olsun"),
+    (1, "Gözlerimde yaş olsun"),
+    (2, "Dallarında tül olsun"),
+    (2, "Yüreğimde taş olsun"),
+    (3, "Sen gelince ey sevdiğim"),
+    (3, "Sen gelince sevdiğim"),
+    (4, "Dertlerimiz kül olsun"),
+    (4, "Soframızda aş olsun"),
+  ] {
+    expect write_line(poet, stanza, line, text).status() == 201
+  }
+}
+
+test "the fits of a stanza are listed a page at a time" with scenarios {
+  with_server(() => {
+    Gathering { bo, stanza, .. } = gather()
+    expect bo.get("{stanza}/fits").body == `{"fits":[],"next":null}`
+    write_rivals(bo, stanza)
+    for query in ["", "?from=", "?limit=2"] {
+      expect bo.get("{stanza}/fits{query}").body == `{"fits":[[1,1,2,1],[2,2,2,2]],"next":null}`
+    }
+
+    expect bo.get("{stanza}/fits?limit=1").body == `{"fits":[[1,1,2,1]],"next":"2,2,2,2"}`
+    expect bo.get("{stanza}/fits?limit=1&from=2,2,2,2").body == `{"fits":[[2,2,2,2]],"next":null}`
+    for from in ["1,1,1", "1,1,1,1,1", "0,1,1,1", "a,b,c,d"] {
+      expect bo.get("{stanza}/fits?from={from}").status() == 400
+    }
+  })
+}
+
+test "a trial is sound just if it's among the fits, and says why" with scenarios {
+  with_server(() => {
+    Gathering { bo, stanza, .. } = gather()
+    write_rivals(bo, stanza)
+    for bits in 0..16 {
+      numbers = [0, 1, 2, 3].map(line => "{((bits >> line) & 1) + 1}").join(",")
+      is_fit = numbers == "1,1,2,1" or numbers == "2,2,2,2"
+      expect bo.get("{stanza}/trial?variants={numbers}").json_at("sound") == "{is_fit}"
+    }
+
+    clash = bo.get("{stanza}/trial?variants=1,1,1,2")
+    expect clash.json_at("rhymes.0")
+      == `{"lines":[1,2],"refrain":"olsun","ending":"ül","rhymes":true}`
+    expect clash.json_at("rhymes.1")
+      == `{"lines":[1,4],"refrain":"olsun","ending":"","rhymes":false}`
+    expect clash.json_at("lines.2.meets_meter") == "false"
+    expect clash.text_at("lines.3.text") == "Soframızda aş olsun"
+    expect bo.get("{stanza}/trial?variants=1,1,1,3").status() == 422
+  })
+}
+
 // Creates one circle. The tests below find each route by themselves.
 fn set_up_customer(name: Str) -> Customer {
   host = sign_up(name)
@@ -259,6 +313,9 @@ fn set_up_customer(name: Str) -> Customer {
   stanza = "{start_mani(host, circle, "{name} poem")}/stanzas/1"
   for line in 1..=4 { _ = write_line(poet, stanza, line, "{name} line") }
   _ = write_line(host, stanza, 1, "{name} rewrite", rewrites: 1)
+  write_rivals(poet, stanza)
+  _ = poet.get("{stanza}/fits?from=1,1,1,1")
+  _ = poet.get("{stanza}/trial?variants=1,1,1,1")
   Customer {
     people: [host, poet, log_in(name)],
     leavers: [(spare, host.new_request("DELETE", spare_seat, ""))],

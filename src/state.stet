@@ -42,6 +42,9 @@ pub data Variant {
   written_at: Moment,
 }
 
+// The number of one variant of each line.
+pub type Reading = [VariantNumber; 4]
+
 pub type StanzaKey = (Text, Text, Int)  // a circle, a poem and a stanza
 pub type LineKey = (Text, Text, Int, Int)
 pub type VariantKey = (Text, Text, Int, Int, Int)

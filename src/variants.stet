@@ -1,5 +1,4 @@
 // The routes for writing lines, and for seeing a stanza's rival lines side by side.
-import error
 import json { Json }
 import server/http { Created, Reply, Request, Response, SignedIn }
 import server/private_rows { Private }
@@ -58,10 +57,7 @@ fn write(
   database.write(request, caller, (state, tx) => {
     viewer = access.writer_for(state, tx, circle)
     form = viewer.form(state, poem, stanza)
-    count = state.variants.count_under((circle, poem, stanza, line))
-    if new.rewrites is some(original) and original > count {
-      fail error.new(422, "That line has no such variant.", code: "unknown_variant")
-    }
+    if new.rewrites is some(original) { _ = viewer.variant(state, poem, stanza, line, original) }
 
     variant = Variant {
       text: new.text,
@@ -71,8 +67,9 @@ fn write(
       written_at: tx.now,
     }
 
-    state.variants.insert((circle, poem, stanza, line, count + 1), Private(circle, variant))
-    Created(view(form.meter, count + 1, variant)).respond()
+    number = state.variants.count_under((circle, poem, stanza, line)) + 1
+    state.variants.insert((circle, poem, stanza, line, number), Private(circle, variant))
+    Created(view(form.meter, number, variant)).respond()
   })
 }
 

@@ -1,0 +1,109 @@
+// The routes for readings. A reading is one variant of each of a stanza's lines.
+import arrays
+import error
+import json { Json }
+import server/http { Request, SignedIn }
+import server/verbs { Verbs }
+import ./access { Viewer }
+import ./fits
+import ./meter
+import ./paging { PageSize }
+import ./stanza { Form, judge }
+import ./state { database, Reading, State, Variant, VariantNumber }
+import ./variants { VariantView }
+
+pub fn add_routes(edit router: http.Router<Text>) {
+  router.read("GET /circles/:circle/poems/:poem/stanzas/:stanza/fits", list_fits)
+  router.read("GET /circles/:circle/poems/:poem/stanzas/:stanza/trial", try_out)
+}
+
+// Reads four variant numbers, as in "2,1,1,3".
+fn parse(text: Str) -> Reading? {
+  var numbers = List<VariantNumber>()
+  for part in text.split(',') { numbers.push(try VariantNumber.of(try part.to_int())) }
+  [a, b, c, d] = numbers else return none
+  [a, b, c, d]
+}
+
+const parse_message: Literal = "must be four variant numbers, as in 2,1,1,3"
+
+data WantedFits is http.Query { from: Text? = none, limit: PageSize = 50 }
+data FitPage { fits: List<Reading>, next: Text? }
+FitPage is Json { writes_null = true }
+
+fn list_fits(
+  caller: SignedIn<Text>,
+  request: Request,
+  circle: Str,
+  poem: Str,
+  stanza: Int,
+  wanted: WantedFits,
+) -> FitPage {
+  from = error.check_field("from", parse(wanted.from else "1,1,1,1"), parse_message)
+  database.read(request, state => {
+    viewer = access.viewer_for(state, caller, circle)
+    form = viewer.form(state, poem, stanza)
+    lines = arrays.map(viewer.variants(state, poem, stanza), rivals => {
+      rivals.map(variant => meter.scan(variant.text))
+    })
+
+    // The one extra fit is where the next page begins.
+    start = (from[0] - 1, from[1] - 1, from[2] - 1, from[3] - 1)
+    found = fits.find(form, lines, start, wanted.limit + 1)
+    readings = found.map<Reading>(((a, b, c, d)) => [a + 1, b + 1, c + 1, d + 1])
+    next = readings.get(wanted.limit).map(reading => reading.map(n => "{n}").join(","))
+    FitPage { fits: readings.first_items(wanted.limit), next }
+  })
+}
+
+pub data RhymeView { lines: [Int; 2], refrain: Text, ending: Text, rhymes: Bool }
+pub data ReadingView { sound: Bool, lines: [VariantView; 4], rhymes: List<RhymeView> }
+pub ReadingView is Json
+
+// This is the only place that marks a stanza as sound. The mark isn't stored, so it can't go stale.
+fn judged(form: Form, reading: Reading, chosen: [Variant; 4]) -> ReadingView {
+  claim result.sound == stanza.is_sound(
+    form,
+    meter.scan(result.lines[0].text),
+    meter.scan(result.lines[1].text),
+    meter.scan(result.lines[2].text),
+    meter.scan(result.lines[3].text),
+  )
+
+  lines = arrays.map([0, 1, 2, 3], i => variants.view(form.meter, reading[i], chosen[i]))
+  [a, b, c, d] = lines
+  verdict =
+    judge(form, [meter.scan(a.text), meter.scan(b.text), meter.scan(c.text), meter.scan(d.text)])
+  rhymes = verdict.links.map(link => RhymeView {
+    lines: [link.first + 1, link.second + 1],
+    refrain: link.comparison.refrain.map(word => meter.spell(word)).join(" "),
+    ending: meter.spell(link.comparison.ending),
+    rhymes: link.rhymes,
+  })
+
+  ReadingView { sound: verdict.is_sound, lines, rhymes }
+}
+
+pub fn view(state: State, viewer: Viewer, poem: Str, stanza: Int, reading: Reading) -> ReadingView {
+  form = viewer.form(state, poem, stanza)
+  chosen =
+    arrays.map([1, 2, 3, 4], line => viewer.variant(state, poem, stanza, line, reading[line - 1]))
+  judged(form, reading, chosen)
+}
+
+data Trial is http.Query { variants: Text }
+
+fn try_out(
+  caller: SignedIn<Text>,
+  request: Request,
+  circle: Str,
+  poem: Str,
+  stanza: Int,
+  trial: Trial,
+) -> ReadingView {
+  reading = error.check_field("variants", parse(trial.variants), parse_message)
+  database.read(
+    request,
+    state => view(state, access.viewer_for(state, caller, circle), poem, stanza, reading),
+  )
+}
