@@ -6,7 +6,7 @@ import server/http
 import server/private_rows { Private, Reader }
 import server/saved_state { Tx }
 import ./stanza { Form }
-import ./state { Circle, Poem, State, Variant }
+import ./state { Circle, Poem, Reading, State, Variant }
 
 // A member of one circle. The fields are private, so that a handler can't read as anyone else.
 pub check Viewer { reader: Reader, id: Text }
@@ -74,6 +74,10 @@ pub fn Viewer.variants(self, state: State, poem: Str, number: Int) -> [List<Vari
   arrays.map([1, 2, 3, 4], line => {
     state.variants.all().under((@reader.owner, poem, number, line)).values().map(row => @open(row))
   })
+}
+
+pub fn Viewer.kept_reading(self, state: State, poem: Str, stanza: Int) -> Reading? {
+  @open(try state.readings.get((@reader.owner, poem, stanza))).variants
 }
 
 pub fn Viewer.must_be_host(self, state: State) {

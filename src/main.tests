@@ -3,7 +3,7 @@ import json
 import tasks
 import server/access_test { Customer }
 import server/request_search
-import server/scenarios { Reply, TestClient, anonymous, as_user, kill, start }
+import server/scenarios { Reply, TestClient, anonymous, as_user, kill, power_loss, start }
 
 fn with_server(scenario: fn()) { scenarios.run(main, scenario) }
 
@@ -304,6 +304,62 @@ test "a trial is sound just if it's among the fits, and says why" with scenarios
   })
 }
 
+fn keep(host: TestClient, stanza: Str, variants: Str) -> Reply {
+  host.put("{stanza}/reading", "\{\"variants\":[{variants}]}")
+}
+
+test "only the host chooses a reading, which is marked sound only if it is" with scenarios {
+  with_server(() => {
+    Gathering { ann, bo, poem, stanza, .. } = gather()
+    write_rivals(bo, stanza)
+    expect keep(bo, stanza, "1,1,2,1").status() == 403
+    expect keep(ann, stanza, "1,1,2,3").status() == 422
+    expect keep(ann, stanza, "1,1,2").status() == 400
+    expect keep(ann, "{poem}/stanzas/2", "1,1,2,1").status() == 404
+    expect bo.get(poem).json_at("stanzas.0.reading") == "null"
+
+    for (variants, is_sound) in [("1,1,2,1", true), ("1,2,2,1", false), ("2,2,2,2", true)] {
+      kept = keep(ann, stanza, variants)
+      expect kept.status() == 200 and kept.json_at("sound") == "{is_sound}"
+      expect bo.get(poem).json_at("stanzas.0.reading") == kept.body
+    }
+
+    expect bo.get("{stanza}/fits").int_at("fits.size") == 2
+  })
+}
+
+test "a kept reading outlasts a rewrite made at the same time, and a power loss" with scenarios {
+  with_server(() => {
+    Gathering { ann, bo, poem, stanza, .. } = gather()
+    write_rivals(bo, stanza)
+    (kept, rewrite) = simulate(
+      only: [],
+      () => tasks.all(
+        () => keep(ann, stanza, "1,1,2,1"),
+        () => write_line(bo, stanza, 1, "Bahçelerde su olsun", rewrites: 1),
+      ),
+    )
+
+    power_loss()
+    start([])
+    expect kept.text_at("lines.0.text") == "Bahçelerde gül olsun"
+    expect bo.get(poem).json_at("stanzas.0.reading") == kept.body
+    expect bo.get("{stanza}/lines").json_at("lines.0.variants.2") == rewrite.body
+  })
+}
+
+test "another circle's host can't choose our reading" with scenarios {
+  with_server(() => {
+    Gathering { bo, poem, stanza, .. } = gather()
+    write_rivals(bo, stanza)
+    can = sign_up("can")
+    our_poem_in_theirs = "{found_circle(can)}/poems/{bo.get(poem).text_at("id")}"
+    expect keep(can, stanza, "1,1,2,1").status() == 404
+    expect keep(can, "{our_poem_in_theirs}/stanzas/1", "1,1,2,1").status() == 404
+    expect bo.get(poem).json_at("stanzas.0.reading") == "null"
+  })
+}
+
 // Creates one circle. The tests below find each route by themselves.
 fn set_up_customer(name: Str) -> Customer {
   host = sign_up(name)
@@ -316,6 +372,7 @@ fn set_up_customer(name: Str) -> Customer {
   write_rivals(poet, stanza)
   _ = poet.get("{stanza}/fits?from=1,1,1,1")
   _ = poet.get("{stanza}/trial?variants=1,1,1,1")
+  _ = keep(host, stanza, "1,1,1,1")
   Customer {
     people: [host, poet, log_in(name)],
     leavers: [(spare, host.new_request("DELETE", spare_seat, ""))],
@@ -323,6 +380,7 @@ fn set_up_customer(name: Str) -> Customer {
       (poet, "POST /circles/:circle/members"),
       (poet, "POST /circles/:circle/poems"),
       (poet, "POST /circles/:circle/poems/:poem/stanzas"),
+      (poet, "PUT /circles/:circle/poems/:poem/stanzas/:stanza/reading"),
     ],
   }
 }
@@ -330,9 +388,13 @@ fn set_up_customer(name: Str) -> Customer {
 test "each route keeps circles apart" with scenarios {
   set_time_limit(5m)
 
-  // A poet may be in several circles, so a host may name any account.
   access_test.run(with_server, set_up_customer, [
+    // A poet may be in several circles, so a host may name any account.
     :shared_input("POST /circles/:circle/members", "name"),
+
+    // Every line numbers its variants from 1, so another circle's number also names one of ours.
+    // The items of a list have no name. A scene above tries this route on another circle.
+    :shared_input("PUT /circles/:circle/poems/:poem/stanzas/:stanza/reading", ""),
   ])
 }
 

@@ -6,6 +6,7 @@ import server/verbs { Verbs }
 import ./access { Viewer }
 import ./meter { Meter }
 import ./paging { Wanted }
+import ./readings { ReadingView }
 import ./rhyme { Strength }
 import ./stanza { Pattern }
 import ./state { database, max_stanzas, Poem, Stanza, State, Title }
@@ -51,7 +52,8 @@ fn list(caller: SignedIn<Text>, request: Request, circle: Str, wanted: Wanted) -
   })
 }
 
-data StanzaView is Json { number: Int, pattern: Text }
+data StanzaView { number: Int, pattern: Text, reading: ReadingView? }
+StanzaView is Json { writes_null = true }
 
 data PoemView is Json {
   id: Text,
@@ -64,7 +66,9 @@ data PoemView is Json {
 fn poem_view(state: State, viewer: Viewer, circle: Str, id: Str) -> PoemView {
   poem = viewer.poem(state, id)
   stanzas = state.stanzas.all().under((circle, id)).to_list().map((((_, _, number), stored)) => {
-    StanzaView { number, pattern: viewer.open(stored).pattern }
+    kept = viewer.kept_reading(state, id, number)
+    reading = kept.map(numbers => readings.view(state, viewer, id, number, numbers))
+    StanzaView { number, pattern: viewer.open(stored).pattern, reading }
   })
 
   PoemView { id, title: poem.title, meter: poem.meter, strength: poem.strength, stanzas }
@@ -92,6 +96,6 @@ fn add_stanza(
     _ = viewer.poem(state, poem)
     number = state.stanzas.count_under((circle, poem)) + 1
     state.stanzas.insert((circle, poem, number), Private(circle, Stanza { pattern: new.pattern }))
-    Created(StanzaView { number, pattern: new.pattern }).respond()
+    Created(StanzaView { number, pattern: new.pattern, reading: none }).respond()
   })
 }

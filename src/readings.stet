@@ -2,19 +2,21 @@
 import arrays
 import error
 import json { Json }
-import server/http { Request, SignedIn }
+import server/http { Request, Response, SignedIn }
+import server/private_rows { Private }
 import server/verbs { Verbs }
 import ./access { Viewer }
 import ./fits
 import ./meter
 import ./paging { PageSize }
 import ./stanza { Form, judge }
-import ./state { database, Reading, State, Variant, VariantNumber }
+import ./state { database, KeptReading, Reading, State, Variant, VariantNumber }
 import ./variants { VariantView }
 
 pub fn add_routes(edit router: http.Router<Text>) {
   router.read("GET /circles/:circle/poems/:poem/stanzas/:stanza/fits", list_fits)
   router.read("GET /circles/:circle/poems/:poem/stanzas/:stanza/trial", try_out)
+  router.write("PUT /circles/:circle/poems/:poem/stanzas/:stanza/reading", keep)
 }
 
 // Reads four variant numbers, as in "2,1,1,3".
@@ -86,8 +88,13 @@ fn judged(form: Form, reading: Reading, chosen: [Variant; 4]) -> ReadingView {
 
 pub fn view(state: State, viewer: Viewer, poem: Str, stanza: Int, reading: Reading) -> ReadingView {
   form = viewer.form(state, poem, stanza)
-  chosen =
-    arrays.map([1, 2, 3, 4], line => viewer.variant(state, poem, stanza, line, reading[line - 1]))
+  chosen = [
+    viewer.variant(state, poem, stanza, 1, reading[0]),
+    viewer.variant(state, poem, stanza, 2, reading[1]),
+    viewer.variant(state, poem, stanza, 3, reading[2]),
+    viewer.variant(state, poem, stanza, 4, reading[3]),
+  ]
+
   judged(form, reading, chosen)
 }
 
@@ -106,4 +113,27 @@ fn try_out(
     request,
     state => view(state, access.viewer_for(state, caller, circle), poem, stanza, reading),
   )
+}
+
+data Chosen is Json { variants: Reading }
+
+// The host may keep a reading that isn't sound, and the reply says whether it is.
+fn keep(
+  caller: SignedIn<Text>,
+  request: Request,
+  circle: Str,
+  poem: Str,
+  stanza: Int,
+  chosen: Chosen,
+) -> Response {
+  database.write(request, caller, (state, tx) => {
+    viewer = access.writer_for(state, tx, circle)
+    viewer.must_be_host(state)
+    kept = view(state, viewer, poem, stanza, chosen.variants)  // This fails unless all four exist.
+    state.readings.put((circle, poem, stanza), Private(circle, KeptReading {
+      variants: chosen.variants,
+    }))
+
+    http.json_of(200, kept)
+  })
 }

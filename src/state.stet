@@ -45,6 +45,8 @@ pub data Variant {
 // The number of one variant of each line.
 pub type Reading = [VariantNumber; 4]
 
+pub data KeptReading { variants: Reading }
+
 pub type StanzaKey = (Text, Text, Int)  // a circle, a poem and a stanza
 pub type LineKey = (Text, Text, Int, Int)
 pub type VariantKey = (Text, Text, Int, Int, Int)
@@ -87,6 +89,7 @@ pub type State {
   pub stanzas: store.Table<StanzaKey, Private<Stanza>> = store.Table(),
   pub variants: store.Table<VariantKey, Private<Variant>, store.InMemory, VariantIndexes> =
     store.Table(),
+  pub readings: store.Table<StanzaKey, Private<KeptReading>> = store.Table(),
 }
 
 pub State is store.Tables
@@ -103,7 +106,7 @@ pub State is saved_state.Stored {
   // This runs after every change, whichever route made it. If a rule is broken, nothing is saved.
   fn rules(before: State, after: State, edit tx: Tx) {
     // A new table won't compile until it's listed here.
-    State { circles, seats, poems, stanzas, variants } = after
+    State { circles, seats, poems, stanzas, variants, readings } = after
 
     hosted_by_founder = circles.all_changes(before.circles, (id, was, _) => {
       was is none and after.is_host(id, tx.user_id)
@@ -149,13 +152,30 @@ pub State is saved_state.Stored {
       tx.keeps_rule("a variant is signed by the member who wrote it", signed_by_member)
     proved require kept_signed_by_member
 
+    chosen_by_host = readings.all_changes(before.readings, ((circle, _, _), _, now) => {
+      now is not none and before.is_host(circle, tx.user_id)
+    })
+
+    kept_chosen_by_host =
+      tx.keeps_rule("only the host chooses a reading, and it's never dropped", chosen_by_host)
+    proved require kept_chosen_by_host
+
+    made_of_variants = readings.all_changes(before.readings, ((circle, poem, stanza), _, now) => {
+      kept = now?.read(private_rows.read_as(circle)) else return false
+      [1, 2, 3, 4].all(line => variants.has((circle, poem, stanza, line, kept.variants[line - 1])))
+    })
+
+    kept_made_of_variants =
+      tx.keeps_rule("a reading is made of its own stanza's variants", made_of_variants)
+    proved require kept_made_of_variants
+
     guard_quotas(before, after, edit tx)
   }
 }
 
 // A request may go over a quota, so these have a message, which is sent with a 409.
 fn guard_quotas(before: State, after: State, edit tx: Tx) {
-  State { circles, seats, poems, stanzas, variants } = after
+  State { circles, seats, poems, stanzas, variants, readings: _ } = after
 
   few_circles = circles.count_by(it => it.host, tx.user_id) <= 100
   tx.guard_rule("circles per host", few_circles, message: "You can host 100 circles at most.")

@@ -22,8 +22,12 @@ fn put_variant(edit state: State, key: VariantKey, poet: Str, text: LineText = "
   state.variants.put(key, Private("c", variant))
 }
 
+fn put_reading(edit state: State, variants: Reading) {
+  state.readings.put(("c", "p", 1), Private("c", KeptReading { variants }))
+}
+
 // Ann hosts the circle "c", and Bo and Can are in it. Its poem "p" has one stanza, where Bo
-// has written each line once.
+// has written each line once, and the last one twice. Ann has kept his first versions.
 fn sample() -> State {
   var state = State {}
   put_circle(edit state, "c", "ann")
@@ -31,6 +35,8 @@ fn sample() -> State {
   put_poem(edit state, "p")
   put_stanza(edit state, 1)
   for line in 1..=4 { put_variant(edit state, ("c", "p", 1, line, 1), "bo") }
+  put_variant(edit state, ("c", "p", 1, 4, 2), "bo")
+  put_reading(edit state, [1, 1, 1, 1])
   state
 }
 
@@ -82,6 +88,18 @@ test "a variant is signed by the member who wrote it" {
   expect is_allowed("can", state => put_variant(edit state, ("c", "p", 1, 1, 2), "can"))
   expect not is_allowed("can", state => put_variant(edit state, ("c", "p", 1, 1, 2), "bo"))
   expect not is_allowed("dan", state => put_variant(edit state, ("c", "p", 1, 1, 2), "dan"))
+}
+
+test "only the host chooses a reading, and it's never dropped" {
+  expect is_allowed("ann", state => put_reading(edit state, [1, 1, 1, 2]))
+  expect not is_allowed(each("bo", "dan", ""), state => put_reading(edit state, [1, 1, 1, 2]))
+  expect not is_allowed("ann", state => state.readings.remove(("c", "p", 1)))
+}
+
+test "a reading is made of its own stanza's variants" {
+  var reading: Reading = [1, 1, 1, 1]
+  reading[each(0..4)] = 3
+  expect not is_allowed("ann", state => put_reading(edit state, reading))
 }
 
 // Says whether `user_id` may call `add` with 1 to `room`, and not once more.
