@@ -1,4 +1,5 @@
 // Signing up, logging in and logging out.
+import error
 import server/http { Anyone, NoLimit, Request, Response, SignedIn }
 import server/members
 import server/verbs { Verbs }
@@ -24,7 +25,11 @@ fn login_in(request: Request) -> members.Login {
 
 // server/members limits the rate of these two itself.
 fn join(_: Anyone<NoLimit>, request: Request) -> Response {
-  members.sign_up_and_log_in(request, login_in(request), database, (_, member) => {
+  login = login_in(request)
+
+  // The library takes such a name for an unconfirmed address, and no host could then find it.
+  error.check(not login.name.contains("@"), "A name can't have an @.", code: "bad_name")
+  members.sign_up_and_log_in(request, login, database, (_, member) => {
     member.to_member().to_response(201)
   })
 }

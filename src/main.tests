@@ -33,6 +33,13 @@ test "dotted and dotless I tell two accounts apart, and case doesn't" with scena
   })
 }
 
+test "an email address isn't a name, since no host could add it" with scenarios {
+  with_server(() => {
+    refusal = anonymous().post("/join", login("ann@example.com"))
+    expect refusal.status() == 400 and refusal.text_at("error") == "bad_name"
+  })
+}
+
 test "a circle is founded once for each idempotency key, even across a crash" with scenarios {
   with_server(() => {
     ann = sign_up("ann").with_header("idempotency-key", "k")
