@@ -20,3 +20,23 @@
 5. Dotted and dotless I are never taken for each other.
 6. Only our host chooses the reading that we keep, and no later line changes it.
 7. Nobody outside our circle reads or writes our poems.
+
+## Other rules
+- A line that misses the meter is still kept. It never appears in a fit.
+- A digit, a symbol, or a letter outside the Turkish alphabet (other than q, w and x) can't be sounded
+  out, so its line meets no meter. The variant lists those as `unknown_characters`.
+- An apostrophe or a hyphen stays inside its word, so no pause falls there. Spaces, dashes and other
+  common punctuation end a word.
+- â, î and û count and rhyme as a, i and u.
+- A rhyme's letters may span words. Lines with different letters in the pattern may rhyme too.
+- The same text sent twice makes two variants, unless the idempotency key is the same.
+- A poem's title, meter and strength, and a stanza's pattern, are fixed once they're set.
+- Account names are kept and shown in Turkish lower case, so "Ilgın" is "ılgın" and not "ilgın".
+  A name can't have an @.
+- A host adds an account without asking it, and a member may leave. The host can't leave or hand over.
+- Someone outside a circle gets 404 for everything in it.
+- A name, a title or a line is one line of at most 200 characters. A meter has at most 16 parts, of 32
+  syllables each.
+- A write past a quota gets 409, and nothing older is dropped to make room. The quotas are 100 circles
+  for a host, 500 members and 1,000 poems in a circle, 100 stanzas in a poem, 200 variants of a line
+  (50 by one poet), and 100,000 variants by one poet in all.
