@@ -59,6 +59,7 @@ pub fn find(form: Form, variants: Variants, from: Choice, limit: Int) -> List<Ch
 
   var found = List<Choice>()
   for a in 0..variants[0].size {
+    // In each loop, `found` has every fit that comes before the choices that are still to be tried.
     invariant found.size < limit and are_fits_between(form, variants, found, from, (a, 0, 0, 0))
 
     for b in 0..variants[1].size {

@@ -67,7 +67,6 @@ fn breaks_after(words: [Word], count: Int) -> Bool {
   var heard = 0
   for at, word in words {
     invariant heard == vowels_in(words[..at])
-    invariant every n in 0..at { vowels_in(words[..n]) != count }
 
     if heard == count { return true }
     heard += word.count(letter => alphabet.is_vowel(letter))

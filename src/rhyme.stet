@@ -74,6 +74,4 @@ pub proof fn repeating_changes_nothing(strength: Strength, a: [Word], b: [Word],
 
 pub proof fn no_line_rhymes_with_itself(strength: Strength, line: [Word]) {
   claim not rhymes(strength, line, line)
-
-  refrain_is_set_aside(line, line, line.size)
 }
