@@ -1,11 +1,10 @@
 // Who may do what. Handlers look inside rows only through a Viewer, and don't test the caller
 // themselves.
-import arrays
 import error
 import server/http
 import server/private_rows { Private, Reader }
 import server/saved_state { Tx }
-import ./stanza { Form }
+import ./stanza { by_place, Form }
 import ./state { Circle, Poem, Reading, State, Variant }
 
 // A member of one circle. The fields are private, so that a handler can't read as anyone else.
@@ -71,8 +70,9 @@ pub fn Viewer.variant(
 
 // The variants of each of a stanza's lines. They're never removed, so variant n is at index n - 1.
 pub fn Viewer.variants(self, state: State, poem: Str, number: Int) -> [List<Variant>; 4] {
-  arrays.map([1, 2, 3, 4], line => {
-    state.variants.all().under((@reader.owner, poem, number, line)).values().map(row => @open(row))
+  by_place(place => {
+    rows = state.variants.all().under((@reader.owner, poem, number, place + 1))
+    rows.values().map(row => @open(row))
   })
 }
 

@@ -1,8 +1,7 @@
-import arrays
 import ./rhyme { Strength }
 
 fn scanned(texts: [List<Text>; 4]) -> Variants {
-  arrays.map(texts, rivals => rivals.map(text => meter.scan(text)))
+  stanza.by_place(i => texts[i].map(text => meter.scan(text)))
 }
 
 const form = Form { meter: [2, 2], pattern: "abab", strength: :full }
@@ -71,7 +70,7 @@ test "the fits are those that a plain model finds" (
   scheme: Scheme,
   strength: Strength,
 ) {
-  texts = arrays.map(drafts, rivals => rivals.map(((x, y)) => "{model_words[x]} {model_words[y]}"))
+  texts = stanza.by_place(i => drafts[i].map(((x, y)) => "{model_words[x]} {model_words[y]}"))
   var expected = List<Choice>()
   for a, first in texts[0] {
     for b, second in texts[1] {

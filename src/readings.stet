@@ -1,5 +1,4 @@
 // The routes for readings. A reading is one variant of each of a stanza's lines.
-import arrays
 import error
 import json { Json }
 import server/http { Request, Response, SignedIn }
@@ -9,7 +8,7 @@ import ./access { Viewer }
 import ./fits
 import ./meter
 import ./paging { PageSize }
-import ./stanza { Form, judge }
+import ./stanza { by_place, Form, judge }
 import ./state { database, KeptReading, Reading, State, Variant, VariantNumber }
 import ./variants { VariantView }
 
@@ -45,9 +44,8 @@ fn list_fits(
   database.read(request, state => {
     viewer = access.viewer_for(state, caller, circle)
     form = viewer.form(state, poem, stanza)
-    lines = arrays.map(viewer.variants(state, poem, stanza), rivals => {
-      rivals.map(variant => meter.scan(variant.text))
-    })
+    rivals = viewer.variants(state, poem, stanza)
+    lines = by_place(place => rivals[place].map(variant => meter.scan(variant.text)))
 
     // The one extra fit is where the next page begins.
     start = (from[0] - 1, from[1] - 1, from[2] - 1, from[3] - 1)
@@ -72,7 +70,7 @@ fn judged(form: Form, reading: Reading, chosen: [Variant; 4]) -> ReadingView {
     meter.scan(result.lines[3].text),
   )
 
-  lines = arrays.map([0, 1, 2, 3], i => variants.view(form.meter, reading[i], chosen[i]))
+  lines = by_place(i => variants.view(form.meter, reading[i], chosen[i]))
   [a, b, c, d] = lines
   verdict =
     judge(form, [meter.scan(a.text), meter.scan(b.text), meter.scan(c.text), meter.scan(d.text)])

@@ -11,6 +11,8 @@ pub data Form { meter: Meter, pattern: Pattern, strength: Strength }
 // A line's place in its stanza, counted from 0.
 pub type Place = Int where 0 <= it < 4
 
+pub fn by_place<T: Owned>(f: fn(Place) -> T) -> [T; 4] { [f(0), f(1), f(2), f(3)] }
+
 pub fn Form.links(self, first: Place, second: Place) -> Bool {
   @pattern[first] == @pattern[second] and @pattern[first] != 'x'
 }

@@ -1,5 +1,3 @@
-import arrays
-
 const mani = [
   "Bahçelerde gül olsun",
   "Dallarında tül olsun",
@@ -8,7 +6,7 @@ const mani = [
 ]
 
 fn is_sound_as(pattern: Pattern, texts: [Str; 4], strength: Strength = :full) -> Bool {
-  lines = arrays.map(texts, text => meter.scan(text))
+  lines = by_place(i => meter.scan(texts[i]))
   judge(Form { meter: [4, 3], pattern, strength }, lines).is_sound
 }
 
@@ -32,7 +30,7 @@ test "a third line can't turn a repeated word into a rhyme" {
 }
 
 test "a verdict says which lines were compared, and which of them clash" {
-  lines = arrays.map(mani, text => meter.scan(text))
+  lines = by_place(i => meter.scan(mani[i]))
   verdict = judge(Form { meter: [4, 3], pattern: "abab", strength: :full }, lines)
   expect verdict.links.map(link => (link.first, link.second, link.rhymes))
     == [(0, 2, false), (1, 3, true)]
