@@ -10,6 +10,10 @@ pub type Role =
   | unknown       // can't be sounded out, as with a digit or a letter of another alphabet
 
 pub fn role_of(c: Char) -> Role {
+  claim every letter: Char { (result == :letter(letter)) == is_written(letter, c) }
+  claim (result is :joiner) == (apostrophes.has(c) or hyphens.has(c))
+  claim (result is :separator) == (is_space(c) or punctuation.has(c))
+
   // Dotted and dotless I are never taken for each other.
   claim (result == :letter('ı')) == (c is 'ı' | 'I')
   claim (result == :letter('i')) == (c is 'i' | 'İ' | 'î' | 'Î')
@@ -32,6 +36,24 @@ pub fn role_of(c: Char) -> Role {
     else => :unknown
   }
 }
+
+// The claims above are checked against these lists, which the code doesn't use. The last three
+// letters come with loan words.
+const lower_case = "abcçdefgğhıijklmnoöprsştuüvyzqwx".char_list()
+const upper_case = "ABCÇDEFGĞHIİJKLMNOÖPRSŞTUÜVYZQWX".char_list()
+const apostrophes = "'’‘ʼ`´".char_list()
+const hyphens = "-‐‑\u{ad}".char_list()
+const punctuation = `.,;:!?…–—/"“”«»()[]`.char_list()
+
+// `c` is a way of writing `letter`.
+spec fn is_written(letter: Char, c: Char) -> Bool {
+  (any i in 0..lower_case.size {
+    letter == lower_case[i] and (c == letter or c == upper_case[i])
+  }) or (letter, c) is ('a', 'â' | 'Â') | ('i', 'î' | 'Î') | ('u', 'û' | 'Û')
+}
+
+// A space of any width that can be seen.
+spec fn is_space(c: Char) -> Bool { Int(c) is 0x20 | 0xa0 | 0x2000..=0x200a | 0x202f }
 
 pub fn is_vowel(letter: Char) -> Bool { letter is 'a' | 'e' | 'ı' | 'i' | 'o' | 'ö' | 'u' | 'ü' }
 

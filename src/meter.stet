@@ -1,4 +1,6 @@
 // Reads a line as words, counts its syllables, and checks it against a meter.
+part proofs/meter
+
 import ./alphabet
 
 pub type Word = List<Char>
@@ -9,17 +11,32 @@ pub fn spell(letters: [Char]) -> Text { letters.map(letter => "{letter}").join("
 // sounded out, and so may hide syllables.
 pub data Line { words: List<Word>, unknown: List<Char> }
 
-pub fn scan(text: Str) -> Line { scan_chars(alphabet.composed(text).char_list()) }
+pub fn scan(text: Str) -> Line {
+  claim is_heard_as(alphabet.composed(text).char_list(), result)
+
+  scan_chars(alphabet.composed(text).char_list())
+}
 
 fn scan_chars(chars: [Char]) -> Line {
-  // No vowel is lost or invented, and nothing that's unknown is passed over.
+  claim is_heard_as(chars, result)
+
+  // No vowel is lost or invented, and neither I is ever heard as the other.
   claim vowels_in(result.words) == chars.count(c => is_vowel_char(c))
-  claim result.unknown == chars.filter(c => alphabet.role_of(c) is :unknown)
+  claim times_heard(result.words, 'ı') == chars.count(c => c is 'ı' | 'I')
+  claim times_heard(result.words, 'i') == chars.count(c => c is 'i' | 'İ' | 'î' | 'Î')
 
   var words = List<Word>(), word = List<Char>(), unknown = List<Char>()
   for at, c in chars {
+    invariant is_read_so_far(chars[..at], words, word)
+    invariant unknown == chars[..at].filter(each => alphabet.role_of(each) is :unknown)
     invariant vowels_in(words) + vowels_of(word) == chars[..at].count(each => is_vowel_char(each))
+    invariant times_heard(words, 'ı') + word.count_of('ı')
+      == chars[..at].count(each => each is 'ı' | 'I')
+    invariant times_heard(words, 'i') + word.count_of('i')
+      == chars[..at].count(each => each is 'i' | 'İ' | 'î' | 'Î')
 
+    proof reading_goes_on(chars[..at], c, words, word)
+    prove chars[..at + 1] == chars[..at] + [c]
     match alphabet.role_of(c) {
       :letter(letter) => word.push(letter)
       :separator => if not word.is_empty() { words.push(replace(edit word, [])) }
@@ -28,9 +45,30 @@ fn scan_chars(chars: [Char]) -> Line {
     }
   }
 
+  proof reading_ends(chars, words, word)
   if not word.is_empty() { words.push(word) }
   Line { words, unknown }
 }
+
+// A word is the letters between two separators, if there are any. Nothing unknown is passed over.
+spec fn is_heard_as(chars: [Char], line: Line) -> Bool {
+  line.words == words_of(pieces(chars))
+    and line.unknown == chars.filter(c => alphabet.role_of(c) is :unknown)
+}
+
+spec fn pieces(chars: [Char]) -> [[Char]] {
+  chars.split_where(c => alphabet.role_of(c) is :separator)
+}
+
+spec fn words_of(parts: [[Char]]) -> [[Char]] {
+  parts.map(part => letters_in(part)).filter(word => word.size > 0)
+}
+
+spec fn letters_in(chars: [Char]) -> [Char] {
+  chars.flat_map(c => if alphabet.role_of(c) is :letter(letter) { [letter] } else { [] })
+}
+
+spec fn times_heard(words: [Word], letter: Char) -> Int { words.sum(word => word.count_of(letter)) }
 
 spec fn is_vowel_char(c: Char) -> Bool {
   c is 'a' | 'e' | 'ı' | 'i' | 'o' | 'ö' | 'u' | 'ü' | 'â' | 'î' | 'û'

@@ -34,3 +34,51 @@ test "a line that can't be sounded out meets no meter" {
   line = scan("Uzun ince 40 bir yoldayım")
   expect line.unknown == ['4', '0'] and not meets([4, 4], line)
 }
+
+// Ways to type a part of a word, each with the letters that it stands for. The proof starts once
+// these have been composed.
+const keystrokes = [
+  ("ı", "ı"),
+  ("I", "ı"),
+  ("i", "i"),
+  ("İ", "i"),
+  ("I\u{307}", "i"),
+  ("i\u{307}", "i"),
+  ("I\u{302}", "i"),
+  ("i\u{302}", "i"),
+  ("A\u{302}", "a"),
+  ("u\u{302}", "u"),
+  ("U\u{308}", "ü"),
+  ("o\u{308}", "ö"),
+  ("C\u{327}", "ç"),
+  ("s\u{327}", "ş"),
+  ("G\u{306}", "ğ"),
+  ("’K", "k"),
+]
+
+const gaps = [" ", ", ", "\u{a0}", " - ", "…", "\u{2003}"]
+type Keystroke = Int where 0 <= it < keystrokes.size
+type Gap = Int where 0 <= it < gaps.size
+
+test "a line's words are the same however they were typed" (
+  words: [(Keystroke, List<Keystroke>, Gap)],
+) {
+  var text = "", expected = List<Text>()
+  for (first, rest, gap) in words {
+    var word = ""
+    for key in [first] + rest {
+      text += keystrokes[key].0
+      word += keystrokes[key].1
+    }
+
+    text += gaps[gap]
+    expected.push(word)
+  }
+
+  expect spelled(text) == expected and scan(text).unknown.is_empty()
+}
+
+test "an I with a mark that it doesn't take is never guessed at" {
+  line = scan(each("kı\u{307}r", "kı\u{302}r", "kİ\u{307}r", "kI\u{301}r", "k\u{456}r", "kＩr"))
+  expect not line.unknown.is_empty() and not meets([1], line)
+}
