@@ -5,7 +5,19 @@ import ./alphabet
 
 pub type Word = List<Char>
 
-pub fn spell(letters: [Char]) -> Text { letters.map(letter => "{letter}").join("") }
+pub fn spell(letters: [Char]) -> Text {
+  claim result.char_list() == letters
+  claim result.is_empty() == letters.is_empty()
+
+  var text = ""
+  for at, letter in letters {
+    invariant text.char_list() == letters[..at] and text.is_empty() == (at == 0)
+
+    text.push_char(letter)
+  }
+
+  text
+}
 
 // A line as it's heard, without its case or punctuation. `unknown` has the characters that can't be
 // sounded out, and so may hide syllables.
@@ -76,7 +88,7 @@ spec fn is_vowel_char(c: Char) -> Bool {
 }
 
 spec fn vowels_of(word: [Char]) -> Int { word.count(letter => alphabet.is_vowel(letter)) }
-spec fn vowels_in(words: [Word]) -> Int { words.sum(word => vowels_of(word)) }
+pub spec fn vowels_in(words: [Word]) -> Int { words.sum(word => vowels_of(word)) }
 
 pub fn syllables(words: [Word]) -> Int {
   claim result == vowels_in(words)
@@ -99,6 +111,12 @@ pub spec fn is_in_meter(meter: Meter, line: Line) -> Bool {
     and every parts in 1..meter.size { has_break(line.words, meter[..parts].sum()) }
 }
 
+// Each pause is the syllables of the parts before it.
+pub spec fn pauses_inside_words(meter: Meter, line: Line) -> [Int] {
+  pauses = range_list(1, meter.size).map(parts => meter[..parts].sum())
+  pauses.filter(pause => not has_break(line.words, pause))
+}
+
 fn breaks_after(words: [Word], count: Int) -> Bool {
   claim result == has_break(words, count)
 
@@ -115,6 +133,7 @@ fn breaks_after(words: [Word], count: Int) -> Bool {
 
 // Returns the pauses that don't fall between the line's words, each as the syllables before it.
 pub fn missed_pauses(meter: Meter, line: Line) -> List<Int> {
+  claim result == pauses_inside_words(meter, line)
   claim result.is_empty()
     == every parts in 1..meter.size { has_break(line.words, meter[..parts].sum()) }
 

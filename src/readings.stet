@@ -6,9 +6,10 @@ import server/private_rows { Private }
 import server/verbs { Verbs }
 import ./access { Viewer }
 import ./fits
-import ./meter
+import ./meter { Line }
 import ./paging { PageSize }
-import ./stanza { by_place, Form, judge }
+import ./rhyme { Comparison, Strength }
+import ./stanza { by_place, Form, judge, Link }
 import ./state { database, KeptReading, Reading, State, Variant, VariantNumber }
 import ./variants { VariantView }
 
@@ -62,6 +63,7 @@ pub ReadingView is Json
 
 // This is the only place that marks a stanza as sound. The mark isn't stored, so it can't go stale.
 fn judged(form: Form, reading: Reading, chosen: [Variant; 4]) -> ReadingView {
+  claim is_judged(result, form, reading, chosen)
   claim result.sound == stanza.is_sound(
     form,
     meter.scan(result.lines[0].text),
@@ -70,18 +72,61 @@ fn judged(form: Form, reading: Reading, chosen: [Variant; 4]) -> ReadingView {
     meter.scan(result.lines[3].text),
   )
 
+  // The mark never disagrees with the reasons that are shown beside it.
+  claim result.sound
+    == (result.lines.all(line => line.meets_meter) and result.rhymes.all(pair => pair.rhymes))
+
   lines = by_place(i => variants.view(form.meter, reading[i], chosen[i]))
   [a, b, c, d] = lines
   verdict =
     judge(form, [meter.scan(a.text), meter.scan(b.text), meter.scan(c.text), meter.scan(d.text)])
-  rhymes = verdict.links.map(link => RhymeView {
+  ReadingView {
+    sound: verdict.is_sound,
+    lines,
+    rhymes: verdict.links.map(link => rhyme_view(link)),
+  }
+}
+
+fn rhyme_view(link: Link) -> RhymeView {
+  RhymeView {
     lines: [link.first + 1, link.second + 1],
     refrain: link.comparison.refrain.map(word => meter.spell(word)).join(" "),
     ending: meter.spell(link.comparison.ending),
     rhymes: link.rhymes,
-  })
+  }
+}
 
-  ReadingView { sound: verdict.is_sound, lines, rhymes }
+// `shown` has these four variants, under these numbers, and all that it says of them is true.
+pub spec fn is_judged(
+  shown: ReadingView,
+  form: Form,
+  reading: Reading,
+  chosen: [Variant; 4],
+) -> Bool {
+  lines = [
+    meter.scan(chosen[0].text),
+    meter.scan(chosen[1].text),
+    meter.scan(chosen[2].text),
+    meter.scan(chosen[3].text),
+  ]
+  places = stanza.rhyming_places(form)
+  shown.sound == stanza.is_sound(form, lines[0], lines[1], lines[2], lines[3])
+    and (every i in 0..4 {
+      variants.shows(shown.lines[i], form.meter, reading[i], chosen[i])
+    })
+    and shown.rhymes.size == places.size
+    and every i, (first, second) in places {
+      shown.rhymes[i].lines == [first + 1, second + 1]
+        and tells(shown.rhymes[i], form.strength, lines[first], lines[second])
+    }
+}
+
+spec fn tells(shown: RhymeView, strength: Strength, a: Line, b: Line) -> Bool {
+  shown.rhymes == rhyme.is_rhyme(strength, a.words, b.words) and any found: Comparison {
+    rhyme.is_comparison(found, a.words, b.words)
+      and shown.refrain == found.refrain.map(word => meter.spell(word)).join(" ")
+      and shown.ending.char_list() == found.ending
+  }
 }
 
 pub fn view(state: State, viewer: Viewer, poem: Str, stanza: Int, reading: Reading) -> ReadingView {

@@ -13,6 +13,7 @@ pub table Strength | letters: Int {
 pub data Comparison { refrain: List<Word>, ending: List<Char> }
 
 pub fn compare(a: [Word], b: [Word]) -> Comparison {
+  claim is_comparison(result, a, b)
   claim every strength: Strength {
     (result.ending.size >= strength.letters) == is_rhyme(strength, a, b)
   }
@@ -40,6 +41,27 @@ fn common_ending<T: Equal>(a: [T], b: [T]) -> Size {
   }
 
   count
+}
+
+// The refrain is all the words that both lines end with, and the ending is all the letters that
+// both end with before those.
+pub spec fn is_comparison(found: Comparison, a: [Word], b: [Word]) -> Bool {
+  repeated = found.refrain.size
+  is_longest_ending(found.refrain, a, b)
+    and is_longest_ending(
+      found.ending,
+      a[..a.size - repeated].flat_map(word => word),
+      b[..b.size - repeated].flat_map(word => word),
+    )
+}
+
+spec fn is_longest_ending<T: Exact>(end: [T], a: [T], b: [T]) -> Bool {
+  (rest_a, rest_b) = (a.size - end.size, b.size - end.size)
+  rest_a >= 0
+    and rest_b >= 0
+    and a[rest_a..] == end
+    and b[rest_b..] == end
+    and (rest_a == 0 or rest_b == 0 or a[rest_a - 1] != b[rest_b - 1])
 }
 
 // Drops a last word for as long as both lines have it, and then compares their last letters.

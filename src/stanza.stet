@@ -27,19 +27,46 @@ pub data Verdict { is_sound: Bool, links: List<Link> }
 pub fn judge(form: Form, lines: [Line; 4]) -> Verdict {
   claim result.is_sound == is_sound(form, lines[0], lines[1], lines[2], lines[3])
 
-  var links = List<Link>()
-  for (first, second) in pairs {
-    if not form.links(first, second) { continue }
-    comparison = rhyme.compare(lines[first].words, lines[second].words)
-    rhymes = comparison.ending.size >= form.strength.letters
-    links.push(Link { first, second, comparison, rhymes })
+  // Every two lines that have to rhyme are compared, and no others.
+  claim result.links.size == rhyming_places(form).size
+  claim every i, link in result.links {
+    (first, second) = rhyming_places(form)[i]
+    link.first == first
+      and link.second == second
+      and is_true_of(link, form.strength, lines[first], lines[second])
   }
+
+  links = form.linked_places().map(((first, second)) => {
+    comparison = rhyme.compare(lines[first].words, lines[second].words)
+    Link { first, second, comparison, rhymes: comparison.ending.size >= form.strength.letters }
+  })
 
   are_in_meter = lines.all(line => meter.meets(form.meter, line))
   Verdict { is_sound: are_in_meter and links.all(link => link.rhymes), links }
 }
 
 const pairs: [(Place, Place); 6] = [(0, 1), (0, 2), (0, 3), (1, 2), (1, 3), (2, 3)]
+
+fn Form.linked_places(self) -> List<(Place, Place)> {
+  claim result == rhyming_places(self)
+  claim every first in 0..4 {
+    every second in 0..4 {
+      result.has((first, second)) == (first < second and @links(first, second))
+    }
+  }
+
+  pairs.filter(((first, second)) => @links(first, second))
+}
+
+pub spec fn rhyming_places(form: Form) -> [(Int, Int)] {
+  all = [(0, 1), (0, 2), (0, 3), (1, 2), (1, 3), (2, 3)]
+  all.filter(((a, b)) => form.pattern[a] == form.pattern[b] and form.pattern[a] != 'x')
+}
+
+pub spec fn is_true_of(link: Link, strength: Strength, a: Line, b: Line) -> Bool {
+  rhyme.is_comparison(link.comparison, a.words, b.words)
+    and link.rhymes == rhyme.is_rhyme(strength, a.words, b.words)
+}
 
 pub spec fn is_sound(form: Form, a: Line, b: Line, c: Line, d: Line) -> Bool {
   go_together(form, 0, a, 1, b)

@@ -26,7 +26,29 @@ pub data VariantView {
 
 pub VariantView is Json { writes_null = true }
 
+// `shown` is this variant as it was written, and all that it says of the meter is true of its text.
+pub spec fn shows(shown: VariantView, poem_meter: Meter, number: Int, variant: Variant) -> Bool {
+  line = meter.scan(variant.text)
+  shown.number == number
+    and shown.text == variant.text
+    and shown.poet == variant.poet_name
+    and shown.rewrites == variant.rewrites
+    and shown.written_at == variant.written_at
+    and shown.syllables == meter.vowels_in(line.words)
+    and shown.missed_pauses == meter.pauses_inside_words(poem_meter, line)
+    and shown.unknown_characters.char_list() == line.unknown
+    and shown.meets_meter == meter.is_in_meter(poem_meter, line)
+}
+
 pub fn view(poem_meter: Meter, number: Int, variant: Variant) -> VariantView {
+  claim shows(result, poem_meter, number, variant)
+
+  // A poet whose line misses the meter is always told why, and no other is told of a fault.
+  claim result.meets_meter
+    == (result.syllables == poem_meter.sum()
+      and result.missed_pauses.is_empty()
+      and result.unknown_characters.is_empty())
+
   line = meter.scan(variant.text)
   VariantView {
     number,
