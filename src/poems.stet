@@ -29,12 +29,19 @@ fn create(caller: SignedIn<Text>, request: Request, circle: Str, new: NewPoem) -
     id = tx.new_id()
     poem = Poem { title: new.title, meter: new.meter, strength: new.strength }
     state.poems.insert((circle, id), Private(circle, poem))
-    for index, pattern in new.patterns {
-      state.stanzas.insert((circle, id, index + 1), Private(circle, Stanza { pattern }))
-    }
-
+    add_first_stanzas(edit state, circle, id, new.patterns)
     Created(poem_view(state, viewer, circle, id)).respond()
   })
+}
+
+fn add_first_stanzas(edit state: State, circle: Str, poem: Str, patterns: [Pattern]) {
+  claim state.stanzas.count_in(:under((circle, poem))) >= patterns.size
+
+  for index, pattern in patterns {
+    invariant state.stanzas.count_in(:under((circle, poem))) >= index
+
+    state.stanzas.insert((circle, poem, index + 1), Private(circle, Stanza { pattern }))
+  }
 }
 
 data PoemSummary is Json { id: Text, title: Text }

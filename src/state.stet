@@ -100,6 +100,17 @@ fn State.is_host(self, circle: Str, member: Str) -> Bool {
   @circles.get(circle) is some(stored) and stored.read(private_rows.read_as(circle))?.host == member
 }
 
+// Each line's variants are numbered from 1 up to their count.
+pub spec fn State.has_no_holes(self) -> Bool {
+  every key: VariantKey {
+    (circle, poem, stanza, line, number) = key
+    (@variants.row(key) is not none)
+      == (1 <= number <= @variants.count_in(:under((circle, poem, stanza, line))))
+  }
+}
+
+pub proof fn new_state_has_no_holes() { claim State {}.has_no_holes() }
+
 pub State is saved_state.Stored {
   keeps_members = true
 
@@ -139,6 +150,15 @@ pub State is saved_state.Stored {
       tx.keeps_rule("the host sets a poem's form, and it never changes", form_is_fixed)
     proved require kept_form_is_fixed
 
+    // Rows are never removed, so numbers that stay within their count can't leave a hole.
+    stanzas_in_order = stanzas.all_changes(before.stanzas, ((circle, poem, number), _, _) => {
+      poems.has((circle, poem)) and 1 <= number <= stanzas.count_under((circle, poem))
+    })
+
+    kept_stanzas_in_order =
+      tx.keeps_rule("a stanza is in a poem, and is numbered with no hole", stanzas_in_order)
+    proved require kept_stanzas_in_order
+
     lines_are_kept = variants.all_old_rows(before.variants, _ => false)
     kept_lines_are_kept = tx.keeps_rule("a variant is never changed or removed", lines_are_kept)
     proved require kept_lines_are_kept
@@ -151,6 +171,36 @@ pub State is saved_state.Stored {
     kept_signed_by_member =
       tx.keeps_rule("a variant is signed by the member who wrote it", signed_by_member)
     proved require kept_signed_by_member
+
+    in_a_stanza = variants.all_changes(before.variants, ((circle, poem, stanza, line, _), _, _) => {
+      stanzas.has((circle, poem, stanza)) and 1 <= line <= 4
+    })
+
+    kept_in_a_stanza = tx.keeps_rule("a variant is in one of a stanza's four lines", in_a_stanza)
+    proved require kept_in_a_stanza
+
+    variants_in_order = variants.all_changes(
+      before.variants,
+      ((circle, poem, stanza, line, number), _, _) => {
+        1 <= number <= variants.count_under((circle, poem, stanza, line))
+      },
+    )
+
+    kept_variants_in_order =
+      tx.keeps_rule("a line's variants are numbered with no hole", variants_in_order)
+    proved require kept_variants_in_order
+
+    rewrites_earlier = variants.all_changes(
+      before.variants,
+      ((circle, poem, stanza, line, _), _, now) => {
+        original = now?.read(private_rows.read_as(circle))?.rewrites else return true
+        before.variants.has((circle, poem, stanza, line, original))
+      },
+    )
+
+    kept_rewrites_earlier =
+      tx.keeps_rule("a rewrite comes from an earlier variant of its line", rewrites_earlier)
+    proved require kept_rewrites_earlier
 
     chosen_by_host = readings.all_changes(before.readings, ((circle, _, _), _, now) => {
       now is not none and before.is_host(circle, tx.user_id)
@@ -168,6 +218,22 @@ pub State is saved_state.Stored {
     kept_made_of_variants =
       tx.keeps_rule("a reading is made of its own stanza's variants", made_of_variants)
     proved require kept_made_of_variants
+
+    // The rules above already say this of circles, variants and readings, by reading them.
+    owned_by_circle = seats.all_changes(
+      before.seats,
+      ((circle, _), _, now) => now is none or now?.owner == circle,
+    )
+      and poems.all_changes(before.poems, ((circle, _), _, now) => now?.owner == circle)
+      and stanzas.all_changes(before.stanzas, ((circle, _, _), _, now) => now?.owner == circle)
+
+    kept_owned_by_circle = tx.keeps_rule("a row belongs to the circle in its key", owned_by_circle)
+    proved require kept_owned_by_circle
+
+    // The routes that list a line's variants rely on this.
+    if not tx.skips_proof {
+      proved require if before.has_no_holes() { after.has_no_holes() }
+    }
 
     guard_quotas(before, after, edit tx)
   }
