@@ -4,17 +4,21 @@ import error
 import server/http
 import server/private_rows { Private, Reader }
 import server/saved_state { Tx }
-import ./stanza { by_place, Form }
+import ./stanza { Form }
 import ./state { Circle, Poem, Reading, State, Variant }
 
 // A member of one circle. The fields are private, so that a handler can't read as anyone else.
 pub check Viewer { reader: Reader, id: Text }
+
+pub spec fn Viewer.circle_id(self) -> Text { @reader.owner }
 
 // Someone else's circle gets 404, as if it didn't exist.
 pub fn viewer_for(state: State, caller: http.SignedIn<Text>, circle: Str) -> Viewer {
   claim if succeeds {
     result.reader.owner == circle and state.seats.has((circle, caller.id))
   }
+
+  claim succeeds == state.seats.has((circle, caller.id))
 
   if not state.seats.has((circle, caller.id)) { fail error.not_found() }
   Viewer { reader: private_rows.read_as(circle), id: caller.id }
@@ -49,6 +53,9 @@ pub fn Viewer.poem(self, state: State, id: Str) -> Poem {
 
 // What a stanza is held to. Fails with 404 if there's no such stanza.
 pub fn Viewer.form(self, state: State, poem: Str, number: Int) -> Form {
+  spec wanted = state.form_at((@circle_id(), poem, number))
+  claim if succeeds { wanted == result } else { wanted is none }
+
   Poem { meter, strength, .. } = @poem(state, poem)
   stored = error.found(state.stanzas.get((@reader.owner, poem, number)))
   Form { meter, pattern: @open(stored).pattern, strength }
@@ -63,16 +70,25 @@ pub fn Viewer.variant(
   line: Int,
   number: Int,
 ) -> Variant {
+  spec wanted = state.variant_at((@circle_id(), poem, stanza, line, number))
+  claim if succeeds { wanted == result } else { wanted is none }
+
   stored = state.variants.get((@reader.owner, poem, stanza, line, number))
     else fail error.new(422, "Line {line} has no variant {number}.", code: "unknown_variant")
   @open(stored)
 }
 
-// The variants of each of a stanza's lines. They're never removed, so variant n is at index n - 1.
-pub fn Viewer.variants(self, state: State, poem: Str, number: Int) -> [List<Variant>; 4] {
-  by_place(place => {
-    rows = state.variants.all().under((@reader.owner, poem, number, place + 1))
-    rows.values().map(row => @open(row))
+// Returns every variant of a line, with variant n at index n - 1.
+pub fn Viewer.variants(self, state: State, poem: Str, stanza: Int, line: Int) -> List<Variant> {
+  claim every i, variant in result {
+    state.variant_at((@circle_id(), poem, stanza, line, i + 1)) == variant
+  }
+
+  claim state.has_only_variants_up_to((@circle_id(), poem, stanza, line), result.size)
+
+  List.filled_by(state.variants.count_under((@reader.owner, poem, stanza, line)), index => {
+    stored = state.variants.get((@reader.owner, poem, stanza, line, index + 1))
+    @open(stored else panic("a line's variants are numbered with no hole"))
   })
 }
 

@@ -45,8 +45,10 @@ fn list_fits(
   database.read(request, state => {
     viewer = access.viewer_for(state, caller, circle)
     form = viewer.form(state, poem, stanza)
-    rivals = viewer.variants(state, poem, stanza)
-    lines = by_place(place => rivals[place].map(variant => meter.scan(variant.text)))
+    lines = by_place(
+      place => viewer.variants(state, poem, stanza, place + 1)
+        .map(variant => meter.scan(variant.text))
+    )
 
     // The one extra fit is where the next page begins.
     start = (from[0] - 1, from[1] - 1, from[2] - 1, from[3] - 1)

@@ -6,7 +6,7 @@ import server/saved_state { Tx }
 import server/store
 import ./meter { Meter }
 import ./rhyme { Strength }
-import ./stanza { Pattern }
+import ./stanza { Form, Pattern }
 
 pub const max_stanzas = 100
 
@@ -98,6 +98,31 @@ pub const database = saved_state.Database<State>.new()
 
 fn State.is_host(self, circle: Str, member: Str) -> Bool {
   @circles.get(circle) is some(stored) and stored.read(private_rows.read_as(circle))?.host == member
+}
+
+// What's stored under a key, for the claims on the routes.
+pub spec fn State.variant_at(self, key: VariantKey) -> Variant? {
+  @variants.row(key)?.read(private_rows.read_as(key.0))
+}
+
+pub spec fn State.reading_at(self, key: StanzaKey) -> Reading? {
+  @readings.row(key)?.read(private_rows.read_as(key.0))?.variants
+}
+
+pub spec fn State.form_at(self, key: StanzaKey) -> Form? {
+  reader = private_rows.read_as(key.0)
+  poem = try @poems.row((key.0, key.1))?.read(reader)
+  stored = try @stanzas.row(key)?.read(reader)
+  Form { meter: poem.meter, pattern: stored.pattern, strength: poem.strength }
+}
+
+// A list of this line's variants 1 to `count` leaves none out, in any state that the routes can
+// save.
+pub spec fn State.has_only_variants_up_to(self, key: LineKey, count: Int) -> Bool {
+  (circle, poem, stanza, line) = key
+  not @has_no_holes() or every number: Int {
+    if @variant_at((circle, poem, stanza, line, number)) is not none { 1 <= number <= count }
+  }
 }
 
 // Each line's variants are numbered from 1 up to their count.

@@ -3,9 +3,9 @@ import json { Json }
 import server/http { Created, Reply, Request, Response, SignedIn }
 import server/private_rows { Private }
 import server/verbs { Verbs }
-import ./access
+import ./access { Viewer }
 import ./meter { Meter }
-import ./state { database, LineNumber, LineText, Variant, VariantNumber }
+import ./state { database, LineKey, LineNumber, LineText, State, Variant, VariantNumber }
 
 pub fn add_routes(edit router: http.Router<Text>) {
   router.write("POST /circles/:circle/poems/:poem/stanzas/:stanza/lines/:line/variants", write)
@@ -95,8 +95,8 @@ fn write(
   })
 }
 
-data LineView is Json { number: Int, variants: List<VariantView> }
-data LinesView is Json { lines: List<LineView> }
+pub data LineView is Json { number: Int, variants: List<VariantView> }
+pub data LinesView is Json { lines: List<LineView> }
 
 fn list(
   caller: SignedIn<Text>,
@@ -105,15 +105,59 @@ fn list(
   poem: Str,
   stanza: Int,
 ) -> LinesView {
-  database.read(request, state => {
-    viewer = access.viewer_for(state, caller, circle)
-    form = viewer.form(state, poem, stanza)
-    var lines = List<LineView>()
-    for place, rivals in viewer.variants(state, poem, stanza) {
-      variants = List.filled_by(rivals.size, i => view(form.meter, i + 1, rivals[i]))
-      lines.push(LineView { number: place + 1, variants })
-    }
+  database.read(request, state => lines_view(state, caller, circle, poem, stanza))
+}
 
-    LinesView { lines }
-  })
+pub fn lines_view(
+  state: State,
+  caller: SignedIn<Text>,
+  circle: Str,
+  poem: Str,
+  stanza: Int,
+) -> LinesView {
+  spec stored_form = state.form_at((circle, poem, stanza))
+  claim succeeds == (state.seats.has((circle, caller.id)) and stored_form is not none)
+  claim if succeeds {
+    result.lines.size == 4 and every place, shown in result.lines {
+      stored_form is some(form)
+        and shows_line(shown, state, form.meter, (circle, poem, stanza, place + 1))
+    }
+  }
+
+  viewer = access.viewer_for(state, caller, circle)
+  poem_meter = viewer.form(state, poem, stanza).meter
+  LinesView {
+    lines: List.filled_by(
+      4,
+      place => line_view(state, viewer, poem_meter, poem, stanza, place + 1),
+    ),
+  }
+}
+
+fn line_view(
+  state: State,
+  viewer: Viewer,
+  poem_meter: Meter,
+  poem: Str,
+  stanza: Int,
+  line: Int,
+) -> LineView {
+  claim shows_line(result, state, poem_meter, (viewer.circle_id(), poem, stanza, line))
+
+  rivals = viewer.variants(state, poem, stanza, line)
+  LineView {
+    number: line,
+    variants: List.filled_by(rivals.size, i => view(poem_meter, i + 1, rivals[i])),
+  }
+}
+
+// Each variant is shown under the number that it's stored by, and none is left out.
+spec fn shows_line(shown: LineView, state: State, poem_meter: Meter, key: LineKey) -> Bool {
+  (circle, poem, stanza, line) = key
+  shown.number == line
+    and state.has_only_variants_up_to(key, shown.variants.size)
+    and every i, item in shown.variants {
+      state.variant_at((circle, poem, stanza, line, i + 1)) is some(variant)
+        and shows(item, poem_meter, i + 1, variant)
+    }
 }
