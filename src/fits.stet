@@ -9,7 +9,7 @@ pub type Variants = [List<Line>; 4]
 // An index into each of those four lists.
 pub type Choice = (Int, Int, Int, Int)
 
-spec fn is_fit(form: Form, variants: Variants, choice: Choice) -> Bool {
+pub spec fn is_fit(form: Form, variants: Variants, choice: Choice) -> Bool {
   (a, b, c, d) = choice
   0 <= a < variants[0].size
     and 0 <= b < variants[1].size

@@ -4,6 +4,7 @@ import tasks
 import server/access_test { Customer }
 import server/request_search
 import server/scenarios { Reply, TestClient, anonymous, as_user, kill, power_loss, start }
+import ./model { Scheme }
 
 fn with_server(scenario: fn()) { scenarios.run(main, scenario) }
 
@@ -286,6 +287,75 @@ test "the fits of a stanza are listed a page at a time" with scenarios {
     expect bo.get("{stanza}/fits?limit=1&from=2,2,2,2").body == `{"fits":[[2,2,2,2]],"next":null}`
     for from in ["1,1,1", "1,1,1,1,1", "0,1,1,1", "a,b,c,d"] {
       expect bo.get("{stanza}/fits?from={from}").status() == 400
+    }
+  })
+}
+
+data Fits is json.Json { fits: List<[Int; 4]>, next: Text? }
+
+// Follows the cursors to the last page, and returns the fits of all the pages.
+fn page_through(
+  poet: TestClient,
+  stanza: Str,
+  limit: Int,
+  first_cursor: Str = "",
+) -> List<[Int; 4]> {
+  var found = List<[Int; 4]>(), from = copy first_cursor
+  loop {
+    page = json.decode<Fits>(poet.get("{stanza}/fits?limit={limit}&from={from}").body)
+    found.extend(page.fits)
+    expect if page.next is none { page.fits.size <= limit } else { page.fits.size == limit }
+    from = page.next else return found
+  }
+}
+
+// Returns the path of a new poem in the model's meter, with a stanza for each scheme.
+fn start_model_poem(host: TestClient, circle: Str, schemes: [Scheme], strength: Str) -> Text {
+  body = json.object()
+    .put("title", "Model")
+    .put("meter", [1, 1])
+    .put("patterns", schemes.map(scheme => "{scheme.name}"))
+    .put("strength", strength)
+    .finish()
+  "{circle}/poems/{host.post("{circle}/poems", body).text_at("id")}"
+}
+
+test "many fits come once each and in order, whatever the page size" with scenarios {
+  with_server(() => {
+    ann = sign_up("ann")
+    stanza = "{start_model_poem(ann, found_circle(ann), [:xaxa], "full")}/stanzas/1"
+
+    // Each line has a different count of variants, and the first has more than nine. Some of them
+    // miss the meter, and some the rhyme.
+    var texts: [List<Text>; 4] = [
+      List.filled_by(12, i => if i % 5 == 0 { "ara kır" } else { "bir kır" }),
+      ["bir sır", "kır bir", "bir ır"],
+      ["yara bir", "sır bir", "ır ır", "kır kır"],
+      ["sır kır", "bir kır"],
+    ]
+
+    for place, line in texts {
+      for text in line { _ = write_line(ann, stanza, place + 1, text) }
+    }
+
+    expected = model.fits(texts, :xaxa, 2)
+    expect expected.size == 108
+    for limit in [1, 7, 54, 107, 108, 200] { expect page_through(ann, stanza, limit) == expected }
+
+    // A page has 50 unless it's asked for more, and its cursor outlasts a new variant.
+    first = json.decode<Fits>(ann.get("{stanza}/fits").body)
+    expect first.fits == expected[..50]
+    _ = write_line(ann, stanza, 4, "bir kır")
+    texts[3].push("bir kır")
+    later = model.fits(texts, :xaxa, 2).filter(fit => fit >= expected[50])
+    expect page_through(ann, stanza, 50, first.next else panic("there are more")) == later
+
+    for from in ["13,1,1,1", "{Int.max_value()},1,1,1"] {
+      expect page_through(ann, stanza, 1, from).is_empty()
+    }
+
+    for limit in [0, 201] {
+      expect ann.get("{stanza}/fits?limit={limit}").status() == 400
     }
   })
 }

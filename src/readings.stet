@@ -10,7 +10,7 @@ import ./meter { Line }
 import ./paging { PageSize }
 import ./rhyme { Comparison, Strength }
 import ./stanza { by_place, Form, judge, Link }
-import ./state { database, KeptReading, Reading, State, Variant, VariantNumber }
+import ./state { database, KeptReading, Reading, StanzaKey, State, Variant, VariantNumber }
 import ./variants { VariantView }
 
 pub fn add_routes(edit router: http.Router<Text>) {
@@ -21,17 +21,24 @@ pub fn add_routes(edit router: http.Router<Text>) {
 
 // Reads four variant numbers, as in "2,1,1,3".
 fn parse(text: Str) -> Reading? {
-  var numbers = List<VariantNumber>()
-  for part in text.split(',') { numbers.push(try VariantNumber.of(try part.to_int())) }
-  [a, b, c, d] = numbers else return none
-  [a, b, c, d]
+  [a, b, c, d] = text.split(',').list() else return none
+  [try parse_number(a), try parse_number(b), try parse_number(c), try parse_number(d)]
+}
+
+fn parse_number(text: Str) -> VariantNumber? { VariantNumber.of(try text.to_int()) }
+
+fn cursor(reading: Reading) -> Text {
+  claim parse(result) == reading
+
+  [a, b, c, d] = reading
+  "{a},{b},{c},{d}"
 }
 
 const parse_message: Literal = "must be four variant numbers, as in 2,1,1,3"
 
 data WantedFits is http.Query { from: Text? = none, limit: PageSize = 50 }
-data FitPage { fits: List<Reading>, next: Text? }
-FitPage is Json { writes_null = true }
+pub data FitPage { fits: List<Reading>, next: Text? }
+pub FitPage is Json { writes_null = true }
 
 fn list_fits(
   caller: SignedIn<Text>,
@@ -42,21 +49,132 @@ fn list_fits(
   wanted: WantedFits,
 ) -> FitPage {
   from = error.check_field("from", parse(wanted.from else "1,1,1,1"), parse_message)
-  database.read(request, state => {
-    viewer = access.viewer_for(state, caller, circle)
-    form = viewer.form(state, poem, stanza)
-    lines = by_place(
-      place => viewer.variants(state, poem, stanza, place + 1)
-        .map(variant => meter.scan(variant.text))
-    )
+  database.read(request, state => fit_page(state, caller, circle, poem, stanza, from, wanted.limit))
+}
 
-    // The one extra fit is where the next page begins.
-    start = (from[0] - 1, from[1] - 1, from[2] - 1, from[3] - 1)
-    found = fits.find(form, lines, start, wanted.limit + 1)
-    readings = found.map<Reading>(((a, b, c, d)) => [a + 1, b + 1, c + 1, d + 1])
-    next = readings.get(wanted.limit).map(reading => reading.map(n => "{n}").join(","))
-    FitPage { fits: readings.first_items(wanted.limit), next }
-  })
+// The variants that are stored under these four numbers make a sound stanza.
+spec fn is_fit(state: State, key: StanzaKey, reading: Reading) -> Bool {
+  (circle, poem, number) = key
+  state.form_at(key) is some(form)
+    and state.variant_at((circle, poem, number, 1, reading[0])) is some(a)
+    and state.variant_at((circle, poem, number, 2, reading[1])) is some(b)
+    and state.variant_at((circle, poem, number, 3, reading[2])) is some(c)
+    and state.variant_at((circle, poem, number, 4, reading[3])) is some(d)
+    and stanza.is_sound(
+      form,
+      meter.scan(a.text),
+      meter.scan(b.text),
+      meter.scan(c.text),
+      meter.scan(d.text),
+    )
+}
+
+spec fn comes_before(a: Reading, b: Reading) -> Bool {
+  (a[0], a[1], a[2], a[3]) < (b[0], b[1], b[2], b[3])
+}
+
+pub fn fit_page(
+  state: State,
+  caller: SignedIn<Text>,
+  circle: Str,
+  poem: Str,
+  stanza: Int,
+  from: Reading,
+  limit: PageSize,
+) -> FitPage {
+  spec key = (circle, poem, stanza)
+  claim succeeds == (state.seats.has((circle, caller.id)) and state.form_at(key) is not none)
+  claim if succeeds { result.fits.size <= limit }
+  claim if succeeds {
+    every reading in result.fits {
+      is_fit(state, key, reading) and not comes_before(reading, from)
+    }
+  }
+
+  claim if succeeds {
+    every i in 1..result.fits.size { comes_before(result.fits[i - 1], result.fits[i]) }
+  }
+
+  // Only a full page has a cursor, which reads back as a fit that comes after the page.
+  claim if succeeds and result.next is some(text) {
+    result.fits.size == limit
+      and parse(text) is some(next)
+      and is_fit(state, key, next)
+      and comes_before(result.fits[limit - 1], next)
+  }
+
+  // A fit is only left out if it's for a later page.
+  claim if succeeds and state.has_no_holes() {
+    every reading: Reading {
+      if is_fit(state, key, reading) and not comes_before(reading, from) {
+        result.fits.has(reading)
+          or (result.next is some(text)
+            and parse(text) is some(next)
+            and not comes_before(reading, next))
+      }
+    }
+  }
+
+  viewer = access.viewer_for(state, caller, circle)
+
+  // The one extra fit is where the next page begins.
+  found = stored_fits(state, viewer, poem, stanza, from, limit + 1)
+  FitPage { fits: found.first_items(limit), next: found.get(limit).map(reading => cursor(reading)) }
+}
+
+fn stored_fits(
+  state: State,
+  viewer: Viewer,
+  poem: Str,
+  stanza: Int,
+  from: Reading,
+  limit: Int,
+) -> List<Reading> {
+  require limit >= 1
+  spec key = (viewer.circle_id(), poem, stanza)
+  claim succeeds == (state.form_at(key) is not none)
+  claim if succeeds { result.size <= limit }
+  claim if succeeds {
+    every reading in result {
+      is_fit(state, key, reading) and not comes_before(reading, from)
+    }
+  }
+
+  claim if succeeds {
+    every i in 1..result.size { comes_before(result[i - 1], result[i]) }
+  }
+
+  claim if succeeds and state.has_no_holes() {
+    every reading: Reading {
+      if is_fit(state, key, reading) and not comes_before(reading, from) {
+        result.has(reading) or (result.size == limit and comes_before(result[limit - 1], reading))
+      }
+    }
+  }
+
+  form = viewer.form(state, poem, stanza)
+  lines = by_place(place => scanned_variants(state, viewer, poem, stanza, place + 1))
+  found = fits.find(form, lines, (from[0] - 1, from[1] - 1, from[2] - 1, from[3] - 1), limit)
+  prove if state.has_no_holes() {
+    every reading: Reading {
+      if is_fit(state, key, reading) {
+        fits.is_fit(form, lines, (reading[0] - 1, reading[1] - 1, reading[2] - 1, reading[3] - 1))
+      }
+    }
+  }
+
+  found.map<Reading>(((a, b, c, d)) => [a + 1, b + 1, c + 1, d + 1])
+}
+
+fn scanned_variants(state: State, viewer: Viewer, poem: Str, stanza: Int, line: Int) -> List<Line> {
+  claim every i, scanned in result {
+    state.variant_at((viewer.circle_id(), poem, stanza, line, i + 1)) is some(variant)
+      and scanned == meter.scan(variant.text)
+  }
+
+  claim state.has_only_variants_up_to((viewer.circle_id(), poem, stanza, line), result.size)
+
+  viewer.variants(state, poem, stanza, line).map(variant => meter.scan(variant.text))
 }
 
 pub data RhymeView { lines: [Int; 2], refrain: Text, ending: Text, rhymes: Bool }
