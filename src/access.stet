@@ -51,6 +51,14 @@ pub fn Viewer.poem(self, state: State, id: Str) -> Poem {
   @open(error.found(state.poems.get((@reader.owner, id))))
 }
 
+pub fn Viewer.stanza_numbers(self, state: State, poem: Str) -> List<Int> {
+  claim every number: Int {
+    result.has(number) == state.stanzas.has((@circle_id(), poem, number))
+  }
+
+  state.stanzas.all().under((@reader.owner, poem)).keys().map(((_, _, number)) => number)
+}
+
 // What a stanza is held to. Fails with 404 if there's no such stanza.
 pub fn Viewer.form(self, state: State, poem: Str, number: Int) -> Form {
   spec wanted = state.form_at((@circle_id(), poem, number))

@@ -9,7 +9,7 @@ import ./paging { Wanted }
 import ./readings { ReadingView }
 import ./rhyme { Strength }
 import ./stanza { Pattern }
-import ./state { database, max_stanzas, Poem, Stanza, State, Title }
+import ./state { database, max_stanzas, Poem, Stanza, StanzaKey, State, Title }
 
 pub fn add_routes(edit router: http.Router<Text>) {
   router.write("POST /circles/:circle/poems", create)
@@ -30,7 +30,7 @@ fn create(caller: SignedIn<Text>, request: Request, circle: Str, new: NewPoem) -
     poem = Poem { title: new.title, meter: new.meter, strength: new.strength }
     state.poems.insert((circle, id), Private(circle, poem))
     add_first_stanzas(edit state, circle, id, new.patterns)
-    Created(poem_view(state, viewer, circle, id)).respond()
+    Created(poem_view(state, viewer, id)).respond()
   })
 }
 
@@ -59,10 +59,10 @@ fn list(caller: SignedIn<Text>, request: Request, circle: Str, wanted: Wanted) -
   })
 }
 
-data StanzaView { number: Int, pattern: Text, reading: ReadingView? }
-StanzaView is Json { writes_null = true }
+pub data StanzaView { number: Int, pattern: Text, reading: ReadingView? }
+pub StanzaView is Json { writes_null = true }
 
-data PoemView is Json {
+pub data PoemView is Json {
   id: Text,
   title: Text,
   meter: Meter,
@@ -70,22 +70,48 @@ data PoemView is Json {
   stanzas: List<StanzaView>,
 }
 
-fn poem_view(state: State, viewer: Viewer, circle: Str, id: Str) -> PoemView {
-  poem = viewer.poem(state, id)
-  stanzas = state.stanzas.all().under((circle, id)).to_list().map((((_, _, number), stored)) => {
-    kept = viewer.kept_reading(state, id, number)
-    reading = kept.map(numbers => readings.view(state, viewer, id, number, numbers))
-    StanzaView { number, pattern: viewer.open(stored).pattern, reading }
-  })
+pub fn poem_view(state: State, viewer: Viewer, id: Str) -> PoemView {
+  claim if succeeds {
+    every shown in result.stanzas {
+      shows_stanza(shown, state, (viewer.circle_id(), id, shown.number))
+    }
+  }
 
+  claim if succeeds {
+    every number: Int {
+      if state.form_at((viewer.circle_id(), id, number)) is not none {
+        any shown in result.stanzas { shown.number == number }
+      }
+    }
+  }
+
+  poem = viewer.poem(state, id)
+  numbers = viewer.stanza_numbers(state, id)
+  stanzas = numbers.map(number => stanza_view(state, viewer, id, number))
   PoemView { id, title: poem.title, meter: poem.meter, strength: poem.strength, stanzas }
 }
 
+fn stanza_view(state: State, viewer: Viewer, poem: Str, number: Int) -> StanzaView {
+  claim if succeeds {
+    result.number == number and shows_stanza(result, state, (viewer.circle_id(), poem, number))
+  }
+
+  pattern = viewer.form(state, poem, number).pattern
+  kept = viewer.kept_reading(state, poem, number)
+  reading = kept.map(numbers => readings.view(state, viewer, poem, number, numbers))
+  StanzaView { number, pattern, reading }
+}
+
+// A stanza is shown with the reading that the host kept, or with none if they haven't chosen.
+spec fn shows_stanza(shown: StanzaView, state: State, key: StanzaKey) -> Bool {
+  state.form_at(key)?.pattern == shown.pattern and match (state.reading_at(key), shown.reading) {
+    (some(kept), some(reading)) => readings.shows(reading, state, key, kept)
+    (kept, reading) => kept is none and reading is none
+  }
+}
+
 fn show(caller: SignedIn<Text>, request: Request, circle: Str, poem: Str) -> PoemView {
-  database.read(
-    request,
-    state => poem_view(state, access.viewer_for(state, caller, circle), circle, poem),
-  )
+  database.read(request, state => poem_view(state, access.viewer_for(state, caller, circle), poem))
 }
 
 data NewStanza is Json { pattern: Pattern }

@@ -3,6 +3,7 @@ import error
 import json { Json }
 import server/http { Request, Response, SignedIn }
 import server/private_rows { Private }
+import server/saved_state { Tx }
 import server/verbs { Verbs }
 import ./access { Viewer }
 import ./fits
@@ -217,12 +218,7 @@ fn rhyme_view(link: Link) -> RhymeView {
 }
 
 // `shown` has these four variants, under these numbers, and all that it says of them is true.
-pub spec fn is_judged(
-  shown: ReadingView,
-  form: Form,
-  reading: Reading,
-  chosen: [Variant; 4],
-) -> Bool {
+spec fn is_judged(shown: ReadingView, form: Form, reading: Reading, chosen: [Variant; 4]) -> Bool {
   lines = [
     meter.scan(chosen[0].text),
     meter.scan(chosen[1].text),
@@ -249,7 +245,33 @@ spec fn tells(shown: RhymeView, strength: Strength, a: Line, b: Line) -> Bool {
   }
 }
 
+// The stanza exists, and has a variant under each of these four numbers.
+spec fn has_reading(state: State, key: StanzaKey, reading: Reading) -> Bool {
+  (circle, poem, number) = key
+  state.form_at(key) is not none and every line in 1..=4 {
+    state.variant_at((circle, poem, number, line, reading[line - 1])) is not none
+  }
+}
+
+// `shown` is the judgment of the variants that are stored under these four numbers.
+pub spec fn shows(shown: ReadingView, state: State, key: StanzaKey, reading: Reading) -> Bool {
+  (circle, poem, number) = key
+  state.form_at(key) is some(form)
+    and state.variant_at((circle, poem, number, 1, reading[0])) is some(a)
+    and state.variant_at((circle, poem, number, 2, reading[1])) is some(b)
+    and state.variant_at((circle, poem, number, 3, reading[2])) is some(c)
+    and state.variant_at((circle, poem, number, 4, reading[3])) is some(d)
+    and is_judged(shown, form, reading, [a, b, c, d])
+}
+
 pub fn view(state: State, viewer: Viewer, poem: Str, stanza: Int, reading: Reading) -> ReadingView {
+  spec key = (viewer.circle_id(), poem, stanza)
+  claim succeeds == has_reading(state, key, reading)
+  claim if succeeds { shows(result, state, key, reading) }
+
+  // The mark and the list of fits never disagree.
+  claim if succeeds { result.sound == is_fit(state, key, reading) }
+
   form = viewer.form(state, poem, stanza)
   chosen = [
     viewer.variant(state, poem, stanza, 1, reading[0]),
@@ -272,10 +294,22 @@ fn try_out(
   trial: Trial,
 ) -> ReadingView {
   reading = error.check_field("variants", parse(trial.variants), parse_message)
-  database.read(
-    request,
-    state => view(state, access.viewer_for(state, caller, circle), poem, stanza, reading),
-  )
+  database.read(request, state => trial_view(state, caller, circle, poem, stanza, reading))
+}
+
+pub fn trial_view(
+  state: State,
+  caller: SignedIn<Text>,
+  circle: Str,
+  poem: Str,
+  stanza: Int,
+  reading: Reading,
+) -> ReadingView {
+  spec key = (circle, poem, stanza)
+  claim succeeds == (state.seats.has((circle, caller.id)) and has_reading(state, key, reading))
+  claim if succeeds { shows(result, state, key, reading) }
+
+  view(state, access.viewer_for(state, caller, circle), poem, stanza, reading)
 }
 
 data Chosen is Json { variants: Reading }
@@ -290,13 +324,32 @@ fn keep(
   chosen: Chosen,
 ) -> Response {
   database.write(request, caller, (state, tx) => {
-    viewer = access.writer_for(state, tx, circle)
-    viewer.must_be_host(state)
-    kept = view(state, viewer, poem, stanza, chosen.variants)  // This fails unless all four exist.
-    state.readings.put((circle, poem, stanza), Private(circle, KeptReading {
-      variants: chosen.variants,
-    }))
-
-    http.json_of(200, kept)
+    http.json_of(200, keep_reading(edit state, tx, circle, poem, stanza, chosen.variants))
   })
+}
+
+fn keep_reading(
+  edit state: State,
+  tx: Tx,
+  circle: Str,
+  poem: Str,
+  stanza: Int,
+  reading: Reading,
+) -> ReadingView {
+  spec key = (circle, poem, stanza)
+  claim succeeds
+    == ((old state).seats.has((circle, tx.user_id))
+      and (old state).is_host(circle, tx.user_id)
+      and has_reading(old state, key, reading))
+  claim if succeeds {
+    state.reading_at(key) == reading and shows(result, old state, key, reading)
+  }
+
+  claim if succeeds { state.readings.differs_only_at((old state).readings, key) }
+
+  viewer = access.writer_for(state, tx, circle)
+  viewer.must_be_host(state)
+  kept = view(state, viewer, poem, stanza, reading)  // This fails unless all four exist.
+  state.readings.put((circle, poem, stanza), Private(circle, KeptReading { variants: reading }))
+  kept
 }

@@ -96,7 +96,7 @@ pub State is store.Tables
 
 pub const database = saved_state.Database<State>.new()
 
-fn State.is_host(self, circle: Str, member: Str) -> Bool {
+pub fn State.is_host(self, circle: Str, member: Str) -> Bool {
   @circles.get(circle) is some(stored) and stored.read(private_rows.read_as(circle))?.host == member
 }
 
