@@ -2,6 +2,7 @@
 import json { Json }
 import server/http { Created, Reply, Request, Response, SignedIn }
 import server/private_rows { Private }
+import server/saved_state { Tx }
 import server/verbs { Verbs }
 import ./access { Viewer }
 import ./meter { Meter }
@@ -77,22 +78,54 @@ fn write(
   new: NewVariant,
 ) -> Response {
   database.write(request, caller, (state, tx) => {
-    viewer = access.writer_for(state, tx, circle)
-    form = viewer.form(state, poem, stanza)
-    if new.rewrites is some(original) { _ = viewer.variant(state, poem, stanza, line, original) }
-
-    variant = Variant {
-      text: new.text,
-      poet: tx.user_id,
-      poet_name: viewer.name(state),
-      rewrites: new.rewrites,
-      written_at: tx.now,
-    }
-
-    number = state.variants.count_under((circle, poem, stanza, line)) + 1
-    state.variants.insert((circle, poem, stanza, line, number), Private(circle, variant))
-    Created(view(form.meter, number, variant)).respond()
+    Created(add_variant(edit state, tx, circle, poem, stanza, line, new)).respond()
   })
+}
+
+fn add_variant(
+  edit state: State,
+  tx: Tx,
+  circle: Str,
+  poem: Str,
+  stanza: Int,
+  line: LineNumber,
+  new: NewVariant,
+) -> VariantView {
+  // No member's line is turned away for what it says, or because others came first.
+  claim succeeds
+    == ((old state).seats.has((circle, tx.user_id))
+      and (old state).form_at((circle, poem, stanza)) is not none
+      and if new.rewrites is some(original) {
+        (old state).variant_at((circle, poem, stanza, line, original)) is not none
+      })
+
+  // It's stored as it was sent, under the number that its poet is told.
+  claim if succeeds {
+    key = (circle, poem, stanza, line, result.number)
+    (old state).variant_at(key) is none
+      and state.variant_at(key) is some(stored)
+      and stored.text == new.text
+      and stored.rewrites == new.rewrites
+      and stored.poet == tx.user_id
+      and state.form_at((circle, poem, stanza)) is some(held_to)
+      and shows(result, held_to.meter, result.number, stored)
+  }
+
+  viewer = access.writer_for(state, tx, circle)
+  form = viewer.form(state, poem, stanza)
+  if new.rewrites is some(original) { _ = viewer.variant(state, poem, stanza, line, original) }
+
+  variant = Variant {
+    text: new.text,
+    poet: tx.user_id,
+    poet_name: viewer.name(state),
+    rewrites: new.rewrites,
+    written_at: tx.now,
+  }
+
+  number = state.variants.count_under((circle, poem, stanza, line)) + 1
+  state.variants.insert((circle, poem, stanza, line, number), Private(circle, variant))
+  view(form.meter, number, variant)
 }
 
 pub data LineView is Json { number: Int, variants: List<VariantView> }
