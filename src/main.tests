@@ -5,6 +5,7 @@ import server/access_test { Customer }
 import server/request_search
 import server/scenarios { Reply, TestClient, anonymous, as_user, kill, power_loss, start }
 import ./model { Scheme }
+import ./rhyme { Strength }
 
 fn with_server(scenario: fn()) { scenarios.run(main, scenario) }
 
@@ -422,6 +423,156 @@ test "a kept reading outlasts a rewrite made at the same time, and a power loss"
     expect kept.text_at("lines.0.text") == "Bahçelerde gül olsun"
     expect bo.get(poem).json_at("stanzas.0.reading") == kept.body
     expect bo.get("{stanza}/lines").json_at("lines.0.variants.2") == rewrite.body
+  })
+}
+
+// What two poets can do to a poem of two stanzas. Ann is the host.
+type Poet = ann | bo
+type StanzaIndex = Int where 0 <= it < 2
+type Place = Int where 0 <= it < 4
+type Number = Int where 1 <= it <= 3
+
+type Action =
+  | add(Poet, StanzaIndex, Place, model.Draft)
+  | choose(Poet, StanzaIndex, [Number; 4])
+  | crash
+
+type Actions = List<Action> where it.size <= 12
+
+data ModelStanza {
+  scheme: Scheme,
+  texts: [List<Text>; 4] = [[], [], [], []],
+  kept: [Int; 4]? = none,
+}
+
+fn ModelStanza.has(self, numbers: [Int; 4]) -> Bool {
+  [0, 1, 2, 3].all(i => numbers[i] <= @texts[i].size)
+}
+
+data ShownVariant is json.Json { number: Int, text: Text }
+data ShownReading is json.Json { sound: Bool, lines: List<ShownVariant> }
+
+fn ModelStanza.reading(self, numbers: [Int; 4], letters: Int) -> ShownReading {
+  lines =
+    [0, 1, 2, 3].map(i => ShownVariant { number: numbers[i], text: @texts[i][numbers[i] - 1] })
+  ShownReading { sound: model.fits(@texts, @scheme, letters).has(numbers), lines }
+}
+
+test "the server agrees with a plain model" (
+  schemes: [Scheme; 2],
+  strength: Strength,
+  first_drafts: [[model.Drafts; 4]; 2],
+  actions: Actions,
+) with scenarios {
+  set_time_limit(120s)
+  with_server(() => {
+    ann = sign_up("ann")
+    circle = found_circle(ann)
+    poets = [ann, admit(ann, circle, "bo").0]
+    poem = start_model_poem(ann, circle, schemes, strength.name)
+    letters = Int(strength) + 1
+    var stanzas = schemes.map(scheme => ModelStanza { scheme }), steps = List<Action>()
+    for at, lines in first_drafts {
+      for place, drafts in lines {
+        steps.append(drafts.map<Action>(draft => :add(:bo, at, place, draft)))
+      }
+    }
+
+    for step in steps + actions {
+      match step {
+        :add(poet, at, place, draft) => {
+          reply =
+            write_line(poets[Int(poet)], "{poem}/stanzas/{at + 1}", place + 1, model.line(draft))
+          stanzas[at].texts[place].push(model.line(draft))
+          expect reply.int_at("number") == stanzas[at].texts[place].size
+        }
+        :choose(poet, at, [a, b, c, d]) => {
+          numbers: [Int; 4] = [a, b, c, d]
+          trial = poets[Int(poet)].get("{poem}/stanzas/{at + 1}/trial?variants={a},{b},{c},{d}")
+          kept = keep(poets[Int(poet)], "{poem}/stanzas/{at + 1}", "{a},{b},{c},{d}")
+          expect trial.status() == if stanzas[at].has(numbers) { 200 } else { 422 }
+          expect kept.status() == if poet is :ann { trial.status() } else { 403 }
+          if trial.status() == 200 {
+            expect json.decode<ShownReading>(trial.body) == stanzas[at].reading(numbers, letters)
+          }
+
+          if kept.status() == 200 { stanzas[at].kept = numbers }
+        }
+        :crash => {
+          kill()
+          start([])
+        }
+      }
+    }
+
+    for at, expected in stanzas {
+      stanza = "{poem}/stanzas/{at + 1}"
+      expect page_through(ann, stanza, 7) == model.fits(expected.texts, expected.scheme, letters)
+      expect json.decode<ShownReading?>(ann.get(poem).json_at("stanzas.{at}.reading"))
+        == expected.kept.map(numbers => expected.reading(numbers, letters))
+
+      lines = ann.get("{stanza}/lines")
+      for place, texts in expected.texts {
+        expect json.decode<List<ShownVariant>>(lines.json_at("lines.{place}.variants"))
+          == List.filled_by(texts.size, i => ShownVariant { number: i + 1, text: texts[i] })
+      }
+    }
+  })
+}
+
+test "stanzas that are added at the same time are numbered with no hole" with scenarios {
+  with_server(() => {
+    ann = sign_up("ann")
+    poem = start_mani(ann, found_circle(ann))
+    patterns = ["abab", "abba", "aabb"]
+    replies = simulate(only: [], () => tasks.map_index(3, i => {
+      ann.post("{poem}/stanzas", json.object().put("pattern", patterns[i]).finish())
+    }))
+
+    expect replies.map(reply => reply.int_at("number")).sorted() == [2, 3, 4]
+    shown = ann.get(poem)
+    for i, reply in replies {
+      expect shown.text_at("stanzas.{reply.int_at("number") - 1}.pattern") == patterns[i]
+    }
+  })
+}
+
+test "a choice that races the variant it names is kept whole or refused" with scenarios {
+  with_server(() => {
+    ann = sign_up("ann")
+    poem = start_mani(ann, found_circle(ann))
+    stanza = "{poem}/stanzas/1"
+    for line in 1..=3 { _ = write_line(ann, stanza, line, "gül") }
+    (kept, written) = simulate(
+      only: [],
+      () => tasks.all(() => keep(ann, stanza, "1,1,1,1"), () => write_line(ann, stanza, 4, "kül")),
+    )
+
+    shown = ann.get(poem).json_at("stanzas.0.reading")
+    expect written.status() == 201
+    if kept.status() == 200 {
+      expect shown == kept.body and kept.json_at("lines.3") == written.body
+    } else {
+      expect kept.status() == 422 and shown == "null"
+    }
+  })
+}
+
+test "a line that races its poet's dismissal is kept just if it was acknowledged" with scenarios {
+  with_server(() => {
+    Gathering { ann, bo, bo_seat, stanza, .. } = gather()
+    (written, dismissed) = simulate(
+      only: [],
+      () => tasks.all(() => write_line(bo, stanza, 1, "gül"), () => ann.delete(bo_seat)),
+    )
+
+    saved = ann.get("{stanza}/lines").json_at("lines.0.variants")
+    expect dismissed.status() == 204
+    if written.status() == 201 {
+      expect saved == "[{written.body}]"
+    } else {
+      expect written.status() == 404 and saved == "[]"
+    }
   })
 }
 
