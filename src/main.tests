@@ -594,9 +594,16 @@ fn set_up_customer(name: Str) -> Customer {
   circle = found_circle(host, "{name} circle")
   (poet, _) = admit(host, circle, "{name}-poet")
   (spare, spare_seat) = admit(host, circle, "{name}-spare")
-  stanza = "{start_mani(host, circle, "{name} poem")}/stanzas/1"
+  poem = start_mani(host, circle, "{name} poem")
+  (stanza, drafts) = ("{poem}/stanzas/1", "{poem}/stanzas/2")
+  _ = host.post("{poem}/stanzas", `{"pattern":"abab"}`)
+
+  // Every line numbers its variants from 1, and the access test would take a number that both
+  // circles have for a leak. So it's given a rewrite to copy on a line that has more variants than
+  // any in the stanza that's kept.
+  for _ in 0..4 { _ = write_line(poet, drafts, 1, "{name} draft") }
+  _ = write_line(host, drafts, 1, "{name} rewrite", rewrites: 1)
   for line in 1..=4 { _ = write_line(poet, stanza, line, "{name} line") }
-  _ = write_line(host, stanza, 1, "{name} rewrite", rewrites: 1)
   write_rivals(poet, stanza)
   _ = poet.get("{stanza}/fits?from=1,1,1,1")
   _ = poet.get("{stanza}/trial?variants=1,1,1,1")
@@ -619,10 +626,6 @@ test "each route keeps circles apart" with scenarios {
   access_test.run(with_server, set_up_customer, [
     // A poet may be in several circles, so a host may name any account.
     :shared_input("POST /circles/:circle/members", "name"),
-
-    // Every line numbers its variants from 1, so another circle's number also names one of ours.
-    // The items of a list have no name. A scene above tries this route on another circle.
-    :shared_input("PUT /circles/:circle/poems/:poem/stanzas/:stanza/reading", ""),
   ])
 }
 
