@@ -4,6 +4,7 @@ import tasks
 import server/access_test { Customer }
 import server/request_search
 import server/scenarios { Reply, TestClient, anonymous, as_user, kill, power_loss, start }
+import server/two_worlds
 import ./model { Scheme }
 import ./rhyme { Strength }
 
@@ -632,4 +633,58 @@ test "each route keeps circles apart" with scenarios {
 // This fails if a generated request breaks a rule in state.stet, causes a panic or gets a 500.
 test "no sequence of requests breaks a rule" (seed: request_search.Seed) with scenarios {
   request_search.run(with_server, seed, set_up_customer)
+}
+
+// `two_worlds` repeats its thousands of reads for each write that it makes up, which takes minutes.
+// So the scene below sends the writes of a circle itself, and leaves out those of accounts.
+const write_routes = [
+  "POST /join",
+  "POST /login",
+  "POST /logout",
+  "POST /circles",
+  "POST /circles/:circle/members",
+  "DELETE /circles/:circle/members/:member",
+  "POST /circles/:circle/poems",
+  "POST /circles/:circle/poems/:poem/stanzas",
+  "POST /circles/:circle/poems/:poem/stanzas/:stanza/lines/:line/variants",
+  "PUT /circles/:circle/poems/:poem/stanzas/:stanza/reading",
+]
+
+// Every reply to Bo has to be the same whether or not Ann goes on writing. The scene has few words,
+// since each is tried in every input.
+test "a poet who has left can't tell what we wrote afterward" with scenarios {
+  set_time_limit(5m)
+  two_worlds.run(with_server, worlds => {
+    ann = sign_up("ann")
+    circle = found_circle(ann, "gül")
+    (bo, bo_seat) = admit(ann, circle, "bo")
+    poem = start_mani(ann, circle, "gül")
+    _ = ann.delete(bo_seat)
+    secret = worlds.secretly(owner: ann, outsiders: [bo], () => {
+      for line in 1..=4 { _ = write_line(ann, "{poem}/stanzas/1", line, "gül") }
+      _ = ann.post("{poem}/stanzas", `{"pattern":"aaxa"}`)
+      _ = start_mani(ann, circle, "gül")
+      keep(ann, "{poem}/stanzas/1", "1,1,1,1")
+    })
+
+    // He tries her poem, her poem in a circle of his, and then a poem of his own.
+    his_circle = found_circle(bo, "gül")
+    his_poem = start_mani(bo, his_circle, "gül")
+    for path in [poem, poem.replace(circle, his_circle), his_poem] {
+      for stanza in ["{path}/stanzas/1", "{path}/stanzas/2"] {
+        _ = write_line(bo, stanza, 1, "gül", rewrites: 1)
+        for line in 1..=4 { _ = write_line(bo, stanza, line, "gül") }
+        _ = bo.get("{stanza}/trial?variants=1,1,1,1")
+        _ = keep(bo, stanza, "1,1,1,1")
+      }
+
+      _ = bo.post("{path}/stanzas", `{"pattern":"aaxa"}`)
+    }
+
+    expect secret.status() == 200 and bo.get(his_poem).json_at("stanzas.0.reading.sound") == "false"
+    expect bo.post("{circle}/poems", `{"title":"gül","meter":[4,3],"patterns":["aaxa"]}`).status()
+      == 404
+    expect bo.post("{circle}/members", named("bo")).status() == 404
+    expect bo.delete(bo_seat).status() == 404
+  }, except: write_routes)
 }
