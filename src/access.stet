@@ -4,7 +4,7 @@ import error
 import server/http
 import server/private_rows { Private, Reader }
 import server/saved_state { Tx }
-import ./stanza { Form }
+import ./stanza { by_place, Form }
 import ./state { Circle, Poem, Reading, State, Variant }
 
 // A member of one circle. The fields are private, so that a handler can't read as anyone else.
@@ -86,13 +86,17 @@ pub fn Viewer.variant(
   @open(stored)
 }
 
-// Returns every variant of a line, with variant n at index n - 1.
-pub fn Viewer.variants(self, state: State, poem: Str, stanza: Int, line: Int) -> List<Variant> {
-  claim every i, variant in result {
-    state.variant_at((@circle_id(), poem, stanza, line, i + 1)) == variant
+// Returns the variants of each of a stanza's lines, with variant n at index n - 1.
+pub fn Viewer.variants(self, state: State, poem: Str, stanza: Int) -> [List<Variant>; 4] {
+  claim every place in 0..4 {
+    state.are_variants_of((@circle_id(), poem, stanza, place + 1), result[place])
   }
 
-  claim state.has_only_variants_up_to((@circle_id(), poem, stanza, line), result.size)
+  by_place(place => @variants_of_line(state, poem, stanza, place + 1))
+}
+
+fn Viewer.variants_of_line(self, state: State, poem: Str, stanza: Int, line: Int) -> List<Variant> {
+  claim state.are_variants_of((@circle_id(), poem, stanza, line), result)
 
   List.filled_by(state.variants.count_under((@reader.owner, poem, stanza, line)), index => {
     stored = state.variants.get((@reader.owner, poem, stanza, line, index + 1))

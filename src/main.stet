@@ -14,6 +14,7 @@ import ./access
 import ./accounts
 import ./circles
 import ./poems
+import ./privacy
 import ./readings
 import ./state { database }
 import ./variants

@@ -91,7 +91,7 @@ pub fn poem_view(state: State, viewer: Viewer, id: Str) -> PoemView {
   PoemView { id, title: poem.title, meter: poem.meter, strength: poem.strength, stanzas }
 }
 
-fn stanza_view(state: State, viewer: Viewer, poem: Str, number: Int) -> StanzaView {
+pub fn stanza_view(state: State, viewer: Viewer, poem: Str, number: Int) -> StanzaView {
   claim if succeeds {
     result.number == number and shows_stanza(result, state, (viewer.circle_id(), poem, number))
   }

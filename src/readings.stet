@@ -154,7 +154,7 @@ fn stored_fits(
   }
 
   form = viewer.form(state, poem, stanza)
-  lines = by_place(place => scanned_variants(state, viewer, poem, stanza, place + 1))
+  lines = scanned(viewer.variants(state, poem, stanza))
   found = fits.find(form, lines, (from[0] - 1, from[1] - 1, from[2] - 1, from[3] - 1), limit)
   prove if state.has_no_holes() {
     every reading: Reading {
@@ -167,15 +167,13 @@ fn stored_fits(
   found.map<Reading>(((a, b, c, d)) => [a + 1, b + 1, c + 1, d + 1])
 }
 
-fn scanned_variants(state: State, viewer: Viewer, poem: Str, stanza: Int, line: Int) -> List<Line> {
-  claim every i, scanned in result {
-    state.variant_at((viewer.circle_id(), poem, stanza, line, i + 1)) is some(variant)
-      and scanned == meter.scan(variant.text)
+fn scanned(rivals: [List<Variant>; 4]) -> fits.Variants {
+  claim every place in 0..4 {
+    result[place].size == rivals[place].size
+      and every i, line in result[place] { line == meter.scan(rivals[place][i].text) }
   }
 
-  claim state.has_only_variants_up_to((viewer.circle_id(), poem, stanza, line), result.size)
-
-  viewer.variants(state, poem, stanza, line).map(variant => meter.scan(variant.text))
+  by_place(place => rivals[place].map(variant => meter.scan(variant.text)))
 }
 
 pub data RhymeView { lines: [Int; 2], refrain: Text, ending: Text, rhymes: Bool }

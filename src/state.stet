@@ -116,6 +116,13 @@ pub spec fn State.form_at(self, key: StanzaKey) -> Form? {
   Form { meter: poem.meter, pattern: stored.pattern, strength: poem.strength }
 }
 
+// `listed` has as many variants as the line does, each in the place of its number.
+pub spec fn State.are_variants_of(self, key: LineKey, listed: [Variant]) -> Bool {
+  (circle, poem, stanza, line) = key
+  listed.size == @variants.count_in(:under((circle, poem, stanza, line)))
+    and every i, variant in listed { @variant_at((circle, poem, stanza, line, i + 1)) == variant }
+}
+
 // A list of this line's variants 1 to `count` leaves none out, in any state that the routes can
 // save.
 pub spec fn State.has_only_variants_up_to(self, key: LineKey, count: Int) -> Bool {

@@ -4,7 +4,7 @@ import server/http { Created, Reply, Request, Response, SignedIn }
 import server/private_rows { Private }
 import server/saved_state { Tx }
 import server/verbs { Verbs }
-import ./access { Viewer }
+import ./access
 import ./meter { Meter }
 import ./state { database, LineKey, LineNumber, LineText, State, Variant, VariantNumber }
 
@@ -159,29 +159,20 @@ pub fn lines_view(
 
   viewer = access.viewer_for(state, caller, circle)
   poem_meter = viewer.form(state, poem, stanza).meter
-  LinesView {
-    lines: List.filled_by(
-      4,
-      place => line_view(state, viewer, poem_meter, poem, stanza, place + 1),
-    ),
-  }
+  LinesView { lines: line_views(poem_meter, viewer.variants(state, poem, stanza)) }
 }
 
-fn line_view(
-  state: State,
-  viewer: Viewer,
-  poem_meter: Meter,
-  poem: Str,
-  stanza: Int,
-  line: Int,
-) -> LineView {
-  claim shows_line(result, state, poem_meter, (viewer.circle_id(), poem, stanza, line))
-
-  rivals = viewer.variants(state, poem, stanza, line)
-  LineView {
-    number: line,
-    variants: List.filled_by(rivals.size, i => view(poem_meter, i + 1, rivals[i])),
+fn line_views(poem_meter: Meter, rivals: [List<Variant>; 4]) -> List<LineView> {
+  claim result.size == 4 and every place, shown in result {
+    shown.number == place + 1
+      and shown.variants.size == rivals[place].size
+      and every i, item in shown.variants { shows(item, poem_meter, i + 1, rivals[place][i]) }
   }
+
+  List.filled_by(4, place => LineView {
+    number: place + 1,
+    variants: List.filled_by(rivals[place].size, i => view(poem_meter, i + 1, rivals[place][i])),
+  })
 }
 
 // Each variant is shown under the number that it's stored by, and none is left out.

@@ -1,0 +1,139 @@
+// Proves that a circle's lines and readings make no difference to what an outsider reads, in that
+// circle or any other, even by way of a refusal. Nothing calls this code. Add a function here for
+// each new read of those two tables.
+import error
+import server/http { SignedIn }
+import server/private_rows { Private }
+import ./access { Viewer }
+import ./paging { PageSize }
+import ./poems
+import ./readings
+import ./state { KeptReading, Reading, StanzaKey, State, Variant, VariantKey }
+import ./variants
+
+type Outcome<T> = replied(T) | refused(error.Error)
+
+fn outcome<T: Owned>(reply: fn() -> T fails error.Error) -> Outcome<T> {
+  :replied(reply() catch refusal { return :refused(refusal) })
+}
+
+// A row that a circle adds or replaces.
+pub type Secret = line(VariantKey, Private<Variant>) | reading(StanzaKey, Private<KeptReading>)
+
+fn Secret.circle(self) -> Text {
+  match self {
+    :line(key, _) => key.0
+    :reading(key, _) => key.0
+  }
+}
+
+fn Secret.save(self, edit state: State) {
+  match self {
+    :line(key, row) => state.variants.put(key, row)
+    :reading(key, row) => state.readings.put(key, row)
+  }
+}
+
+pub fn trial_keeps_secret(
+  edit state: State,
+  secret: Secret,
+  caller: SignedIn<Text>,
+  key: StanzaKey,
+  reading: Reading,
+) -> ProofOnly<Bool> fails nothing {
+  claim result
+
+  if state.seats.has((secret.circle(), caller.id)) { return proof_only(true) }
+  before = outcome(() => readings.trial_view(state, caller, key.0, key.1, key.2, reading))
+  secret.save(edit state)
+  after = outcome(() => readings.trial_view(state, caller, key.0, key.1, key.2, reading))
+  proof_only(identical(before, after))
+}
+
+pub fn lines_keep_secret(
+  edit state: State,
+  secret: Secret,
+  caller: SignedIn<Text>,
+  key: StanzaKey,
+) -> ProofOnly<Bool> fails nothing {
+  claim result
+
+  if state.seats.has((secret.circle(), caller.id)) { return proof_only(true) }
+  before = outcome(() => variants.lines_view(state, caller, key.0, key.1, key.2))
+  spec original = state
+  secret.save(edit state)
+  after = outcome(() => variants.lines_view(state, caller, key.0, key.1, key.2))
+  viewer = access.viewer_for(state, caller, key.0) catch _ {
+    return proof_only(identical(before, after))
+  }
+
+  proof same_variants(original, state, viewer, key.1, key.2)
+  proof_only(identical(before, after))
+}
+
+pub fn fits_keep_secret(
+  edit state: State,
+  secret: Secret,
+  caller: SignedIn<Text>,
+  key: StanzaKey,
+  from: Reading,
+  limit: PageSize,
+) -> ProofOnly<Bool> fails nothing {
+  claim result
+
+  if state.seats.has((secret.circle(), caller.id)) { return proof_only(true) }
+  before = outcome(() => readings.fit_page(state, caller, key.0, key.1, key.2, from, limit))
+  spec original = state
+  secret.save(edit state)
+  after = outcome(() => readings.fit_page(state, caller, key.0, key.1, key.2, from, limit))
+  viewer = access.viewer_for(state, caller, key.0) catch _ {
+    return proof_only(identical(before, after))
+  }
+
+  proof same_variants(original, state, viewer, key.1, key.2)
+  proof_only(identical(before, after))
+}
+
+// A poem's reply only reads those tables through its stanzas.
+pub fn stanza_keeps_secret(
+  edit state: State,
+  secret: Secret,
+  caller: SignedIn<Text>,
+  circle: Str,
+  poem: Str,
+  number: Int,
+) -> ProofOnly<Bool> fails nothing {
+  claim result
+
+  if state.seats.has((secret.circle(), caller.id)) { return proof_only(true) }
+  before =
+    outcome(() => poems.stanza_view(state, access.viewer_for(state, caller, circle), poem, number))
+  secret.save(edit state)
+  after =
+    outcome(() => poems.stanza_view(state, access.viewer_for(state, caller, circle), poem, number))
+  proof_only(identical(before, after))
+}
+
+// The same variants are fetched from any two states that agree on the viewer's circle.
+proof fn same_variants(a: State, b: State, viewer: Viewer, poem: Str, stanza: Int) {
+  require every line in 1..=4 {
+    a.variants.count_in(:under((viewer.circle_id(), poem, stanza, line)))
+      == b.variants.count_in(:under((viewer.circle_id(), poem, stanza, line)))
+  }
+
+  require every key: VariantKey {
+    if key.0 == viewer.circle_id() { a.variant_at(key) == b.variant_at(key) }
+  }
+
+  claim if viewer.variants(a, poem, stanza) returns xs
+      and viewer.variants(b, poem, stanza) returns ys {
+    identical(xs, ys)
+  }
+
+  if viewer.variants(a, poem, stanza) returns xs and viewer.variants(b, poem, stanza) returns ys {
+    prove identical(xs[0], ys[0])
+    prove identical(xs[1], ys[1])
+    prove identical(xs[2], ys[2])
+    prove identical(xs[3], ys[3])
+  }
+}
