@@ -427,6 +427,23 @@ test "a kept reading outlasts a rewrite made at the same time, and a power loss"
   })
 }
 
+// The set-up is short, so that many orders of the three writes are tried.
+test "a kept reading is as the host chose it, whenever her own rewrites land" with scenarios {
+  with_server(() => {
+    ann = sign_up("ann")
+    poem = start_mani(ann, found_circle(ann))
+    stanza = "{poem}/stanzas/1"
+    originals = [1, 2, 3, 4].map(line => write_line(ann, stanza, line, "gül").body)
+    replies = simulate(only: [], () => tasks.map_index(3, line => {
+      if line == 0 { keep(ann, stanza, "1,1,1,1") } else { write_line(ann, stanza, line, "kül", 1) }
+    }))
+
+    expect replies.map(reply => reply.status()) == [200, 201, 201]
+    expect replies[0].json_at("lines") == "[{originals.join(",")}]"
+    expect ann.get(poem).json_at("stanzas.0.reading") == replies[0].body
+  })
+}
+
 // What two poets can do to a poem of two stanzas. Ann is the host.
 type Poet = ann | bo
 type StanzaIndex = Int where 0 <= it < 2

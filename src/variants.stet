@@ -111,6 +111,15 @@ fn add_variant(
       and shows(result, held_to.meter, result.number, stored)
   }
 
+  // Nothing else changes, so not even the host's own line can alter a kept reading.
+  claim identical(state, State { ..old state, variants: state.variants })
+  claim if succeeds {
+    state.variants.differs_only_at(
+      (old state).variants,
+      (circle, poem, stanza, line, result.number),
+    )
+  }
+
   viewer = access.writer_for(state, tx, circle)
   form = viewer.form(state, poem, stanza)
   if new.rewrites is some(original) { _ = viewer.variant(state, poem, stanza, line, original) }
