@@ -8,6 +8,9 @@ pub table Strength | letters: Int {
   rich             | 3
 }
 
+// The code and its claims both read that column, so a slip in it would get past them.
+claim Strength.half.letters == 1 and Strength.full.letters == 2 and Strength.rich.letters == 3
+
 // `refrain` is the whole words that end both lines, and `ending` is the letters that both have just
 // before it. An ending may span words, as in "güle naz" and "gülen az".
 pub data Comparison { refrain: List<Word>, ending: List<Char> }
@@ -92,6 +95,12 @@ proof fn refrain_is_set_aside(a: [Word], b: [Word], count: Int) {
 // Tacking the same word onto two lines neither makes a rhyme nor spoils one.
 pub proof fn repeating_changes_nothing(strength: Strength, a: [Word], b: [Word], word: Word) {
   claim is_rhyme(strength, a + [word], b + [word]) == is_rhyme(strength, a, b)
+}
+
+// Lines that end in ı and in i never rhyme, however much else they share.
+pub proof fn dotless_never_rhymes_with_dotted(strength: Strength, a: [Word], b: [Word]) {
+  require a.last()?.last() == 'ı' and b.last()?.last() == 'i'
+  claim not rhymes(strength, a, b) and not rhymes(strength, b, a)
 }
 
 pub proof fn no_line_rhymes_with_itself(strength: Strength, line: [Word]) {
