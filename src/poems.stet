@@ -71,6 +71,20 @@ pub data PoemView is Json {
 }
 
 pub fn poem_view(state: State, viewer: Viewer, id: Str) -> PoemView {
+  spec stored = state.poem_at((viewer.circle_id(), id))
+  spec has_whole_stanzas = every number: Int {
+    key = (viewer.circle_id(), id, number)
+    if state.stanzas.has(key) { is_whole(state, key) }
+  }
+
+  claim if stored is not none and has_whole_stanzas { succeeds }
+  claim if succeeds {
+    stored is some(poem)
+      and result.title == poem.title
+      and result.meter == poem.meter
+      and result.strength == poem.strength
+  }
+
   claim if succeeds {
     every shown in result.stanzas {
       shows_stanza(shown, state, (viewer.circle_id(), id, shown.number))
@@ -87,19 +101,34 @@ pub fn poem_view(state: State, viewer: Viewer, id: Str) -> PoemView {
 
   poem = viewer.poem(state, id)
   numbers = viewer.stanza_numbers(state, id)
-  stanzas = numbers.map(number => stanza_view(state, viewer, id, number))
+  var stanzas = List<StanzaView>()
+  for at, number in numbers {
+    invariant stanzas.size == at and every i, shown in stanzas {
+      shown.number == numbers[i]
+        and shows_stanza(shown, state, (viewer.circle_id(), id, shown.number))
+    }
+
+    stanzas.push(stanza_view(state, viewer, id, number))
+  }
+
   PoemView { id, title: poem.title, meter: poem.meter, strength: poem.strength, stanzas }
 }
 
 pub fn stanza_view(state: State, viewer: Viewer, poem: Str, number: Int) -> StanzaView {
-  claim if succeeds {
-    result.number == number and shows_stanza(result, state, (viewer.circle_id(), poem, number))
-  }
+  spec key = (viewer.circle_id(), poem, number)
+  claim succeeds == is_whole(state, key)
+  claim if succeeds { result.number == number and shows_stanza(result, state, key) }
 
   pattern = viewer.form(state, poem, number).pattern
   kept = viewer.kept_reading(state, poem, number)
   reading = kept.map(numbers => readings.view(state, viewer, poem, number, numbers))
   StanzaView { number, pattern, reading }
+}
+
+// The stanza exists, and so do any variants that the host kept, as the rules on the data require.
+spec fn is_whole(state: State, key: StanzaKey) -> Bool {
+  state.form_at(key) is not none
+    and if state.reading_at(key) is some(kept) { readings.has_reading(state, key, kept) }
 }
 
 // A stanza is shown with the reading that the host kept, or with none if they haven't chosen.

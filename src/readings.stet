@@ -244,7 +244,7 @@ spec fn tells(shown: RhymeView, strength: Strength, a: Line, b: Line) -> Bool {
 }
 
 // The stanza exists, and has a variant under each of these four numbers.
-spec fn has_reading(state: State, key: StanzaKey, reading: Reading) -> Bool {
+pub spec fn has_reading(state: State, key: StanzaKey, reading: Reading) -> Bool {
   (circle, poem, number) = key
   state.form_at(key) is not none and every line in 1..=4 {
     state.variant_at((circle, poem, number, line, reading[line - 1])) is not none

@@ -109,6 +109,10 @@ pub spec fn State.reading_at(self, key: StanzaKey) -> Reading? {
   @readings.row(key)?.read(private_rows.read_as(key.0))?.variants
 }
 
+pub spec fn State.poem_at(self, key: (Text, Text)) -> Poem? {
+  @poems.row(key)?.read(private_rows.read_as(key.0))
+}
+
 pub spec fn State.form_at(self, key: StanzaKey) -> Form? {
   reader = private_rows.read_as(key.0)
   poem = try @poems.row((key.0, key.1))?.read(reader)
