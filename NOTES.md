@@ -19,7 +19,10 @@
 4. A word that is merely repeated never passes for a rhyme.
 5. Dotted and dotless I are never taken for each other.
 6. Only our host chooses the reading that we keep, and no later line changes it.
-7. Nobody outside our circle reads or writes our poems.
+7. Nobody outside our circle reads or writes our poems, or learns of them from a count or a refusal.
+8. A variant belongs to a stanza that exists, and its number means the same in every route. A line's
+   variants, and a poem's stanzas, are numbered 1, 2, 3 with no hole.
+9. What I'm told of my line's syllables, pauses, refrain and rhyme is true of it.
 
 ## Other rules
 - A line that misses the meter is still kept. It never appears in a fit.

@@ -67,22 +67,57 @@ code and a `message`.
 NOTES.md has the finer points and the open questions.
 
 ## What's proved and what's tested
-Proved:
+The proofs trust the library's store and sign-in, and say nothing of a call that panics.
+
+### Proved of the verse
+These begin once a line's text is composed, so that each letter is one character.
+- A line's words are the letters between its spaces and punctuation, in order, and no character that
+  can't be sounded out is passed over. I and ı are one letter, and İ and i (or Î and î) are another.
 - A line has as many syllables as vowels, and meets the meter exactly when its count is right, each
   pause is between words, and it has no character that can't be sounded out.
-- Two lines rhyme exactly as described above. Adding the same word to both never makes a rhyme, and
-  no line rhymes with itself.
-- A reading is marked sound exactly when the four lines that it shows meet the meter and rhyme.
-- The search for fits returns only sound combinations, in order, and skips none.
-- When a line's characters are read, I and ı are one letter, and İ and i (or Î and î) are another.
-- No route changes or removes a variant, or a poem's form. Only the host sets a reading, and it names
-  variants that its stanza has. These rules are also checked on every write.
-- A circle's stored rows are only opened for one of its members, or to check those rules.
+- Two lines rhyme exactly as described above. Adding the same word to both never makes a rhyme, no
+  line rhymes with itself, and one that ends in ı never rhymes with one that ends in i.
+- What a poet is told is true of the text that's shown: its syllables, each missed pause, its unknown
+  characters and `meets_meter`, and the refrain and ending of each two lines that have to rhyme.
+- A reading is marked sound exactly when its four lines meet the meter and rhyme together.
 
-The proofs trust the library's store and sign-in. These are only tested:
-- Splitting text into words, and joining letters that were typed as two characters.
-- Keeping the two I's apart in account names.
-- Saving a line as it was sent, and fetching, numbering and paging the right variants for a request.
+### Proved of the stored data
+These hold for every route, and are also checked on every write.
+- A variant is never changed or removed, and nor is a poem's form.
+- A variant is signed by a member, and is in one of the four lines of a stanza that exists. A rewrite
+  comes from an earlier variant of its line.
+- A line's variants, and a poem's stanzas, are numbered 1, 2, 3 with no hole.
+- Only the host sets a reading, and it names variants that its stanza has.
+- Only the host starts a poem, adds a stanza, or admits or dismisses a member. The host stays.
+
+The rules look at what a write changes, so nothing checks rows that were saved before a rule was.
+
+### Proved of the replies
+These are about the function that each route calls, from its inputs to the value that it returns.
+- A member's line for a stanza that exists is accepted, unless it rewrites a variant that doesn't. It's
+  stored as it was sent, under the number that its poet is told, and nothing else changes. A quota
+  can still refuse it afterward.
+- A member is shown every variant of a stanza, each under the number that it's stored by.
+- The pages of fits have only sound combinations of those numbers, in order, and skip none. A cursor
+  reads back as the first fit of the next page.
+- A trial and a kept reading show the variants that were chosen, and are marked sound exactly when
+  those are a fit. The host's choice of four variants that exist is accepted, and stored as given.
+- A poem is shown with its stored title and form, and with every stanza and its kept reading.
+
+### Proved of privacy
+- A circle's stored rows are only opened for one of its members, or to check the rules.
+- A circle's variants and readings make no difference to what an outsider gets, even as a refusal,
+  when they ask any circle for a stanza's lines, fits, trial or kept reading (src/privacy.stet).
+
+### Only tested
+- Composing letters that were typed as two characters, and keeping the two I's apart in account names.
+- Reading a request's path, query and body, passing those to the proved functions, and writing the
+  JSON. Generated actions on the whole server are compared with a plain model (src/model.tests).
+- The order of a poem's stanzas, the poet's name on a new variant, and the routes for accounts,
+  circles, members, listing poems and making poems and stanzas, beyond the rules on the data.
+- That an outsider learns nothing from the other replies, or of a circle's other rows. The access test
+  tries every route. Another test compares what a poet who has left is sent, with and without the
+  circle's later writes. Nothing checks how long a reply takes.
 - Writes at the same time, crashes, power loss and a full disk.
 - The quotas, which are checked on every write. The hardest stanza that we could build within them
-  takes about 1.5 s to search.
+  takes 1.5 to 2 s to search.
