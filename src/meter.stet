@@ -10,11 +10,7 @@ pub fn spell(letters: [Char]) -> Text {
   claim result.is_empty() == letters.is_empty()
 
   var text = ""
-  for at, letter in letters {
-    invariant text.char_list() == letters[..at] and text.is_empty() == (at == 0)
-
-    text.push_char(letter)
-  }
+  for letter in letters { text.push_char(letter) }
 
   text
 }

@@ -129,11 +129,4 @@ proof fn same_variants(a: State, b: State, viewer: Viewer, poem: Str, stanza: In
       and viewer.variants(b, poem, stanza) returns ys {
     identical(xs, ys)
   }
-
-  if viewer.variants(a, poem, stanza) returns xs and viewer.variants(b, poem, stanza) returns ys {
-    prove identical(xs[0], ys[0])
-    prove identical(xs[1], ys[1])
-    prove identical(xs[2], ys[2])
-    prove identical(xs[3], ys[3])
-  }
 }
