@@ -1,3 +1,4 @@
+import tasks
 import ./model { Drafts, Scheme }
 import ./rhyme { Strength }
 
@@ -42,4 +43,21 @@ test "the fits are those that a plain model finds" (
     model.fits(texts, scheme, Int(strength) + 1).map(n => (n[0] - 1, n[1] - 1, n[2] - 1, n[3] - 1))
   drawn = Form { meter: [1, 1], pattern: scheme.name, strength }
   expect find(drawn, scanned(texts), (0, 0, 0, 0), 256) == expected
+}
+
+// Fails if the search takes a second of CPU time, which a test counts in steps on any machine. Each
+// line's texts are repeated until it has the 200 variants that the quota allows.
+fn find_in_full_stanza(held_to: Form, texts: [List<Text>; 4]) -> List<Choice> {
+  variants = scanned(stanza.by_place(place => {
+    List.filled_by(200, i => copy texts[place][i % texts[place].size])
+  }))
+
+  tasks.isolated(limits: tasks.Limits { cpu: :total(1s) }, () => {
+    find(held_to, variants, (0, 0, 0, 0), 201)
+  })
+}
+
+test "a full stanza whose last couplet doesn't rhyme is searched quickly" {
+  texts: [List<Text>; 4] = [["yüce bir dağ"], ["yeşil bir bağ"], ["akan dere"], ["açan bir gül"]]
+  expect find_in_full_stanza(Form { ..form, pattern: "aabb" }, texts).is_empty()
 }
