@@ -61,3 +61,20 @@ test "a full stanza whose last couplet doesn't rhyme is searched quickly" {
   texts: [List<Text>; 4] = [["yüce bir dağ"], ["yeşil bir bağ"], ["akan dere"], ["açan bir gül"]]
   expect find_in_full_stanza(Form { ..form, pattern: "aabb" }, texts).is_empty()
 }
+
+// The four lines rhyme, until each variant of one of them is spoiled: it misses the meter, or it
+// repeats another line, and so clashes with that line alone. Every mix of those faults is tried.
+test "a full stanza is searched quickly, whichever lines keep it from fitting" {
+  set_time_limit(120s)
+  lines = ["yüce bir dağ", "yeşil bir bağ", "yeni bir çağ", "ince bir ağ"]
+  held_to = Form { ..form, pattern: "aaaa" }
+  var texts: [List<Text>; 4] = stanza.by_place(place => [copy lines[place]])
+  (spoiled, faults) = (each(0..4), each(0..16))
+  if faults > 0 {
+    texts[spoiled] = [0, 1, 2, 3]
+      .filter(place => (faults >> place) & 1 == 1)
+      .map(place => if place == spoiled { "yüce dağ" } else { lines[place] })
+  }
+
+  expect find_in_full_stanza(held_to, texts).size == if faults == 0 { 201 } else { 0 }
+}
