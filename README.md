@@ -119,5 +119,6 @@ These are about the function that each route calls, from its inputs to the value
   tries every route. Another test compares what a poet who has left is sent, with and without the
   circle's later writes. Nothing checks how long a reply takes.
 - Writes at the same time, crashes, power loss and a full disk.
-- The quotas, which are checked on every write. The hardest stanza that we could build within them
-  takes 1.5 to 2 s to search.
+- The quotas, which are checked on every write.
+- How long the search for fits takes. With 200 variants of each line it's under 0.1 s, or about 0.5 s
+  if every variant has a hundred words.

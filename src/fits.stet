@@ -1,4 +1,5 @@
 // Finds the combinations of variants that make a sound stanza.
+import bitset { BitSet }
 import ./meter { Line }
 import ./rhyme
 import ./stanza { Form, Place }
@@ -65,16 +66,20 @@ pub fn find(form: Form, variants: Variants, from: Choice, limit: Int) -> List<Ch
     for b in 0..variants[1].size {
       invariant found.size < limit and are_fits_between(form, variants, found, from, (a, b, 0, 0))
 
-      if (a, b) < (from.0, from.1) or not ab[a][b] { continue }
+      if (a, b) < (from.0, from.1) or not ab[a].has(b) { continue }
+      var last_lines = copy ad[a]
+      last_lines.retain_all(bd[b])
       for c in 0..variants[2].size {
         invariant found.size < limit and are_fits_between(form, variants, found, from, (a, b, c, 0))
 
-        if not (ac[a][c] and bc[b][c]) { continue }
+        // Sets are compared 64 variants at a time, so three lines that no fourth can finish cost
+        // little. Otherwise a stanza with no fit would have every choice tried.
+        if not (ac[a].has(c) and bc[b].has(c) and last_lines.has_any(cd[c])) { continue }
         for d in 0..variants[3].size {
           invariant found.size < limit
             and are_fits_between(form, variants, found, from, (a, b, c, d))
 
-          if not (cd[c][d] and bd[b][d] and ad[a][d]) or (a, b, c, d) < from { continue }
+          if not (last_lines.has(d) and cd[c].has(d)) or (a, b, c, d) < from { continue }
           found.push((a, b, c, d))
           if found.size == limit { return found }
         }
@@ -85,12 +90,13 @@ pub fn find(form: Form, variants: Variants, from: Choice, limit: Int) -> List<Ch
   found
 }
 
-// Says, for each variant at `first` and each at `second`, whether they can share a sound stanza.
-fn pairings(form: Form, variants: Variants, first: Place, second: Place) -> List<List<Bool>> {
+// Returns, for each variant at `first`, those at `second` that it can share a sound stanza with.
+fn pairings(form: Form, variants: Variants, first: Place, second: Place) -> List<BitSet> {
   claim result.size == variants[first].size
-  claim every i, row in result {
-    row.size == variants[second].size and every j, is_pair in row {
-      is_pair == stanza.go_together(form, first, variants[first][i], second, variants[second][j])
+  claim every i, partners in result {
+    every j in 0..variants[second].size {
+      partners.has(j)
+        == stanza.go_together(form, first, variants[first][i], second, variants[second][j])
     }
   }
 
@@ -99,10 +105,21 @@ fn pairings(form: Form, variants: Variants, first: Place, second: Place) -> List
   others_in_meter = others.map(other => meter.meets(form.meter, other))
   variants[first].map(line => {
     is_in_meter = meter.meets(form.meter, line)
-    List.filled_by(others.size, j => {
+    indexes_of_true(List.filled_by(others.size, j => {
       is_in_meter
         and others_in_meter[j]
         and (not is_linked or rhyme.rhymes(form.strength, line.words, others[j].words))
-    })
+    }))
   })
+}
+
+fn indexes_of_true(flags: [Bool]) -> BitSet {
+  claim every i, flag in flags { result.has(i) == flag }
+
+  var found = BitSet.new()
+  for i, flag in flags {
+    if flag { found.add(i) }
+  }
+
+  found
 }

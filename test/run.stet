@@ -41,7 +41,7 @@ fn join(name: Str) -> web.Client {
 fn longest_line(first: Str, last: Str) -> Text { "{first} {"ş ".repeat(96)}{last}".pad_end(200) }
 
 // The first three lines rhyme, and the fourth only clashes with the third, behind their long
-// refrain. So the search has to try all 200^4 combinations.
+// refrain. So the search compares every two lines, and tries every choice of the first three.
 const hardest = [("dağ", "gül"), ("dağ", "tül"), ("dağ", "kül"), ("yol", "kül")]
 const sound = [("dağ", "gül"), ("dağ", "tül"), ("dağ", "kül"), ("dağ", "mül")]
 
