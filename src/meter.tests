@@ -30,6 +30,11 @@ test "an apostrophe or a hyphen makes no pause" {
   expect meets([4, 3], scan("Ankara'ya gidelim"))
 }
 
+test "a pause may fall at a dash, however it's written" {
+  dash = each("—", "--", "―", "‒")
+  expect meets([4, 3], scan("Bahçelerde{dash}gül olsun"))
+}
+
 test "a line that can't be sounded out meets no meter" {
   line = scan("Uzun ince 40 bir yoldayım")
   expect line.unknown == ['4', '0'] and not meets([4, 4], line)

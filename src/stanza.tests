@@ -29,6 +29,10 @@ test "a third line can't turn a repeated word into a rhyme" {
   expect not is_sound_as("aaxa", lines)
 }
 
+test "a dash that's typed as two hyphens can't turn a repeated word into a rhyme" {
+  expect not is_sound_as("aaxa", ["Bahçelerde su--olsun", mani[1], mani[2], mani[3]])
+}
+
 test "a verdict says which lines were compared, and which of them clash" {
   lines = by_place(i => meter.scan(mani[i]))
   verdict = judge(Form { meter: [4, 3], pattern: "abab", strength: :full }, lines)
