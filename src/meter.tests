@@ -1,3 +1,5 @@
+import unicode
+
 fn spelled(text: Str) -> List<Text> { scan(text).words.map(word => spell(word)) }
 
 expect spelled("  Gel, gör—beni “AŞK” n'eyledi!") == ["gel", "gör", "beni", "aşk", "neyledi"]
@@ -81,6 +83,34 @@ test "a line's words are the same however they were typed" (
   }
 
   expect spelled(text) == expected and scan(text).unknown.is_empty()
+}
+
+// Returns the characters that Unicode puts in a category, so that none depends on a list of ours.
+fn in_category(category: unicode.Category, first: u32, last: u32) -> List<Text> {
+  var found = List<Text>()
+  for code in first..=last {
+    if Char.of(code) is some(c) and unicode.category(c) == category { found.push("{c}") }
+  }
+
+  found
+}
+
+test "every space and every dash ends a word, and a single hyphen doesn't" {
+  hyphens = ["-", "\u{2010}", "\u{2011}"]
+  spaces = in_category(:space_separator, 0, 0xffff)
+
+  // Those in the block for general punctuation. The rest belong to other scripts, or are rare.
+  dashes = in_category(:dash_punctuation, 0x2000, 0x206f).filter(dash => not hyphens.has(dash))
+  expect spaces.has(" ") and dashes.has("—")
+
+  for gap in spaces + dashes + [2, 3, 4, 5].map(count => "-".repeat(count)) {
+    expect scan("{gap}su{gap}olsun{gap}") == scan("su olsun")
+  }
+
+  // An apostrophe beside it doesn't make it a dash, as in "şem'-i".
+  for hyphen in hyphens {
+    expect spelled("bâd{hyphen}ı şem'{hyphen}i") == ["badı", "şemi"]
+  }
 }
 
 test "an I with a mark that it doesn't take is never guessed at" {
