@@ -28,8 +28,8 @@
 - A line that misses the meter is still kept. It never appears in a fit.
 - A digit, a symbol, or a letter outside the Turkish alphabet (other than q, w and x) can't be sounded
   out, so its line meets no meter. The variant lists those as `unknown_characters`.
-- An apostrophe or a hyphen stays inside its word, so no pause falls there. Spaces, dashes and other
-  common punctuation end a word.
+- An apostrophe or a single hyphen stays inside its word, so no pause falls there. Spaces, dashes (also
+  typed as `--`) and other common punctuation end a word.
 - â, î and û count and rhyme as a, i and u.
 - A rhyme's letters may span words. Lines with different letters in the pattern may rhyme too.
 - The same text sent twice makes two variants, unless the idempotency key is the same.

@@ -70,7 +70,7 @@ NOTES.md has the finer points and the open questions.
 The proofs trust the library's store and sign-in, and say nothing of a call that panics.
 
 ### Proved of the verse
-These begin once a line's text is composed, so that each letter is one character.
+These begin once a line's text is composed, so that each letter or dash is one character.
 - A line's words are the letters between its spaces and punctuation, in order, and no character that
   can't be sounded out is passed over. I and ı are one letter, and İ and i (or Î and î) are another.
 - A line has as many syllables as vowels, and meets the meter exactly when its count is right, each
@@ -110,7 +110,8 @@ These are about the function that each route calls, from its inputs to the value
   when they ask any circle for a stanza's lines, fits, trial or kept reading (src/privacy.stet).
 
 ### Only tested
-- Composing letters that were typed as two characters, and keeping the two I's apart in account names.
+- Composing letters and dashes that were typed as two characters, and keeping the two I's apart in
+  account names.
 - Reading a request's path, query and body, passing those to the proved functions, and writing the
   JSON. Generated actions on the whole server are compared with a plain model (src/model.tests).
 - The order of a poem's stanzas, the poet's name on a new variant, and the routes for accounts,

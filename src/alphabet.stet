@@ -30,8 +30,9 @@ pub fn role_of(c: Char) -> Role {
     'ş' | 'Ş' => :letter('ş')
     'ü' | 'Ü' => :letter('ü')
     '\'' | '’' | '‘' | 'ʼ' | '`' | '´' | '-' | '‐' | '‑' | '\u{ad}' => :joiner
-    ' ' | '\u{a0}' | '\u{2000}'..='\u{200a}' | '\u{202f}' => :separator
-    '.' | ',' | ';' | ':' | '!' | '?' | '…' | '–' | '—' | '/' => :separator
+    ' ' | '\u{a0}' | '\u{1680}' | '\u{2000}'..='\u{200a}' => :separator
+    '\u{202f}' | '\u{205f}' | '\u{3000}' => :separator
+    '.' | ',' | ';' | ':' | '!' | '?' | '…' | '‒' | '–' | '—' | '―' | '/' => :separator
     '"' | '“' | '”' | '«' | '»' | '(' | ')' | '[' | ']' => :separator
     else => :unknown
   }
@@ -43,7 +44,7 @@ const lower_case = "abcçdefgğhıijklmnoöprsştuüvyzqwx".char_list()
 const upper_case = "ABCÇDEFGĞHIİJKLMNOÖPRSŞTUÜVYZQWX".char_list()
 const apostrophes = "'’‘ʼ`´".char_list()
 const hyphens = "-‐‑\u{ad}".char_list()
-const punctuation = `.,;:!?…–—/"“”«»()[]`.char_list()
+const punctuation = `.,;:!?…‒–—―/"“”«»()[]`.char_list()
 
 // `c` is a way of writing `letter`.
 spec fn is_written(letter: Char, c: Char) -> Bool {
@@ -53,13 +54,18 @@ spec fn is_written(letter: Char, c: Char) -> Bool {
 }
 
 // A space of any width that can be seen.
-spec fn is_space(c: Char) -> Bool { Int(c) is 0x20 | 0xa0 | 0x2000..=0x200a | 0x202f }
+spec fn is_space(c: Char) -> Bool {
+  Int(c) is 0x20 | 0xa0 | 0x1680 | 0x2000..=0x200a | 0x202f | 0x205f | 0x3000
+}
 
 pub fn is_vowel(letter: Char) -> Bool { letter is 'a' | 'e' | 'ı' | 'i' | 'o' | 'ö' | 'u' | 'ü' }
 
 // Returns the text with each letter as one character, however it was typed. Software that doesn't
 // know Turkish turns İ into an i with a second dot, which Unicode's composition leaves alone.
-pub fn composed(text: Str) -> Text { unicode.nfc(text).replace("i\u{307}", "i") }
+fn composed(text: Str) -> Text { unicode.nfc(text).replace("i\u{307}", "i") }
+
+// Returns the characters of a line, with a dash that was typed as two hyphens as one of them.
+pub fn characters(line: Str) -> List<Char> { composed(line).replace("--", "—").char_list() }
 
 pub fn lower(text: Str) -> Text {
   unicode.lower(composed(text).replace("I", "ı").replace("İ", "i"))

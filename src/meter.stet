@@ -20,9 +20,9 @@ pub fn spell(letters: [Char]) -> Text {
 pub data Line { words: List<Word>, unknown: List<Char> }
 
 pub fn scan(text: Str) -> Line {
-  claim is_heard_as(alphabet.composed(text).char_list(), result)
+  claim is_heard_as(alphabet.characters(text), result)
 
-  scan_chars(alphabet.composed(text).char_list())
+  scan_chars(alphabet.characters(text))
 }
 
 fn scan_chars(chars: [Char]) -> Line {
