@@ -94,6 +94,16 @@ test "the host admits members by name, and they can then see the circle" with sc
   })
 }
 
+test "nobody can sign up with a name that would admit someone else" with scenarios {
+  with_server(() => {
+    _ = sign_up("ilker")
+
+    // Its lower case has a second dot, which is dropped when a host types that.
+    refusal = anonymous().post("/join", login("İ\u{307}lker"))
+    expect refusal.status() == 400 and refusal.text_at("error") == "bad_name"
+  })
+}
+
 test "a member may leave or be dismissed, but the host stays" with scenarios {
   with_server(() => {
     ann = sign_up("ann")
