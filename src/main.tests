@@ -104,6 +104,28 @@ test "nobody can sign up with a name that would admit someone else" with scenari
   })
 }
 
+test "the name that a poet is shown by leads back to their own account" with scenarios {
+  with_server(() => {
+    ann = sign_up("ann")
+    circle = found_circle(ann)
+    letter = each("I", "İ", "ı", "i", "Î", "S")
+    marks = ["", "\u{307}", "\u{302}", "\u{323}", "\u{327}"]
+    for i, first in marks {
+      for j, second in marks {
+        joined = anonymous().post("/join", login("{letter}{first}{second}z{i}{j}"))
+
+        // Only a name with two dots on a letter may be refused.
+        dots = [letter == "İ", first == "\u{307}", second == "\u{307}"].count(has_dot => has_dot)
+        if dots >= 2 and joined.status() == 400 { continue }
+
+        (id, shown) = (joined.text_at("id"), joined.text_at("name"))
+        expect anonymous().post("/login", login(shown)).text_at("id") == id
+        expect ann.post("{circle}/members", named(shown)).text_at("id") == id
+      }
+    }
+  })
+}
+
 test "a member may leave or be dismissed, but the host stays" with scenarios {
   with_server(() => {
     ann = sign_up("ann")
