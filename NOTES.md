@@ -35,7 +35,7 @@
 - The same text sent twice makes two variants, unless the idempotency key is the same.
 - A poem's title, meter and strength, and a stanza's pattern, are fixed once they're set.
 - Account names are kept and shown in Turkish lower case, so "Ilgın" is "ılgın" and not "ilgın".
-  A name can't have an @.
+  A name can't have an @, or an extra dot on an i that would make it read back as another name.
 - A host adds an account without asking it, and a member may leave. The host can't leave or hand over.
 - Someone outside a circle gets 404 for everything in it.
 - A name, a title or a line is one line of at most 200 characters. A meter has at most 16 parts, of 32

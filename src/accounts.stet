@@ -1,5 +1,6 @@
 // Signing up, logging in and logging out.
 import error
+import unicode
 import server/http { Anyone, NoLimit, Request, Response, SignedIn }
 import server/members
 import server/verbs { Verbs }
@@ -29,6 +30,16 @@ fn join(_: Anyone<NoLimit>, request: Request) -> Response {
 
   // The library takes such a name for an unconfirmed address, and no host could then find it.
   error.check(not login.name.contains("@"), "A name can't have an @.", code: "bad_name")
+
+  // The name that's shown is put in lower case again whenever it's typed, and has to stay the same
+  // name. An i that still has a second dot would lose it, and so lead to another account.
+  retyped = alphabet.lower(login.name)
+  error.check(
+    unicode.name_key(retyped) == unicode.name_key(login.name),
+    "A name can't have an extra dot on an i.",
+    code: "bad_name",
+  )
+
   members.sign_up_and_log_in(request, login, database, (_, member) => {
     member.to_member().to_response(201)
   })
