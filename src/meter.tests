@@ -33,7 +33,7 @@ test "an apostrophe or a hyphen makes no pause" {
 }
 
 test "a pause may fall at a dash, however it's written" {
-  dash = each("—", "--", "―", "‒")
+  dash = each("—", "--", "\u{2010}\u{2010}", "―", "‒")
   expect meets([4, 3], scan("Bahçelerde{dash}gül olsun"))
 }
 
