@@ -103,7 +103,9 @@ test "every space and every dash ends a word, and a single hyphen doesn't" {
   dashes = in_category(:dash_punctuation, 0x2000, 0x206f).filter(dash => not hyphens.has(dash))
   expect spaces.has(" ") and dashes.has("—")
 
-  for gap in spaces + dashes + [2, 3, 4, 5].map(count => "-".repeat(count)) {
+  pairs = hyphens.flat_map(first => hyphens.map(second => "{first}{second}"))
+  runs = hyphens.flat_map(hyphen => [3, 4, 5].map(count => hyphen.repeat(count)))
+  for gap in spaces + dashes + pairs + runs {
     expect scan("{gap}su{gap}olsun{gap}") == scan("su olsun")
   }
 
