@@ -65,7 +65,10 @@ pub fn is_vowel(letter: Char) -> Bool { letter is 'a' | 'e' | 'ı' | 'i' | 'o' |
 fn composed(text: Str) -> Text { unicode.nfc(text).replace("i\u{307}", "i") }
 
 // Returns the characters of a line, with a dash that was typed as two hyphens as one of them.
-pub fn characters(line: Str) -> List<Char> { composed(line).replace("--", "—").char_list() }
+pub fn characters(line: Str) -> List<Char> {
+  with_plain_hyphens = composed(line).replace("\u{2010}", "-").replace("\u{2011}", "-")
+  with_plain_hyphens.replace("--", "—").char_list()
+}
 
 pub fn lower(text: Str) -> Text {
   unicode.lower(composed(text).replace("I", "ı").replace("İ", "i"))
