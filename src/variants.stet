@@ -6,7 +6,10 @@ import server/saved_state { Tx }
 import server/verbs { Verbs }
 import ./access
 import ./meter { Meter }
-import ./state { database, LineKey, LineNumber, LineText, State, Variant, VariantNumber }
+import ./state {
+  database, LineKey, LineNumber, LineText, next_number_leaves_no_hole, State, Variant,
+  VariantNumber,
+}
 
 pub fn add_routes(edit router: http.Router<Text>) {
   router.write("POST /circles/:circle/poems/:poem/stanzas/:stanza/lines/:line/variants", write)
@@ -120,6 +123,8 @@ fn add_variant(
     )
   }
 
+  claim if succeeds and (old state).has_no_holes() { state.has_no_holes() }
+
   viewer = access.writer_for(state, tx, circle)
   form = viewer.form(state, poem, stanza)
   if new.rewrites is some(original) { _ = viewer.variant(state, poem, stanza, line, original) }
@@ -134,6 +139,7 @@ fn add_variant(
 
   number = state.variants.count_under((circle, poem, stanza, line)) + 1
   state.variants.insert((circle, poem, stanza, line, number), Private(circle, variant))
+  proof next_number_leaves_no_hole(old state, state, (circle, poem, stanza, line, number))
   view(form.meter, number, variant)
 }
 
