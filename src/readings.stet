@@ -339,10 +339,8 @@ fn keep_reading(
     == ((old state).seats.has((circle, tx.user_id))
       and (old state).is_host(circle, tx.user_id)
       and has_reading(old state, key, reading))
-  claim if succeeds {
-    state.reading_at(key) == reading and shows(result, old state, key, reading)
-  }
-
+  claim if succeeds { state.reading_at(key) == reading }
+  claim if succeeds { shows(result, old state, key, reading) }
   claim if succeeds { state.readings.differs_only_at((old state).readings, key) }
 
   viewer = access.writer_for(state, tx, circle)
