@@ -110,8 +110,9 @@ These are about the function that each route calls, from its inputs to the value
   when they ask any circle for a stanza's lines, fits, trial or kept reading (src/privacy.stet).
 
 ### Only tested
-- Composing letters and dashes that were typed as two characters, and keeping the two I's apart in
-  account names.
+- Composing letters and dashes that were typed as two characters.
+- That account names keep the two I's apart, and that the name a poet is shown by leads back to their
+  own account.
 - Reading a request's path, query and body, passing those to the proved functions, and writing the
   JSON. Generated actions on the whole server are compared with a plain model (src/model.tests).
 - The order of a poem's stanzas, the poet's name on a new variant, and the routes for accounts,
