@@ -1,28 +1,12 @@
 # Notes
 
 ## Open questions about the spec
-1. **Is a repeated suffix a refrain?** A *redif* can be a suffix as well as a word, but telling a
-   suffix from a stem takes a dictionary. Only whole words are set aside, so "geliyor" and "yazıyor"
-   rhyme. For the same reason a pun (*cinas*) that is spelled like its partner counts as a refrain,
-   even if a circumflex tells them apart, as with "kâr" and "kar".
-2. **Does a line rhyme with itself?** Here it doesn't, since nothing is left once the refrain is set
-   aside. A stanza that repeats a whole line (*nakarat*) can mark one of the two as free, with `x`.
-3. **Should rhyme carry across stanzas,** as the last lines of a *koşma* do? The spec judges a
-   stanza, so each is judged alone.
-4. **May the host keep a reading that isn't sound?** Here they may, and it's marked as not sound.
-5. **Does a rewrite replace the line that it rewrites?** Here it never does, whether or not a rival
-   rewrite was made at the same time. So nothing can be edited or deleted, and nor can an account.
-6. **Should a single hyphen end a word?** Here it doesn't, so that no pause falls inside "bâd-ı". But
+1. **Should a single hyphen end a word?** Here it doesn't, so that no pause falls inside "bâd-ı". But
    if a poet means it as a dash, as in "su-olsun", that's one word, and it rhymes with "tül olsun" on
    nothing but "olsun".
-7. **Should a full line make room?** Once it has 200 variants, which four poets can write, everyone
-   else's are refused for good. The alternative is to keep a few places for each member.
-8. **Who may sign up, and how much may they store?** Anyone may, and nothing is ever freed. Within the
+2. **Who may sign up, and how much may they store?** Anyone may, and nothing is ever freed. Within the
    quotas, one account can start ten million stanzas, which take about 0.8 GB of memory. When memory
    is full, every circle's new lines are refused. Invitations or a smaller quota would limit that.
-9. **Should a poet be asked before they're added to a circle?** Here they aren't, so a stranger can
-   add them again after they leave. The host also goes by the name alone, and a name may look like
-   another, as with a Cyrillic "а" for an "a".
 
 ## Rules that must always hold
 1. A line that I wrote is never lost or altered, whoever writes after me or at the same moment.
@@ -43,18 +27,26 @@
 - An apostrophe or a single hyphen stays inside its word, so no pause falls there. Spaces, dashes (also
   typed as `--`) and other common punctuation end a word.
 - â, î and û count and rhyme as a, i and u.
+- A suffix isn't a refrain, so "geliyor" and "yazıyor" rhyme. "kâr" and "kar" are one word, since
+  poets often leave off the circumflex.
+- A line doesn't rhyme with itself, and each stanza is judged alone.
+- The host may keep a reading that isn't sound, and it's marked as not sound.
+- A rewrite never replaces a line. No line or account can be edited or deleted.
 - A rhyme's letters may span words. Lines with different letters in the pattern may rhyme too.
 - The same text sent twice makes two variants, unless the idempotency key is the same.
 - A poem's title, meter and strength, and a stanza's pattern, are fixed once they're set.
 - Account names are kept and shown in Turkish lower case, so "Ilgın" is "ılgın" and not "ilgın".
   A name can't have an @, or an extra dot on an i that would make it read back as another name.
+- A host adds a poet by name without asking them, and names may look alike, as with a Cyrillic "а".
 - A member may leave. The host can't leave or hand over.
 - Once a poet has left any circle, or been dismissed, repeating one of their earlier idempotency keys
   gets 409 `already_done` in place of the first reply.
 - Someone outside a circle gets 404 for everything in it.
+- An unreadable `from` on the lists of circles or poems gives the first page.
 - A circle's name, a title or a line is one line of at most 200 characters. An account's name has at
   most 64 bytes, and no slash or invisible character. A meter has at most 16 parts, of 32 syllables
   each.
 - A write past a quota gets 409, and nothing older is dropped to make room. The quotas are 100 circles
   for a host, 500 members and 1,000 poems in a circle, 100 stanzas in a poem, 200 variants of a line
   (50 by one poet), and 100,000 variants by one poet in all.
+- A full line refuses further variants, even from a poet who has written none of them.

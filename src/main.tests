@@ -157,6 +157,18 @@ fn start_mani(host: TestClient, circle: Str, title: Str = "Mani") -> Text {
   "{circle}/poems/{host.post("{circle}/poems", body).text_at("id")}"
 }
 
+test "an unreadable cursor gives the first page of circles or poems" with scenarios {
+  with_server(() => {
+    ann = sign_up("ann")
+    circle = found_circle(ann)
+    _ = found_circle(ann)
+    for title in ["a", "b"] { _ = start_mani(ann, circle, title) }
+    for list in ["/circles", "{circle}/poems"] {
+      expect ann.get("{list}?limit=1&from=zzz!").body == ann.get("{list}?limit=1").body
+    }
+  })
+}
+
 test "the host starts a poem and adds stanzas, each with its own pattern" with scenarios {
   with_server(() => {
     ann = sign_up("ann")

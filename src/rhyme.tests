@@ -26,6 +26,11 @@ test "only a whole word is a refrain" {
   expect shared("niçin güle naz", "ağlayan çok gülen az") == ("", "gülenaz")
 }
 
+test "a suffix isn't a refrain, and a circumflex doesn't make another word" {
+  expect shared("geliyor", "yazıyor") == ("", "yor")
+  expect shared("kâr", "kar") == ("kar", "")
+}
+
 test "a line that's all refrain has no rhyme" {
   expect strengths("gündüz gece", each("gündüz gece", "giderim gündüz gece", "…")).is_empty()
 }
