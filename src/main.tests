@@ -43,6 +43,40 @@ test "an email address isn't a name, since no host could add it" with scenarios 
   })
 }
 
+const join_code = "sazlı-sözlü-meclis-1"
+
+fn with_join_code(scenario: fn()) {
+  scenarios.run(main, settings: ["JOIN_CODE={join_code}"], scenario)
+}
+
+fn join_with(name: Str, code: Str) -> Reply {
+  body = json.object().put("name", name).put("password", "a long password").put("code", code)
+  anonymous().post("/join", body.finish())
+}
+
+fn is_bad_code(reply: Reply) -> Bool {
+  reply.status() == 403 and reply.text_at("error") == "bad_code"
+}
+
+test "while a code is set, only a poet who has it can join" with scenarios {
+  with_join_code(() => {
+    expect join_with("ayşe", join_code).status() == 201
+
+    refusal = anonymous().post("/join", login("bora"))
+    expect is_bad_code(refusal)
+    for name in ["bora", "ayşe"] {
+      for code in ["", "sazli-sözlü-meclis-1"] {
+        reply = join_with(name, code)
+        expect reply.status() == 403 and reply.body == refusal.body
+      }
+    }
+
+    expect anonymous().post("/login", login("bora")).status() == 401
+    taken = join_with("ayşe", join_code)
+    expect taken.status() == 409 and taken.text_at("error") == "taken"
+  })
+}
+
 test "a circle is founded once for each idempotency key, even across a crash" with scenarios {
   with_server(() => {
     ann = sign_up("ann").with_header("idempotency-key", "k")
