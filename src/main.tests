@@ -1,10 +1,15 @@
 // These tests run the real server on a simulated network, disk and clock.
 import json
 import tasks
+import unicode
 import server/access_test { Customer }
 import server/request_search
-import server/scenarios { Reply, TestClient, anonymous, as_user, kill, power_loss, start }
+import server/scenarios {
+  Reply, TestClient, anonymous, as_user, fill_in_path, kill, power_loss, served_routes, start,
+  stored_rows,
+}
 import server/two_worlds
+import ./meter
 import ./model { Scheme }
 import ./rhyme { Strength }
 
@@ -74,6 +79,59 @@ test "while a code is set, only a poet who has it can join" with scenarios {
     expect anonymous().post("/login", login("bora")).status() == 401
     taken = join_with("ayşe", join_code)
     expect taken.status() == 409 and taken.text_at("error") == "taken"
+  })
+}
+
+// Returns a JSON value for each text that's one slip away from the code, and for others that a
+// careless comparison might let in.
+fn near_misses() -> List<Text> {
+  chars = join_code.char_list()
+  var texts: List<Text> = [unicode.nfd(join_code), "SAZLI-SÖZLÜ-MECLİS-1", join_code.repeat(2)]
+  for at in 0..chars.size {
+    (before, after) = (meter.spell(chars[..at]), meter.spell(chars[at + 1..]))
+    texts.extend([before, after, "{before}x{after}"])
+  }
+
+  for extra in [" ", "\n", "\u{0}", "x"] {
+    texts.extend(["{extra}{join_code}", "{join_code}{extra}"])
+  }
+
+  texts.map(text => json.quote(text)) + ["null", "true", "0", "\{}", "[{json.quote(join_code)}]"]
+}
+
+// Each route is tried, so that one that's added later can't be another way in.
+test "no request without the exact code makes an account" with scenarios {
+  with_join_code(() => {
+    expect join_with("ayşe", join_code).status() == 201
+    saved = stored_rows()
+    bodies = near_misses().map(code => login("bora").replace("}", ",\"code\":{code}}"))
+    for body in bodies + [login("bora"), login("ayşe"), login("a@b"), "", "\{"] {
+      expect is_bad_code(anonymous().post("/join", body))
+    }
+
+    for (method, pattern) in served_routes() {
+      for path in fill_in_path(pattern, ["1"]) { _ = anonymous().call(method, path, login("bora")) }
+    }
+
+    form = "name=bora&password=a+long+password"
+    for body in [form, "{form}&code=x"] {
+      expect is_bad_code(anonymous().post("/join", body, :form))
+    }
+
+    expect stored_rows() == saved
+    expect anonymous().post("/join", "{form}&code={join_code.percent_encode()}", :form).status()
+      == 201
+  })
+}
+
+test "a stranger who races a poet for a name never gets it" with scenarios {
+  with_join_code(() => {
+    (stranger, poet) = simulate(
+      only: [],
+      () => tasks.all(() => join_with("ayşe", "x"), () => join_with("ayşe", join_code)),
+    )
+
+    expect is_bad_code(stranger) and poet.status() == 201
   })
 }
 
