@@ -4,9 +4,6 @@
 1. **Should a single hyphen end a word?** Here it doesn't, so that no pause falls inside "bâd-ı". But
    if a poet means it as a dash, as in "su-olsun", that's one word, and it rhymes with "tül olsun" on
    nothing but "olsun".
-2. **Who may sign up, and how much may they store?** Anyone may, and nothing is ever freed. Within the
-   quotas, one account can start ten million stanzas, which take about 0.8 GB of memory. When memory
-   is full, every circle's new lines are refused. Invitations or a smaller quota would limit that.
 
 ## Rules that must always hold
 1. A line that I wrote is never lost or altered, whoever writes after me or at the same moment.
@@ -19,6 +16,8 @@
 8. A variant belongs to a stanza that exists, and its number means the same in every route. A line's
    variants, and a poem's stanzas, are numbered 1, 2, 3 with no hole.
 9. What I'm told of my line's syllables, pauses, refrain and rhyme is true of it.
+10. While a join code is set, nobody gets an account without it.
+11. The join code is never in a reply, the log or the saved data.
 
 ## Other rules
 - A line that misses the meter is still kept. It never appears in a fit.
@@ -35,6 +34,9 @@
 - A rhyme's letters may span words. Lines with different letters in the pattern may rhyme too.
 - The same text sent twice makes two variants, unless the idempotency key is the same.
 - A poem's title, meter and strength, and a stanza's pattern, are fixed once they're set.
+- While a join code is set, it's checked before the name and password, so a sign-up whose `code` isn't
+  text, or whose body can't be read, also gets 403 `bad_code`. Case, spaces and the way that an accent
+  was typed all count. Wrong codes can be tried without limit.
 - Account names are kept and shown in Turkish lower case, so "Ilgın" is "ılgın" and not "ilgın".
   A name can't have an @, or an extra dot on an i that would make it read back as another name.
 - A host adds a poet by name without asking them, and names may look alike, as with a Cyrillic "а".

@@ -6,7 +6,15 @@ each four-line stanza, and the host chooses the reading that the circle keeps.
 
 ## Running it
 `stet build` writes the server to tmp/main. It listens on 127.0.0.1:8080 and saves its data in data/,
-unless you set HOST, PORT or DATA. While it runs:
+unless you set HOST, PORT or DATA.
+
+**Set JOIN_CODE before others can reach the server,** or anyone can sign up and fill its memory, which
+stops every circle from writing. With it set, `POST /join` needs a `code` that is exactly that text,
+and otherwise gets 403 `bad_code`. Whoever has the code can still fill the memory, so choose one that
+can't be guessed, and give it only to poets you trust. The server won't start with a code of fewer
+than 16 characters, even an empty one. Changing it leaves accounts, sessions and logging in alone.
+
+While it runs without a code:
 
 ```sh
 field() { python3 -c "import json, sys; print(json.load(sys.stdin)['$1'])"; }
@@ -33,7 +41,7 @@ line's variants are numbered from 1.
 
 | Route | Who | What it does |
 |-|-|-|
-| `POST /join`, `POST /login` | anyone | Takes `name` and `password`, and returns a `token` |
+| `POST /join`, `POST /login` | anyone | Takes `name` and `password`, and returns a `token`. Joining also takes the `code`, if one is set |
 | `POST /logout` | signed in | Ends the session |
 | `POST /circles` | signed in | Founds a circle with a `name`. Its founder is its host |
 | `GET /circles` | signed in | Lists your circles |
@@ -109,7 +117,13 @@ These are about the function that each route calls, from its inputs to the value
 - A circle's variants and readings make no difference to what an outsider gets, even as a refusal,
   when they ask any circle for a stanza's lines, fits, trial or kept reading (src/privacy.stet).
 
+### Proved of joining
+- The check of a code passes exactly when none is set, or the one that was sent is the same, byte for
+  byte. Only `POST /join` calls the sign-up in the library, and only after that check has passed.
+
 ### Only tested
+- Reading JOIN_CODE and a request's `code`, and passing those to the check. That the code stays out of
+  replies, the log and the saved data.
 - Composing letters and dashes that were typed as two characters.
 - That account names keep the two I's apart, and that the name a poet is shown by leads back to their
   own account.

@@ -8,3 +8,7 @@ limits src/main.stet
   may edit ($DATA or data) including $MORE_DATA
   // The proofs of the rules on the data leave out a change that calls this.
   nobody may use saved_state.Tx.skip_proof
+  // Each of these would make an account without the join code.
+  nobody may use members.sign_up, members.sign_up_by_name, members.add_account
+  nobody may use members.sign_up_with_identity, members.sign_up_as_guest
+  nobody may use members.add_admin_from_env, members.add_admin_from_env_with

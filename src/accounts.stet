@@ -1,10 +1,13 @@
 // Signing up, logging in and logging out.
 import error
+import settings
 import unicode
+import server/account
 import server/http { Anyone, NoLimit, Request, Response, SignedIn }
 import server/members
 import server/verbs { Verbs }
 import ./alphabet
+import ./joining { JoinCode }
 import ./state { database }
 
 pub fn add_routes(edit router: http.Router<Text>) {
@@ -26,6 +29,13 @@ fn login_in(request: Request) -> members.Login {
 
 // server/members limits the rate of these two itself.
 fn join(_: Anyone<NoLimit>, request: Request) -> Response {
+  claim before members.sign_up_and_log_in(_, _, _, _) { JoinCode.check returned _ }
+
+  // This comes first, so that a stranger can't learn which names are taken. A code that can't be
+  // read as text is no code.
+  code = account.text_if_sent(request, "code") catch error.Error { status: 400, .. } { none }
+  settings.Given<JoinCode>.get().check(code)
+
   login = login_in(request)
 
   // The library takes such a name for an unconfirmed address, and no host could then find it.

@@ -13,6 +13,7 @@ import server/saved_state
 import ./access
 import ./accounts
 import ./circles
+import ./joining
 import ./poems
 import ./privacy
 import ./readings
@@ -27,6 +28,9 @@ claim never uses private_rows.read_as except [
   state.State.rules,
 ]
 
+// Only `join` makes an account, and it checks the code. package.stet rules out the other ways.
+claim never uses members.sign_up_and_log_in except [accounts.join]
+
 fn add_routes(edit router: http.Router<Text>) {
   accounts.add_routes(edit router)
   circles.add_routes(edit router)
@@ -40,7 +44,8 @@ fn sign_in(request: http.SignInRequest) -> auth.SignIn<Text> {
   members.identify_caller(request, database.members())
 }
 
-// HOSTS lists the names that the server answers to, and DATA is the folder for its data.
+// HOSTS lists the names that the server answers to, DATA is the folder for its data, and JOIN_CODE
+// is what a poet needs to sign up.
 fn main() {
   system.private_file_modes()  // so that this machine's other users can't read what it saves
   host = settings.host("HOST") else "127.0.0.1"
@@ -52,7 +57,8 @@ fn main() {
 
   // Check the settings first, since opening the data may upgrade it, and that can't be undone.
   http_config.validate(host)
-  with saved_state.Store = database.open() {
+  code = joining.read_code()
+  with saved_state.Store = database.open(), settings.Given = settings.give(code) {
     cores.each(config.core_count(port), _ => {
       http.serve(
         host,

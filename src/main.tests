@@ -5,8 +5,9 @@ import unicode
 import server/access_test { Customer }
 import server/request_search
 import server/scenarios {
-  Reply, TestClient, anonymous, as_user, fill_in_path, kill, power_loss, served_routes, start,
-  stored_rows,
+  Reply, TestClient, anonymous, as_user, becomes_true, checkpoint, count_files_containing,
+  count_writes_containing, fill_in_path, kill, power_loss, run_command, send_sigterm, served_routes,
+  start, start_command, stored_rows,
 }
 import server/two_worlds
 import ./meter
@@ -54,9 +55,11 @@ fn with_join_code(scenario: fn()) {
   scenarios.run(main, settings: ["JOIN_CODE={join_code}"], scenario)
 }
 
+// Adds `code`, which is any JSON value, to a login.
+fn with_code(body: Str, code: Str) -> Text { "{body.trim_suffix("}")},\"code\":{code}}" }
+
 fn join_with(name: Str, code: Str) -> Reply {
-  body = json.object().put("name", name).put("password", "a long password").put("code", code)
-  anonymous().post("/join", body.finish())
+  anonymous().post("/join", with_code(login(name), json.quote(code)))
 }
 
 fn is_bad_code(reply: Reply) -> Bool {
@@ -104,7 +107,7 @@ test "no request without the exact code makes an account" with scenarios {
   with_join_code(() => {
     expect join_with("ayşe", join_code).status() == 201
     saved = stored_rows()
-    bodies = near_misses().map(code => login("bora").replace("}", ",\"code\":{code}}"))
+    bodies = near_misses().map(code => with_code(login("bora"), code))
     for body in bodies + [login("bora"), login("ayşe"), login("a@b"), "", "\{"] {
       expect is_bad_code(anonymous().post("/join", body))
     }
@@ -132,6 +135,79 @@ test "a stranger who races a poet for a name never gets it" with scenarios {
     )
 
     expect is_bad_code(stranger) and poet.status() == 201
+  })
+}
+
+// `start` can't unset a variable, so a server that has a code is run as a command here.
+fn while_code_is(code: Str, steps: fn()) {
+  server = start_command("PORT=8090 DATA=data JOIN_CODE={code}")
+  expect becomes_true(10s, () => server.stdout().contains("ready"))
+  steps()
+  server.signal(:term)
+  expect server.wait_for_exit(60s) == 0
+}
+
+test "changing or dropping the code leaves accounts and sessions alone" with scenarios {
+  scenarios.run(main, autostart: false, () => {
+    var ayse = as_user("ayşe")
+    while_code_is(join_code, () => { ayse = ayse.with_login(join_with("ayşe", join_code)) })
+    while_code_is("başka-bir-meclis-22", () => {
+      expect ayse.get("/circles").status() == 200
+      expect log_in("ayşe").get("/circles").status() == 200
+      expect is_bad_code(join_with("bora", join_code))
+      expect join_with("bora", "başka-bir-meclis-22").status() == 201
+    })
+
+    start([])
+    expect ayse.get("/circles").status() == 200
+    expect join_with("can", "x").status() == 201
+    expect anonymous().post("/join", login("duru")).status() == 201
+  })
+}
+
+test "without the setting, even a code that can't be read is ignored" with scenarios {
+  with_server(() => {
+    for i, code in [`5`, `null`, `{}`, `"\u0000"`] {
+      expect anonymous().post("/join", with_code(login("ece{i}"), code)).status() == 201
+    }
+  })
+}
+
+test "a code of under 16 characters stops the server before it opens its data" with scenarios {
+  scenarios.run(main, autostart: false, () => {
+    for code in ["", "x".repeat(15), "ş".repeat(15)] {
+      stopped = run_command("PORT=8090 JOIN_CODE={code}")
+      expect stopped.exit_code == 2
+      expect stopped.stderr.trim() == "error: JOIN_CODE: must have at least 16 characters"
+    }
+
+    expect count_files_containing("") == 0
+    start(["JOIN_CODE={"ş".repeat(16)}"])
+    expect join_with("ayşe", "ş".repeat(16)).status() == 201
+  })
+}
+
+test "the code is never in a reply, the log or the saved data" with scenarios {
+  scenarios.run(main, autostart: false, () => {
+    since = checkpoint()
+    start(["JOIN_CODE={join_code}"])
+    keyed = anonymous().with_header("idempotency-key", "k")
+    replies = [
+      keyed.post("/join", with_code(login("ayşe"), json.quote(join_code))),
+      join_with("ayşe", join_code),
+      join_with("a@b", join_code),
+      join_with("bora", "{join_code}x"),
+      anonymous().post("/join", with_code(login("bora"), "[{json.quote(join_code)}]")),
+    ]
+
+    expect replies.map(reply => reply.status()) == [201, 409, 400, 403, 403]
+    send_sigterm()
+
+    // This piece of the code reads the same however the rest might be escaped.
+    piece = "meclis"
+    expect not replies.any(reply => reply.contains(piece))
+    expect since.places_reached(piece).is_empty() and not since.output().contains(piece)
+    expect count_writes_containing(piece) == 0 and count_writes_containing("ayşe") > 0
   })
 }
 
