@@ -595,6 +595,66 @@ test "a trial is sound just if it's among the fits, and says why" with scenarios
   })
 }
 
+// Starts a stanza in aaxx that has these variants of line 1, and `second` for each other line.
+// Returns its path.
+fn write_couplet(
+  host: TestClient,
+  parts: [Int],
+  firsts: [Str],
+  second: Str,
+  strength: Str = "full",
+) -> Text {
+  circle = found_circle(host)
+  body = json.object()
+    .put("title", "Beyit")
+    .put("meter", copy parts)
+    .put("patterns", ["aaxx"])
+    .put("strength", strength)
+  stanza = "{circle}/poems/{host.post("{circle}/poems", body.finish()).text_at("id")}/stanzas/1"
+  for text in firsts { _ = write_line(host, stanza, 1, text) }
+  for line in 2..=4 { _ = write_line(host, stanza, line, second) }
+  stanza
+}
+
+// Returns the refrain and the ending with this variant of line 1, and whether that's sound.
+fn try_couplet(poet: TestClient, stanza: Str, variant: Int = 1) -> (Text, Text, Bool) {
+  trial = poet.get("{stanza}/trial?variants={variant},1,1,1")
+  is_sound = trial.json_at("sound") == "true"
+  (trial.text_at("rhymes.0.refrain"), trial.text_at("rhymes.0.ending"), is_sound)
+}
+
+test "a word that's repeated after a hyphen is a refrain, and not a rhyme" with scenarios {
+  with_server(() => {
+    ann = sign_up("ann")
+    slowly = write_couplet(ann, [4, 4], ["Bahar geldi yavaş-yavaş"], "Kuşlar uçar yavaş yavaş")
+    expect try_couplet(ann, slowly) == ("yavaş yavaş", "", false)
+    expect ann.get("{slowly}/fits").json_at("fits") == "[]"
+
+    firsts = ["Bahçelerde su-olsun", "Bahçelerde gül-olsun", "Bahçelerde-gül olsun"]
+    garden = write_couplet(ann, [4, 3], firsts, "Dallarında tül olsun")
+    expect [1, 2, 3].map(variant => try_couplet(ann, garden, variant))
+      == [("olsun", "", false), ("olsun", "ül", true), ("olsun", "ül", false)]
+    expect ann.get("{garden}/lines").json_at("lines.0.variants.2.missed_pauses") == "[4]"
+    expect ann.get("{garden}/fits").json_at("fits") == "[[2,1,1,1]]"
+  })
+}
+
+test "a whole word is set aside before a part, and a soft hyphen makes no part" with scenarios {
+  with_server(() => {
+    ann = sign_up("ann")
+    for (first, second, strength, expected) in [
+      ("Eser gelir bâd-ı yâr", "Gönüllerde yâd-ı yâr", "full", ("ı yar", "ad", true)),
+      ("Eser gelir bâd-ı yâr", "Gönüllerde yâd-ı yâr", "rich", ("ı yar", "ad", false)),
+      ("Duyulmuyor feryâd-ı", "Göğe çıkar feryadı", "full", ("feryadı", "r", false)),
+      ("Bahçelerde gül ol\u{ad}sun", "Dallarında kuş bul\u{ad}sun", "full", ("", "lsun", true)),
+    ] {
+      (refrain, ending, is_sound) = expected
+      stanza = write_couplet(ann, [4, 3], [first], second, strength)
+      expect try_couplet(ann, stanza) == (refrain, ending, is_sound)
+    }
+  })
+}
+
 fn keep(host: TestClient, stanza: Str, variants: Str) -> Reply {
   host.put("{stanza}/reading", "\{\"variants\":[{variants}]}")
 }
