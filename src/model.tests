@@ -1,8 +1,8 @@
 // A model of the verse, which works on plain text and calls nothing of the code's. Its few words
 // make rhymes, refrains and near misses common.
 
-const words = ["kır", "sır", "bir", "ır", "ara", "yara"]
-pub type WordIndex = Int where 0 <= it < 6
+const words = ["kır", "sır", "bir", "ır", "ara", "yara", "k-ır", "s-ır", "kı-r"]
+pub type WordIndex = Int where 0 <= it < 9
 pub type Draft = (WordIndex, WordIndex)
 pub type Drafts = List<Draft> where 1 <= it.size <= 4
 pub type Scheme = aaaa | aaxa | abab | abba | xaxa | xxxx
@@ -11,16 +11,35 @@ pub fn line(draft: Draft) -> Text { "{words[draft.0]} {words[draft.1]}" }
 
 fn syllables(text: Str) -> Int { text.char_list().count(c => "aıi".char_list().has(c)) }
 
-fn rhymes(a: Str, b: Str, letters: Int) -> Bool {
-  var left = a.words().list(), right = b.words().list()
-  while not left.is_empty() and left.last() == right.last() {
-    _ = left.pop()
-    _ = right.pop()
+fn last_word(text: Str) -> Str { text.split(' ').last() else "" }
+fn last_part(text: Str) -> Str { last_word(text).split('-').last() else "" }
+fn joined(text: Str) -> Text { text.replace("-", "").replace(" ", "") }
+
+// Returns the refrain and the ending of two lines, which have only small letters, with a single
+// space or hyphen between some of them.
+pub fn compare(a: Str, b: Str) -> (Text, Text) {
+  var left = copy a, right = copy b, refrain = ""
+  while not left.is_empty() and not right.is_empty() {
+    (ours, theirs) = if joined(last_word(left)) == joined(last_word(right)) {
+      (copy last_word(left), copy last_word(right))
+    } else if last_part(left) == last_part(right) {
+      (copy last_part(left), copy last_part(right))
+    } else {
+      break
+    }
+
+    refrain = "{joined(ours)} {refrain}"
+    left = copy left.trim_suffix(ours).trim_suffix(" ").trim_suffix("-")
+    right = copy right.trim_suffix(theirs).trim_suffix(" ").trim_suffix("-")
   }
 
-  (x, y) = (left.join("").char_list(), right.join("").char_list())
-  min(x.size, y.size) >= letters and x.last_items(letters) == y.last_items(letters)
+  var x = joined(left), y = joined(right), ending = ""
+  while x.pop() is some(letter) and y.pop() == letter { ending = "{letter}{ending}" }
+
+  (copy refrain.trim(), ending)
 }
+
+fn rhymes(a: Str, b: Str, letters: Int) -> Bool { compare(a, b).1.char_count() >= letters }
 
 // The meter is 1+1.
 pub fn is_sound(lines: [Str; 4], pattern: Str, letters: Int) -> Bool {

@@ -1,3 +1,5 @@
+import ./model
+
 // Returns the refrain and the ending that two lines share.
 fn shared(a: Str, b: Str) -> (Text, Text) {
   found = compare(meter.scan(a).words, meter.scan(b).words)
@@ -41,4 +43,56 @@ test "dotted and dotless I differ in a rhyme and in a refrain" {
   expect shared("KİR", "bir") == ("", "ir")
   expect shared("dağ SIR", "bağ sir") == ("", "r")
   expect shared("dağ SIR", "bağ sır") == ("sır", "ağ")
+}
+
+// Ways to go from one letter to the next, each as it's typed and as the model is given it.
+const gaps = [
+  ("", ""),
+  ("-", "-"),
+  (" ", " "),
+  ("\u{2010}", "-"),
+  ("\u{2011}", "-"),
+  ("'-", "-"),
+  ("-\u{ad}-", "-"),
+  ("\u{ad}", ""),
+  ("’", ""),
+  ("--", " "),
+  ("---", " "),
+  ("- ", " "),
+  (" -", " "),
+]
+
+type Gap = Int where 0 <= it < gaps.size
+type Letter = a | l
+
+// Returns a line as it's typed, and as the model is given it.
+fn written(letters: [(Letter, Gap)]) -> (Text, Text) {
+  typed = letters.map(((letter, gap)) => "{letter}{gaps[gap].0}").join("")
+  plain = letters.map(((letter, gap)) => "{letter}{gaps[gap].1}").join("")
+  (typed, copy plain.trim_suffix(" ").trim_suffix("-"))
+}
+
+// The lines end in the same letters, and each divides them in its own way.
+test "the refrain and the ending are those that a plain model finds" (
+  start_a: List<(Letter, Gap)>,
+  start_b: List<(Letter, Gap)>,
+  end: [(Letter, Gap, Gap)],
+) {
+  a = written(start_a + end.map(((letter, gap, _)) => (letter, gap)))
+  b = written(start_b + end.map(((letter, _, gap)) => (letter, gap)))
+  expect shared(a.0, b.0) == model.compare(a.1, b.1)
+}
+
+test "two lines agree with the model, however their last four letters are divided" {
+  var ends: List<Text> = [""]
+  for letter in ["a", "l", "a", "l"] {
+    ends = ends.flat_map(end => ["", "-", " "].map(gap => "{end}{gap}{letter}"))
+  }
+
+  start = each("k", "s")
+  for a in ends {
+    for b in ends {
+      expect shared("k{a}", "{start}{b}") == model.compare("k{a}", "{start}{b}")
+    }
+  }
 }
