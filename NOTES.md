@@ -1,15 +1,17 @@
 # Notes
 
 ## Open questions about the spec
-1. **Should a single hyphen end a word?** Here it doesn't, so that no pause falls inside "bâd-ı". But
-   if a poet means it as a dash, as in "su-olsun", that's one word, and it rhymes with "tül olsun" on
-   nothing but "olsun".
+1. **Should one line's last word be compared with the other's last part?** The rule in README.md
+   compares a word with a word and a part with a part. So "su-olsun" and "tül ol-sun" have no refrain,
+   and rhyme on "olsun", which is a part of one and a hyphenated word of the other. That follows the
+   owner's rule to the letter, but rule 4 below could be read as forbidding it.
 
 ## Rules that must always hold
 1. A line that I wrote is never lost or altered, whoever writes after me or at the same moment.
 2. A stanza is marked sound only when all four lines meet the meter and rhyme together.
 3. Every combination that fits is shown, and none that doesn't.
-4. A word that is merely repeated never passes for a rhyme.
+4. A word or a part that ends both lines never passes for their rhyme. Setting a part aside never
+   makes a combination sound.
 5. Dotted and dotless I are never taken for each other.
 6. Only our host chooses the reading that we keep, and no later line changes it.
 7. Nobody outside our circle reads or writes our poems, or learns of them from a count or a refusal.
@@ -26,8 +28,11 @@
 - An apostrophe or a single hyphen stays inside its word, so no pause falls there. Spaces, dashes (also
   typed as `--`) and other common punctuation end a word.
 - â, î and û count and rhyme as a, i and u.
-- A suffix isn't a refrain, so "geliyor" and "yazıyor" rhyme. "kâr" and "kar" are one word, since
-  poets often leave off the circumflex.
+- A word that's set aside whole is shown in `refrain` without its hyphens.
+- A mark isn't stored, so lines are always judged by today's rules. A kept reading keeps its variants,
+  though its mark may change when a rule does.
+- A suffix isn't a refrain unless a hyphen makes it a part, so "geliyor" and "yazıyor" rhyme. "kâr"
+  and "kar" are one word, since poets often leave off the circumflex.
 - A line doesn't rhyme with itself, and each stanza is judged alone.
 - The host may keep a reading that isn't sound, and it's marked as not sound.
 - A rewrite never replaces a line. No line or account can be edited or deleted.

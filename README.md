@@ -67,24 +67,32 @@ code and a `message`.
   words. Each vowel is a syllable.
 - **Pattern.** In `"abab"` or `"aaxa"`, every two lines with the same letter have to rhyme, and a line
   marked `x` is free.
-- **Rhyme.** The whole words that end both lines are their refrain, and are set aside. Then their last
-  letters have to match: one if the `strength` is `half`, two if it's `full` (the default), and three
-  if it's `rich`.
+- **Parts.** A word's parts are its runs of letters between single visible hyphens. An apostrophe or a
+  soft hyphen divides nothing. No pause falls at a single hyphen.
+- **Refrain.** If both lines end in the same word, ignoring hyphens, it's set aside. Failing that, if
+  they end in the same part, that's set aside. This is repeated on what's left until neither applies.
+  `refrain` shows what was set aside, in the line's order, with a space between each. So "geldi
+  yavaş-yavaş" and "uçar yavaş yavaş" have the refrain "yavaş yavaş".
+- **Rhyme.** The last letters before the refrain have to match: one if the `strength` is `half`, two
+  if it's `full` (the default), and three if it's `rich`.
 - **Letters.** Case is ignored the Turkish way, so I is ı and İ is i.
 
-NOTES.md has the finer points and the open questions.
+NOTES.md has the finer points and any open question.
 
 ## What's proved and what's tested
 The proofs trust the library's store and sign-in, and say nothing of a call that panics.
 
 ### Proved of the verse
 These begin once a line's text is composed, so that each letter or dash is one character.
-- A line's words are the letters between its spaces and punctuation, in order, and no character that
-  can't be sounded out is passed over. I and ı are one letter, and İ and i (or Î and î) are another.
+- A line's words are the letters between its spaces and punctuation, in order, and a word's parts are
+  those between its hyphens. No character that can't be sounded out is passed over. I and ı are one
+  letter, and İ and i (or Î and î) are another.
 - A line has as many syllables as vowels, and meets the meter exactly when its count is right, each
   pause is between words, and it has no character that can't be sounded out.
-- Two lines rhyme exactly as described above. Adding the same word to both never makes a rhyme, no
-  line rhymes with itself, and one that ends in ı never rhymes with one that ends in i.
+- Two lines rhyme exactly as described above. Adding the same word to both, however it's hyphenated,
+  never makes a rhyme. Nor does adding the same part, after a hyphen or a space. No line rhymes with
+  itself, and one that ends in ı never rhymes with one that ends in i.
+- Lines that rhyme would also rhyme if only whole words were set aside.
 - What a poet is told is true of the text that's shown: its syllables, each missed pause, its unknown
   characters and `meets_meter`, and the refrain and ending of each two lines that have to rhyme.
 - A reading is marked sound exactly when its four lines meet the meter and rhyme together.
@@ -137,4 +145,4 @@ These are about the function that each route calls, from its inputs to the value
 - Writes at the same time, crashes, power loss and a full disk.
 - The quotas, which are checked on every write.
 - How long the search for fits takes. With 200 variants of each line it's under 0.1 s, or about 0.5 s
-  if every variant has a hundred words.
+  if every variant has a hundred words or parts.

@@ -5,13 +5,15 @@ import unicode
 // What a character of a line is to the meter and the rhyme.
 pub type Role =
   | letter(Char)  // in lower case, and without a circumflex
-  | joiner        // stays inside a word, as in "Ankara'ya" or "bâd-ı"
+  | joiner        // divides nothing, as in "Ankara'ya"
+  | hyphen        // divides a word into parts, as in "bâd-ı"
   | separator     // ends a word
   | unknown       // can't be sounded out, as with a digit or a letter of another alphabet
 
 pub fn role_of(c: Char) -> Role {
   claim every letter: Char { (result == :letter(letter)) == is_written(letter, c) }
-  claim (result is :joiner) == (apostrophes.has(c) or hyphens.has(c))
+  claim (result is :joiner) == (apostrophes.has(c) or c == soft_hyphen)
+  claim (result is :hyphen) == hyphens.has(c)
   claim (result is :separator) == (is_space(c) or punctuation.has(c))
 
   // Dotted and dotless I are never taken for each other.
@@ -29,7 +31,8 @@ pub fn role_of(c: Char) -> Role {
     'ö' | 'Ö' => :letter('ö')
     'ş' | 'Ş' => :letter('ş')
     'ü' | 'Ü' => :letter('ü')
-    '\'' | '’' | '‘' | 'ʼ' | '`' | '´' | '-' | '‐' | '‑' | '\u{ad}' => :joiner
+    '\'' | '’' | '‘' | 'ʼ' | '`' | '´' | '\u{ad}' => :joiner
+    '-' | '‐' | '‑' => :hyphen
     ' ' | '\u{a0}' | '\u{1680}' | '\u{2000}'..='\u{200a}' => :separator
     '\u{202f}' | '\u{205f}' | '\u{3000}' => :separator
     '.' | ',' | ';' | ':' | '!' | '?' | '…' | '‒' | '–' | '—' | '―' | '/' => :separator
@@ -43,7 +46,8 @@ pub fn role_of(c: Char) -> Role {
 const lower_case = "abcçdefgğhıijklmnoöprsştuüvyzqwx".char_list()
 const upper_case = "ABCÇDEFGĞHIİJKLMNOÖPRSŞTUÜVYZQWX".char_list()
 const apostrophes = "'’‘ʼ`´".char_list()
-const hyphens = "-‐‑\u{ad}".char_list()
+const hyphens = "-‐‑".char_list()
+const soft_hyphen: Char = '\u{ad}'
 const punctuation = `.,;:!?…‒–—―/"“”«»()[]`.char_list()
 
 // `c` is a way of writing `letter`.

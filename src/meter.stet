@@ -3,7 +3,20 @@ part proofs/meter
 
 import ./alphabet
 
-pub type Word = List<Char>
+// A run of letters between a word's hyphens. A word with no hyphen has one part.
+pub type WordPart = List<Char>
+
+pub type Word { pub readonly letters: List<Char>, pub readonly parts: List<WordPart> }
+  claim @letters == joined(@parts)
+  claim @parts.size > 0 and @parts.all(run => run.size > 0)
+
+fn Word.new(take parts: List<WordPart>) -> Word {
+  require parts.size > 0 and parts.all(run => run.size > 0)
+
+  Word { letters: parts.flat_map(run => run), parts }
+}
+
+pub spec fn joined(parts: [[Char]]) -> [Char] { parts.flat_map(run => run) }
 
 pub fn spell(letters: [Char]) -> Text {
   claim result.char_list() == letters
@@ -33,50 +46,69 @@ fn scan_chars(chars: [Char]) -> Line {
   claim times_heard(result.words, 'ı') == chars.count(c => c is 'ı' | 'I')
   claim times_heard(result.words, 'i') == chars.count(c => c is 'i' | 'İ' | 'î' | 'Î')
 
-  var words = List<Word>(), word = List<Char>(), unknown = List<Char>()
+  var words = List<Word>(), parts = List<WordPart>(), run = List<Char>(), unknown = List<Char>()
   for at, c in chars {
-    invariant is_read_so_far(chars[..at], words, word)
+    invariant is_read_so_far(chars[..at], words.map(word => word.parts), parts, run)
     invariant unknown == chars[..at].filter(each => alphabet.role_of(each) is :unknown)
-    invariant vowels_in(words) + vowels_of(word) == chars[..at].count(each => is_vowel_char(each))
-    invariant times_heard(words, 'ı') + word.count_of('ı')
+    invariant vowels_in(words) + vowels_of(joined(parts) + run)
+      == chars[..at].count(each => is_vowel_char(each))
+    invariant times_heard(words, 'ı') + (joined(parts) + run).count_of('ı')
       == chars[..at].count(each => each is 'ı' | 'I')
-    invariant times_heard(words, 'i') + word.count_of('i')
+    invariant times_heard(words, 'i') + (joined(parts) + run).count_of('i')
       == chars[..at].count(each => each is 'i' | 'İ' | 'î' | 'Î')
 
-    proof reading_goes_on(chars[..at], c, words, word)
+    proof reading_goes_on(chars[..at], c, words.map(word => word.parts), parts, run)
     prove chars[..at + 1] == chars[..at] + [c]
     match alphabet.role_of(c) {
-      :letter(letter) => word.push(letter)
-      :separator => if not word.is_empty() { words.push(replace(edit word, [])) }
+      :letter(letter) => run.push(letter)
+      :hyphen => end_part(edit parts, edit run)
+      :separator => end_word(edit words, edit parts, edit run)
       :joiner => {}
       :unknown => unknown.push(c)
     }
   }
 
-  proof reading_ends(chars, words, word)
-  if not word.is_empty() { words.push(word) }
+  proof reading_ends(chars, words.map(word => word.parts), parts, run)
+  end_word(edit words, edit parts, edit run)
   Line { words, unknown }
 }
 
-// A word is the letters between two separators, if there are any. Nothing unknown is passed over.
+fn end_part(edit parts: List<WordPart>, edit run: List<Char>) {
+  if not run.is_empty() { parts.push(replace(edit run, [])) }
+}
+
+fn end_word(edit words: List<Word>, edit parts: List<WordPart>, edit run: List<Char>) {
+  end_part(edit parts, edit run)
+  if not parts.is_empty() { words.push(Word(replace(edit parts, []))) }
+}
+
+// A word is the letters between two separators, if there are any, and its parts are likewise those
+// between its hyphens. Nothing unknown is passed over.
 spec fn is_heard_as(chars: [Char], line: Line) -> Bool {
-  line.words == words_of(pieces(chars))
+  line.words.map(word => word.letters) == runs_of(pieces(chars, :separator))
+    and line.words.map(word => word.parts) == parts_of(pieces(chars, :separator))
     and line.unknown == chars.filter(c => alphabet.role_of(c) is :unknown)
 }
 
-spec fn pieces(chars: [Char]) -> [[Char]] {
-  chars.split_where(c => alphabet.role_of(c) is :separator)
+spec fn pieces(chars: [Char], divider: alphabet.Role) -> [[Char]] {
+  chars.split_where(c => alphabet.role_of(c) == divider)
 }
 
-spec fn words_of(parts: [[Char]]) -> [[Char]] {
-  parts.map(part => letters_in(part)).filter(word => word.size > 0)
+spec fn runs_of(texts: [[Char]]) -> [[Char]] {
+  texts.map(text => letters_in(text)).filter(run => run.size > 0)
+}
+
+spec fn parts_of(texts: [[Char]]) -> [[[Char]]] {
+  texts.map(text => runs_of(pieces(text, :hyphen))).filter(parts => parts.size > 0)
 }
 
 spec fn letters_in(chars: [Char]) -> [Char] {
   chars.flat_map(c => if alphabet.role_of(c) is :letter(letter) { [letter] } else { [] })
 }
 
-spec fn times_heard(words: [Word], letter: Char) -> Int { words.sum(word => word.count_of(letter)) }
+spec fn times_heard(words: [Word], letter: Char) -> Int {
+  words.sum(word => word.letters.count_of(letter))
+}
 
 spec fn is_vowel_char(c: Char) -> Bool {
   c is 'a' | 'e' | 'ı' | 'i' | 'o' | 'ö' | 'u' | 'ü' | 'â' | 'î' | 'û'
@@ -84,12 +116,12 @@ spec fn is_vowel_char(c: Char) -> Bool {
 }
 
 spec fn vowels_of(word: [Char]) -> Int { word.count(letter => alphabet.is_vowel(letter)) }
-pub spec fn vowels_in(words: [Word]) -> Int { words.sum(word => vowels_of(word)) }
+pub spec fn vowels_in(words: [Word]) -> Int { words.sum(word => vowels_of(word.letters)) }
 
 pub fn syllables(words: [Word]) -> Int {
   claim result == vowels_in(words)
 
-  words.sum(word => word.count(letter => alphabet.is_vowel(letter)))
+  words.sum(word => word.letters.count(letter => alphabet.is_vowel(letter)))
 }
 
 // The syllables in each part of a line, with a pause between parts, as in [6, 5] or [4, 4, 3].
@@ -121,7 +153,7 @@ fn breaks_after(words: [Word], count: Int) -> Bool {
     invariant heard == vowels_in(words[..at])
 
     if heard == count { return true }
-    heard += word.count(letter => alphabet.is_vowel(letter))
+    heard += word.letters.count(letter => alphabet.is_vowel(letter))
   }
 
   heard == count

@@ -1,6 +1,6 @@
 import unicode
 
-fn spelled(text: Str) -> List<Text> { scan(text).words.map(word => spell(word)) }
+fn spelled(text: Str) -> List<Text> { scan(text).words.map(word => spell(word.letters)) }
 
 expect spelled("  Gel, gör—beni “AŞK” n'eyledi!") == ["gel", "gör", "beni", "aşk", "neyledi"]
 expect spelled("Bâd-ı sabâ İzmir’e") == ["badı", "saba", "izmire"]

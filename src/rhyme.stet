@@ -1,5 +1,7 @@
 // Compares the endings of two lines, after setting aside the refrain (redif) that they share.
-import ./meter { Word }
+part proofs/rhyme
+
+import ./meter { joined, Word, WordPart }
 
 // How many letters have to match: yarım, tam and zengin kafiye.
 pub table Strength | letters: Int {
@@ -11,9 +13,9 @@ pub table Strength | letters: Int {
 // The code and its claims both read that column, so a slip in it would get past them.
 claim Strength.half.letters == 1 and Strength.full.letters == 2 and Strength.rich.letters == 3
 
-// `refrain` is the whole words that end both lines, and `ending` is the letters that both have just
-// before it. An ending may span words, as in "güle naz" and "gülen az".
-pub data Comparison { refrain: List<Word>, ending: List<Char> }
+// `refrain` is the words and parts of words that end both lines, and `ending` is the letters that
+// both have just before it. An ending may span words, as in "güle naz" and "gülen az".
+pub data Comparison { refrain: List<List<Char>>, ending: List<Char> }
 
 pub fn compare(a: [Word], b: [Word]) -> Comparison {
   claim is_comparison(result, a, b)
@@ -21,20 +23,89 @@ pub fn compare(a: [Word], b: [Word]) -> Comparison {
     (result.ending.size >= strength.letters) == is_rhyme(strength, a, b)
   }
 
-  repeated = common_ending(a, b)
-  proof refrain_is_set_aside(a, b, repeated)
-  (rest_a, rest_b) = (letters(a[..a.size - repeated]), letters(b[..b.size - repeated]))
+  var left = Rest(a), right = Rest(b), refrain = List<List<Char>>()
+  while set_aside(edit left, edit right) is some(repeated) {
+    invariant divided(in_parts(a), in_parts(b))
+      == followed_by(divided(left.words(), right.words()), refrain)
+
+    refrain.insert(0, repeated)
+  }
+
+  (rest_a, rest_b) = (left.letters(), right.letters())
   shared = common_ending(rest_a, rest_b)
-  Comparison { refrain: a[a.size - repeated..], ending: rest_a[rest_a.size - shared..] }
+  Comparison { refrain, ending: rest_a[rest_a.size - shared..] }
 }
 
+// The search for fits calls this for every two variants, so it doesn't collect their refrain.
 pub fn rhymes(strength: Strength, a: [Word], b: [Word]) -> Bool {
   claim result == is_rhyme(strength, a, b)
 
-  compare(a, b).ending.size >= strength.letters
+  var left = Rest(a), right = Rest(b)
+  while set_aside(edit left, edit right) is not none {
+    invariant is_rhyme(strength, a, b) == rhyme_in(strength, left.words(), right.words())
+  }
+
+  common_ending(left.letters(), right.letters()) >= strength.letters
 }
 
-fn letters(words: [Word]) -> List<Char> { words.flat_map(word => word) }
+// If both lines end in the same word, or failing that the same part, takes it off and returns it.
+fn set_aside(edit left: Rest, edit right: Rest) -> [Char]? {
+  spec whole = divided((old left).words(), (old right).words())
+  claim match result {
+    some(run) => whole == followed_by(divided(left.words(), right.words()), [run])
+    none => whole == ([], letters_of(left.words()), letters_of(right.words()))
+  }
+
+  (ours, theirs) = (try left.parts.last(), try right.parts.last())
+  word = left.word
+  if word == right.word {
+    (left, right) = (Rest(left.earlier), Rest(right.earlier))
+    return word
+  }
+
+  if ours != theirs { return none }
+  (left, right) = (left.without_part(), right.without_part())
+  ours
+}
+
+// What's left of a line as its refrain is set aside. Its last word may have lost some parts, and
+// `word` is the letters of those that it still has.
+type Rest { earlier: [Word], parts: [WordPart], word: [Char] }
+  claim @word == joined(@parts) and (@parts.size > 0 or @earlier.size == 0)
+
+spec fn Rest.words(self) -> [[[Char]]] {
+  in_parts(@earlier) + if @parts.size > 0 { [@parts] } else { [] }
+}
+
+fn Rest.new(words: [Word]) -> Rest {
+  claim result.words() == in_parts(words)
+
+  last = words.last() else return Rest { earlier: words, parts: [], word: [] }
+  Rest { earlier: words[..words.size - 1], parts: last.parts, word: last.letters }
+}
+
+fn Rest.without_part(self) -> Rest {
+  require @parts.size > 0
+  claim result.words() == without_last_part(@words())
+
+  last = @parts.size - 1
+  if last == 0 { return Rest(@earlier) }
+  Rest { earlier: @earlier, parts: @parts[..last], word: @word[..@word.size - @parts[last].size] }
+}
+
+fn Rest.letters(self) -> List<Char> {
+  claim result == letters_of(@words())
+
+  var letters = List<Char>()
+  for at, word in @earlier {
+    invariant letters == letters_of(in_parts(@earlier[..at]))
+
+    letters.extend(word.letters)
+  }
+
+  letters.extend(@word)
+  letters
+}
 
 // Returns how many items at the end of `a` and `b` are the same.
 fn common_ending<T: Equal>(a: [T], b: [T]) -> Size {
@@ -46,16 +117,44 @@ fn common_ending<T: Equal>(a: [T], b: [T]) -> Size {
   count
 }
 
-// The refrain is all the words that both lines end with, and the ending is all the letters that
-// both end with before those.
+// Returns the refrain of two lines, and the letters that each has before it. Each word is given as
+// its parts.
+spec fn divided(a: [[[Char]]], b: [[[Char]]]) -> ([[Char]], [Char], [Char]) {
+  decreases a.sum(word => word.size + 1)
+
+  if a.last() is some(ours) and b.last() is some(theirs) {
+    if joined(ours) == joined(theirs) {
+      return followed_by(divided(a[..a.size - 1], b[..b.size - 1]), [joined(ours)])
+    }
+
+    if ours.last() is some(run) and theirs.last() == run {
+      return followed_by(divided(without_last_part(a), without_last_part(b)), [run])
+    }
+  }
+
+  ([], letters_of(a), letters_of(b))
+}
+
+// The same lines, with more of a refrain after theirs.
+spec fn followed_by(
+  lines: ([[Char]], [Char], [Char]),
+  more: [[Char]],
+) -> ([[Char]], [Char], [Char]) {
+  (lines.0 + more, lines.1, lines.2)
+}
+
+spec fn without_last_part(words: [[[Char]]]) -> [[[Char]]] {
+  last = words.last() else return []
+  words[..words.size - 1] + if last.size > 1 { [last[..last.size - 1]] } else { [] }
+}
+
+spec fn letters_of(words: [[[Char]]]) -> [Char] { words.flat_map(word => joined(word)) }
+spec fn in_parts(words: [Word]) -> [[[Char]]] { words.map(word => word.parts) }
+
+// The ending is all the letters that both lines end with before their refrain.
 pub spec fn is_comparison(found: Comparison, a: [Word], b: [Word]) -> Bool {
-  repeated = found.refrain.size
-  is_longest_ending(found.refrain, a, b)
-    and is_longest_ending(
-      found.ending,
-      a[..a.size - repeated].flat_map(word => word),
-      b[..b.size - repeated].flat_map(word => word),
-    )
+  (refrain, left, right) = divided(in_parts(a), in_parts(b))
+  found.refrain == refrain and is_longest_ending(found.ending, left, right)
 }
 
 spec fn is_longest_ending<T: Exact>(end: [T], a: [T], b: [T]) -> Bool {
@@ -67,13 +166,13 @@ spec fn is_longest_ending<T: Exact>(end: [T], a: [T], b: [T]) -> Bool {
     and (rest_a == 0 or rest_b == 0 or a[rest_a - 1] != b[rest_b - 1])
 }
 
-// Drops a last word for as long as both lines have it, and then compares their last letters.
 pub spec fn is_rhyme(strength: Strength, a: [Word], b: [Word]) -> Bool {
-  if a.size > 0 and b.size > 0 and a[a.size - 1] == b[b.size - 1] {
-    return is_rhyme(strength, a[..a.size - 1], b[..b.size - 1])
-  }
+  rhyme_in(strength, in_parts(a), in_parts(b))
+}
 
-  end_alike(a.flat_map(word => word), b.flat_map(word => word), strength.letters)
+spec fn rhyme_in(strength: Strength, a: [[[Char]]], b: [[[Char]]]) -> Bool {
+  (_, left, right) = divided(a, b)
+  end_alike(left, right, strength.letters)
 }
 
 spec fn end_alike(a: [Char], b: [Char], count: Int) -> Bool {
@@ -82,27 +181,73 @@ spec fn end_alike(a: [Char], b: [Char], count: Int) -> Bool {
     and every i in 0..count { a[a.size - 1 - i] == b[b.size - 1 - i] }
 }
 
-proof fn refrain_is_set_aside(a: [Word], b: [Word], count: Int) {
-  require 0 <= count <= min(a.size, b.size)
-  require every i in 0..count { a[a.size - 1 - i] == b[b.size - 1 - i] }
-  claim every strength: Strength {
-    is_rhyme(strength, a, b) == is_rhyme(strength, a[..a.size - count], b[..b.size - count])
-  }
-
-  if count > 0 { refrain_is_set_aside(a, b, count - 1) }
+// Tacking the same word onto two lines neither makes a rhyme nor spoils one, wherever each has its
+// hyphens.
+pub proof fn repeating_changes_nothing(
+  strength: Strength,
+  a: [Word],
+  b: [Word],
+  ours: Word,
+  theirs: Word,
+) {
+  require ours.letters == theirs.letters
+  claim is_rhyme(strength, a + [ours], b + [theirs]) == is_rhyme(strength, a, b)
 }
 
-// Tacking the same word onto two lines neither makes a rhyme nor spoils one.
-pub proof fn repeating_changes_nothing(strength: Strength, a: [Word], b: [Word], word: Word) {
-  claim is_rhyme(strength, a + [word], b + [word]) == is_rhyme(strength, a, b)
+// Nor does tacking on the same part, whether each line has it after a hyphen or after a space.
+pub proof fn repeating_a_part_changes_nothing(
+  strength: Strength,
+  a: [Word],
+  b: [Word],
+  run: [Char],
+  longer_a: [Word],
+  longer_b: [Word],
+) {
+  require is_tacked_on(run, in_parts(a), in_parts(longer_a))
+  require is_tacked_on(run, in_parts(b), in_parts(longer_b))
+  claim is_rhyme(strength, longer_a, longer_b) == is_rhyme(strength, a, b)
+}
+
+spec fn is_tacked_on(run: [Char], line: [[[Char]]], longer: [[[Char]]]) -> Bool {
+  longer == line + [[run]]
+    or (line.last() is some(last) and longer == line[..line.size - 1] + [last + [run]])
+}
+
+// Lines that rhyme would also do so if only whole words were set aside.
+pub proof fn parts_never_make_a_rhyme(strength: Strength, a: [Word], b: [Word]) {
+  claim if is_rhyme(strength, a, b) { is_rhyme_by_whole_words(strength, a, b) }
+
+  if a.size > 0 and b.size > 0 {
+    parts_never_make_a_rhyme(strength, a[..a.size - 1], b[..b.size - 1])
+    prove in_parts(a[..a.size - 1]) == in_parts(a)[..a.size - 1]
+    prove in_parts(b[..b.size - 1]) == in_parts(b)[..b.size - 1]
+  }
+
+  parts_have_the_letters(a)
+  parts_have_the_letters(b)
+  rhyming_lines_end_alike(strength, in_parts(a), in_parts(b))
+}
+
+spec fn is_rhyme_by_whole_words(strength: Strength, a: [Word], b: [Word]) -> Bool {
+  if a.size > 0 and b.size > 0 and a[a.size - 1].letters == b[b.size - 1].letters {
+    return is_rhyme_by_whole_words(strength, a[..a.size - 1], b[..b.size - 1])
+  }
+
+  end_alike(a.flat_map(word => word.letters), b.flat_map(word => word.letters), strength.letters)
 }
 
 // Lines that end in ı and in i never rhyme, however much else they share.
 pub proof fn dotless_never_rhymes_with_dotted(strength: Strength, a: [Word], b: [Word]) {
-  require a.last()?.last() == 'ı' and b.last()?.last() == 'i'
+  require a.last()?.letters.last() == 'ı' and b.last()?.letters.last() == 'i'
   claim not rhymes(strength, a, b) and not rhymes(strength, b, a)
+
+  rhyming_lines_end_alike(strength, in_parts(a), in_parts(b))
+  rhyming_lines_end_alike(strength, in_parts(b), in_parts(a))
 }
 
 pub proof fn no_line_rhymes_with_itself(strength: Strength, line: [Word]) {
   claim not rhymes(strength, line, line)
+  claim not is_rhyme(strength, line, line)
+
+  if line.size > 0 { no_line_rhymes_with_itself(strength, line[..line.size - 1]) }
 }

@@ -23,9 +23,18 @@ test "the refrain is set aside, whatever its case and punctuation" {
   expect shared("gülen yâr", "gelen yar") == ("yar", "len")
 }
 
-test "only a whole word is a refrain" {
+test "only a whole word or part is a refrain" {
   expect shared("bir ara", "bir yara") == ("", "ara")
   expect shared("niçin güle naz", "ağlayan çok gülen az") == ("", "gülenaz")
+}
+
+test "what's left of a word is a word, once a part is set aside" {
+  expect shared("açan gül-ler-i", "solan güller i") == ("güller i", "an")
+}
+
+// This follows the owner's rule, and is the open question in NOTES.md.
+test "a word with a hyphen isn't compared with the other line's part" {
+  expect shared("su-olsun", "tül ol-sun") == ("", "olsun")
 }
 
 test "a suffix isn't a refrain, and a circumflex doesn't make another word" {
