@@ -37,8 +37,10 @@ fn join(name: Str) -> web.Client {
   api
 }
 
-// A line of 200 characters and two syllables, with as many words as can be.
-fn longest_line(first: Str, last: Str) -> Text { "{first} {"ş ".repeat(96)}{last}".pad_end(200) }
+// A line of 200 characters and two syllables, with as many words or parts as can be.
+fn longest_line(first: Str, last: Str, gap: Str) -> Text {
+  "{first} {"ş{gap}".repeat(96)}{last}".pad_end(200)
+}
 
 // The first three lines rhyme, and the fourth only clashes with the third, behind their long
 // refrain. So the search compares every two lines, and tries every choice of the first three.
@@ -47,9 +49,9 @@ const sound = [("dağ", "gül"), ("dağ", "tül"), ("dağ", "kül"), ("dağ", "m
 
 data Target { circle: Text, poem: Text }
 
-fn Target.write(self, poet: web.Client, stanza: Int, words: [(Str, Str)]) {
+fn Target.write(self, poet: web.Client, stanza: Int, words: [(Str, Str)], gap: Str = " ") {
   for index, (first, last) in words {
-    draft = json.encode(Draft { text: longest_line(first, last) })
+    draft = json.encode(Draft { text: longest_line(first, last, gap) })
     _ = poet.post_json<Draft>(
       "/circles/{@circle}/poems/{@poem}/stanzas/{stanza}/lines/{index + 1}/variants",
       draft,
@@ -72,18 +74,19 @@ fn main() {
   poem = host.post_json<Made>("/circles/{circle}/poems", json.encode(new)).id
   target = Target { circle, poem }
 
-  // Four poets fill the first two stanzas.
+  // Four poets fill the first three stanzas. Half of the third's lines have hyphens for spaces.
   for name in ["bo", "can", "dan", "ece"] {
     poet = join(name)
     _ = host.post_json<Made>("/circles/{circle}/members", json.encode(Named { name }))
-    for _ in 0..50 {
+    for i in 0..50 {
       target.write(poet, 1, hardest)
       target.write(poet, 2, sound)
+      target.write(poet, 3, hardest, if i % 2 == 0 { "-" } else { " " })
     }
   }
 
   for stanza in 1..=100 {
-    if stanza > 2 { target.write(host, stanza, sound) }
+    if stanza > 3 { target.write(host, stanza, sound) }
     choice = web.Request { method: "PUT", body: :json(`{"variants":[1,1,1,1]}`) }
     _ = host.request("/circles/{circle}/poems/{poem}/stanzas/{stanza}/reading", choice)
   }
@@ -93,13 +96,13 @@ fn main() {
   server = start()
   lines = host.get_json<Lines>("/circles/{circle}/poems/{poem}/stanzas/1/lines").lines
   if lines.map(line => line.variants.size) != [200, 200, 200, 200] { panic("a variant is lost") }
-  if target.count_fits(host, 1) != 0 or target.count_fits(host, 2) != 200 {
+  if [1, 2, 3].map(stanza => target.count_fits(host, stanza)) != [0, 200, 0] {
     panic("the fits are wrong")
   }
 
   stanzas = host.get_json<Poem>("/circles/{circle}/poems/{poem}").stanzas
   marks = stanzas.filter_map(stanza => stanza.reading?.sound)
-  if marks != [false] + List.filled(99, true) { panic("the readings are wrong") }
+  if marks != [false, true, false] + List.filled(97, true) { panic("the readings are wrong") }
 
   // On Windows, :term is a kill.
   stopped = exec.stop(server, :term, 10s)
