@@ -219,10 +219,9 @@ pub proof fn parts_never_make_a_rhyme(strength: Strength, a: [Word], b: [Word]) 
 
   if a.size > 0 and b.size > 0 {
     parts_never_make_a_rhyme(strength, a[..a.size - 1], b[..b.size - 1])
-    prove in_parts(a[..a.size - 1]) == in_parts(a)[..a.size - 1]
-    prove in_parts(b[..b.size - 1]) == in_parts(b)[..b.size - 1]
   }
 
+  // If the last words differ, whole words leave every letter to be compared, in both lines.
   parts_have_the_letters(a)
   parts_have_the_letters(b)
   rhyming_lines_end_alike(strength, in_parts(a), in_parts(b))
