@@ -1,25 +1,30 @@
 # Notes
 
 ## Open questions about the spec
-1. **Should one line's last word be compared with the other's last part?** The rule in README.md
-   compares a word with a word and a part with a part. So "su-olsun" and "tül ol-sun" have no refrain,
-   and rhyme on "olsun", which is a part of one and a hyphenated word of the other. That follows the
-   owner's rule to the letter, but rule 4 below could be read as forbidding it.
+1. **May setting a part aside make two lines the same?** Rule 4 used to say that it never makes a
+   combination sound, which was written when only rhymes were judged. The owner's own example has
+   "gündüz-gece" repeat "gündüz gece", in a fit, and that takes setting a part aside. So rule 4 now
+   speaks of rhymes alone, where it's as strict as before.
 
 ## Rules that must always hold
 1. A line that I wrote is never lost or altered, whoever writes after me or at the same moment.
-2. A stanza is marked sound only when all four lines meet the meter and rhyme together.
+2. A stanza is marked sound only when all four lines meet the meter, rhyme and repeat as its pattern
+   asks, and have no tie that fails.
 3. Every combination that fits is shown, and none that doesn't.
 4. A word or a part that ends both lines never passes for their rhyme. Setting a part aside never
-   makes a combination sound.
+   makes a rhyme.
 5. Dotted and dotless I are never taken for each other.
 6. Only our host chooses the reading that we keep, and no later line changes it.
 7. Nobody outside our circle reads or writes our poems, or learns of them from a count or a refusal.
 8. A variant belongs to a stanza that exists, and its number means the same in every route. A line's
    variants, and a poem's stanzas, are numbered 1, 2, 3 with no hole.
-9. What I'm told of my line's syllables, pauses, refrain and rhyme is true of it.
+9. What I'm told of my line's syllables, pauses, refrain, rhyme and tie is true of it.
 10. While a join code is set, nobody gets an account without it.
 11. The join code is never in a reply, the log or the saved data.
+12. In a poem marked sound, every two kept lines with the same capital rhyme, and every two with the
+    same digit are the same line.
+13. Nothing written or kept in a later stanza changes an earlier one's fits, ties or soundness.
+14. Keeping one stanza's reading never changes which variants another keeps.
 
 ## Other rules
 - A line that misses the meter is still kept. It never appears in a fit.
@@ -29,11 +34,16 @@
   typed as `--`) and other common punctuation end a word.
 - â, î and û count and rhyme as a, i and u.
 - A word that's set aside whole is shown in `refrain` without its hyphens.
-- A mark isn't stored, so lines are always judged by today's rules. A kept reading keeps its variants,
-  though its mark may change when a rule does.
+- Soundness and ties aren't stored, so lines are always judged by today's rules and readings. A kept
+  reading keeps its variants, though its mark may change when a rule or an earlier reading does.
+- A write that's repeated with its idempotency key gets its first reply, with the ties of that time.
+- A tie says nothing of the meter, so it may hold though either line misses it. Nor does it cover the
+  lines of the variant's own stanza, which are in `rhymes` and `repeats`.
+- A character that can't be sounded out is passed over when two lines are compared, so "gül 1" and
+  "gül 2" are the same line, though neither meets a meter.
 - A suffix isn't a refrain unless a hyphen makes it a part, so "geliyor" and "yazıyor" rhyme. "kâr"
   and "kar" are one word, since poets often leave off the circumflex.
-- A line doesn't rhyme with itself, and each stanza is judged alone.
+- A line doesn't rhyme with itself, so a line that's repeated under a capital fails its tie.
 - The host may keep a reading that isn't sound, and it's marked as not sound.
 - A rewrite never replaces a line. No line or account can be edited or deleted.
 - A rhyme's letters may span words. Lines with different letters in the pattern may rhyme too.

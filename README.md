@@ -73,6 +73,8 @@ code and a `message`.
   they end in the same part, that's set aside. This is repeated on what's left until neither applies.
   `refrain` shows what was set aside, in the line's order, with a space between each. So "geldi
   yavaş-yavaş" and "uçar yavaş yavaş" have the refrain "yavaş yavaş".
+  One limit is that a word is only compared with a word, and a part with a part. So "su-olsun" and
+  "tül ol-sun" have no refrain, and rhyme on "olsun".
 - **Rhyme.** The last letters before the refrain have to match: one if the `strength` is `half`, two
   if it's `full` (the default), and three if it's `rich`.
 - **Letters.** Case is ignored the Turkish way, so I is ı and İ is i.

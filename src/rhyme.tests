@@ -32,7 +32,7 @@ test "what's left of a word is a word, once a part is set aside" {
   expect shared("açan gül-ler-i", "solan güller i") == ("güller i", "an")
 }
 
-// This follows the owner's rule, and is the open question in NOTES.md.
+// This follows the owner's rule, and README.md gives it as a limit.
 test "a word with a hyphen isn't compared with the other line's part" {
   expect shared("su-olsun", "tül ol-sun") == ("", "olsun")
 }
