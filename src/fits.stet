@@ -1,7 +1,6 @@
 // Finds the combinations of variants that make a sound stanza.
 import bitset { BitSet }
 import ./meter { Line }
-import ./rhyme
 import ./stanza { Form, Place }
 
 // The variants of each of a stanza's lines.
@@ -108,7 +107,7 @@ fn pairings(form: Form, variants: Variants, first: Place, second: Place) -> List
     indexes_of_true(List.filled_by(others.size, j => {
       is_in_meter
         and others_in_meter[j]
-        and (not is_linked or rhyme.rhymes(form.strength, line.words, others[j].words))
+        and (not is_linked or stanza.agree(form.pattern[first], form.strength, line, others[j]))
     }))
   })
 }

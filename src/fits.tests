@@ -41,7 +41,7 @@ test "the fits are those that a plain model finds" (
   texts = stanza.by_place(i => drafts[i].map(draft => model.line(draft)))
   expected =
     model.fits(texts, scheme, Int(strength) + 1).map(n => (n[0] - 1, n[1] - 1, n[2] - 1, n[3] - 1))
-  drawn = Form { meter: [1, 1], pattern: scheme.name, strength }
+  drawn = Form { meter: [1, 1], pattern: scheme.pattern, strength }
   expect find(drawn, scanned(texts), (0, 0, 0, 0), 256) == expected
 }
 

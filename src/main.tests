@@ -528,7 +528,7 @@ fn start_model_poem(host: TestClient, circle: Str, schemes: [Scheme], strength: 
   body = json.object()
     .put("title", "Model")
     .put("meter", [1, 1])
-    .put("patterns", schemes.map(scheme => "{scheme.name}"))
+    .put("patterns", schemes.map(scheme => "{scheme.pattern}"))
     .put("strength", strength)
     .finish()
   "{circle}/poems/{host.post("{circle}/poems", body).text_at("id")}"
@@ -604,13 +604,7 @@ fn write_couplet(
   second: Str,
   strength: Str = "full",
 ) -> Text {
-  circle = found_circle(host)
-  body = json.object()
-    .put("title", "Beyit")
-    .put("meter", copy parts)
-    .put("patterns", ["aaxx"])
-    .put("strength", strength)
-  stanza = "{circle}/poems/{host.post("{circle}/poems", body.finish()).text_at("id")}/stanzas/1"
+  stanza = "{start_poem(host, parts, ["aaxx"], strength)}/stanzas/1"
   for text in firsts { _ = write_line(host, stanza, 1, text) }
   for line in 2..=4 { _ = write_line(host, stanza, line, second) }
   stanza
@@ -713,6 +707,82 @@ test "a kept reading is as the host chose it, whenever her own rewrites land" wi
     expect replies.map(reply => reply.status()) == [200, 201, 201]
     expect replies[0].json_at("lines") == "[{originals.join(",")}]"
     expect ann.get(poem).json_at("stanzas.0.reading") == replies[0].body
+  })
+}
+
+// Returns the path of a new poem, in a new circle.
+fn start_poem(
+  host: TestClient,
+  parts: [Int],
+  patterns: List<Text>,
+  strength: Str = "full",
+) -> Text {
+  circle = found_circle(host)
+  body = json.object()
+    .put("title", "Koşma")
+    .put("meter", copy parts)
+    .put("patterns", patterns)
+    .put("strength", strength)
+  "{circle}/poems/{host.post("{circle}/poems", body.finish()).text_at("id")}"
+}
+
+// Adds these as variants of lines 1, 2 and so on.
+fn write_lines(poet: TestClient, stanza: Str, texts: [Str]) {
+  for place, text in texts {
+    expect write_line(poet, stanza, place + 1, text).status() == 201
+  }
+}
+
+fn fits_of(poet: TestClient, stanza: Str) -> Text { poet.get("{stanza}/fits").json_at("fits") }
+
+// Returns the path of a poem of one stanza. Only the first variant of line 4 repeats line 2.
+fn write_veysel(host: TestClient) -> Text {
+  poem = start_poem(host, [8], ["a1a1"], "half")
+  write_lines(host, "{poem}/stanzas/1", [
+    "Uzun ince bir yoldayım",
+    "Gidiyorum gündüz gece",
+    "Bilmiyorum ne haldeyim",
+    "GİDİYORUM, gündüz-gece!",
+  ])
+
+  _ = write_line(host, "{poem}/stanzas/1", 4, "GIDIYORUM gündüz gece")
+  poem
+}
+
+test "two lines with the same digit have to be the same line" with scenarios {
+  with_server(() => {
+    ann = sign_up("ann")
+    poem = write_veysel(ann)
+    stanza = "{poem}/stanzas/1"
+    for (variant, is_same) in [(1, true), (2, false)] {
+      trial = ann.get("{stanza}/trial?variants=1,1,1,{variant}")
+      expect trial.json_at("repeats") == "[\{\"lines\":[2,4],\"same\":{is_same}}]"
+      expect trial.int_at("rhymes.size") == 1 and trial.json_at("rhymes.0.lines") == "[1,3]"
+      expect trial.json_at("sound") == "{is_same}"
+    }
+
+    expect fits_of(ann, stanza) == "[[1,1,1,1]]"
+    expect keep(ann, stanza, "1,1,1,1").json_at("sound") == "true"
+  })
+}
+
+test "a pattern with any other mark is refused, in a poem or an added stanza" with scenarios {
+  with_server(() => {
+    ann = sign_up("ann")
+    circle = found_circle(ann)
+    poem = start_mani(ann, circle)
+    for (pattern, status) in [
+      ("abaX", 400),
+      ("aba0", 400),
+      ("abaİ", 400),
+      ("aB1", 400),
+      ("aZ19", 201),
+    ] {
+      new = json.object().put("title", "a").put("meter", [7]).put("patterns", [pattern]).finish()
+      expect ann.post("{circle}/poems", new).status() == status
+      added = json.object().put("pattern", pattern).finish()
+      expect ann.post("{poem}/stanzas", added).status() == status
+    }
   })
 }
 

@@ -5,7 +5,21 @@ const words = ["kır", "sır", "bir", "ır", "ara", "yara", "k-ır", "s-ır", "k
 pub type WordIndex = Int where 0 <= it < 9
 pub type Draft = (WordIndex, WordIndex)
 pub type Drafts = List<Draft> where 1 <= it.size <= 4
-pub type Scheme = aaaa | aaxa | abab | abba | xaxa | xxxx
+
+pub table Scheme | pattern: Str {
+  aaaa           | "aaaa"
+  aaxa           | "aaxa"
+  abab           | "abab"
+  abba           | "abba"
+  xaxa           | "xaxa"
+  xxxx           | "xxxx"
+  opening        | "xBxB"
+  closing        | "xxxB"
+  both_cases     | "bBbC"
+  chorus         | "x1x1"
+  last_chorus    | "xxx1"
+  mixed          | "21B1"
+}
 
 pub fn line(draft: Draft) -> Text { "{words[draft.0]} {words[draft.1]}" }
 
@@ -41,13 +55,23 @@ pub fn compare(a: Str, b: Str) -> (Text, Text) {
 
 fn rhymes(a: Str, b: Str, letters: Int) -> Bool { compare(a, b).1.char_count() >= letters }
 
+// The refrain has all the letters of both lines.
+pub fn is_same(a: Str, b: Str) -> Bool {
+  refrain = joined(compare(a, b).0)
+  refrain == joined(a) and refrain == joined(b)
+}
+
+fn agree(mark: u8, a: Str, b: Str, letters: Int) -> Bool {
+  if mark.is_digit() { is_same(a, b) } else { rhymes(a, b, letters) }
+}
+
 // The meter is 1+1.
 pub fn is_sound(lines: [Str; 4], pattern: Str, letters: Int) -> Bool {
   for i, text in lines {
     if not text.words().all(word => syllables(word) == 1) { return false }
     for j in 0..i {
-      must_rhyme = pattern[i] == pattern[j] and pattern[i] != 'x'
-      if must_rhyme and not rhymes(text, lines[j], letters) { return false }
+      must_agree = pattern[i] == pattern[j] and pattern[i] != 'x'
+      if must_agree and not agree(pattern[i], text, lines[j], letters) { return false }
     }
   }
 
@@ -61,7 +85,7 @@ pub fn fits(texts: [List<Text>; 4], scheme: Scheme, letters: Int) -> List<[Int; 
     for b, second in texts[1] {
       for c, third in texts[2] {
         for d, fourth in texts[3] {
-          if is_sound([first, second, third, fourth], scheme.name, letters) {
+          if is_sound([first, second, third, fourth], scheme.pattern, letters) {
             found.push([a + 1, b + 1, c + 1, d + 1])
           }
         }

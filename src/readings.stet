@@ -10,7 +10,7 @@ import ./fits
 import ./meter { Line }
 import ./paging { PageSize }
 import ./rhyme { Comparison, Strength }
-import ./stanza { by_place, Form, judge, Link }
+import ./stanza { by_place, Form, judge, Link, Repeat }
 import ./state { database, KeptReading, Reading, StanzaKey, State, Variant, VariantNumber }
 import ./variants { VariantView }
 
@@ -177,7 +177,15 @@ fn scanned(rivals: [List<Variant>; 4]) -> fits.Variants {
 }
 
 pub data RhymeView { lines: [Int; 2], refrain: Text, ending: Text, rhymes: Bool }
-pub data ReadingView { sound: Bool, lines: [VariantView; 4], rhymes: List<RhymeView> }
+pub data RepeatView { lines: [Int; 2], same: Bool }
+
+pub data ReadingView {
+  sound: Bool,
+  lines: [VariantView; 4],
+  rhymes: List<RhymeView>,
+  repeats: List<RepeatView>,
+}
+
 pub ReadingView is Json
 
 // This is the only place that marks a stanza as sound. The mark isn't stored, so it can't go stale.
@@ -193,7 +201,9 @@ fn judged(form: Form, reading: Reading, chosen: [Variant; 4]) -> ReadingView {
 
   // The mark never disagrees with the reasons that are shown beside it.
   claim result.sound
-    == (result.lines.all(line => line.meets_meter) and result.rhymes.all(pair => pair.rhymes))
+    == (result.lines.all(line => line.meets_meter)
+      and result.rhymes.all(pair => pair.rhymes)
+      and result.repeats.all(pair => pair.same))
 
   lines = by_place(i => variants.view(form.meter, reading[i], chosen[i]))
   [a, b, c, d] = lines
@@ -203,6 +213,7 @@ fn judged(form: Form, reading: Reading, chosen: [Variant; 4]) -> ReadingView {
     sound: verdict.is_sound,
     lines,
     rhymes: verdict.links.map(link => rhyme_view(link)),
+    repeats: verdict.repeats.map(repeat => repeat_view(repeat)),
   }
 }
 
@@ -215,6 +226,10 @@ fn rhyme_view(link: Link) -> RhymeView {
   }
 }
 
+fn repeat_view(repeat: Repeat) -> RepeatView {
+  RepeatView { lines: [repeat.first + 1, repeat.second + 1], same: repeat.is_same }
+}
+
 // `shown` has these four variants, under these numbers, and all that it says of them is true.
 spec fn is_judged(shown: ReadingView, form: Form, reading: Reading, chosen: [Variant; 4]) -> Bool {
   lines = [
@@ -223,16 +238,28 @@ spec fn is_judged(shown: ReadingView, form: Form, reading: Reading, chosen: [Var
     meter.scan(chosen[2].text),
     meter.scan(chosen[3].text),
   ]
-  places = stanza.rhyming_places(form)
   shown.sound == stanza.is_sound(form, lines[0], lines[1], lines[2], lines[3])
     and (every i in 0..4 {
       variants.shows(shown.lines[i], form.meter, reading[i], chosen[i])
     })
-    and shown.rhymes.size == places.size
-    and every i, (first, second) in places {
-      shown.rhymes[i].lines == [first + 1, second + 1]
-        and tells(shown.rhymes[i], form.strength, lines[first], lines[second])
-    }
+    and are_rhymes_of(shown.rhymes, form, lines)
+    and are_repeats_of(shown.repeats, form, lines)
+}
+
+spec fn are_rhymes_of(shown: [RhymeView], form: Form, lines: [Line; 4]) -> Bool {
+  places = stanza.rhyming_places(form)
+  shown.size == places.size and every i, (first, second) in places {
+    shown[i].lines == [first + 1, second + 1]
+      and tells(shown[i], form.strength, lines[first], lines[second])
+  }
+}
+
+spec fn are_repeats_of(shown: [RepeatView], form: Form, lines: [Line; 4]) -> Bool {
+  places = stanza.repeating_places(form)
+  shown.size == places.size and every i, (first, second) in places {
+    shown[i].lines == [first + 1, second + 1]
+      and shown[i].same == rhyme.is_repeat(lines[first].words, lines[second].words)
+  }
 }
 
 spec fn tells(shown: RhymeView, strength: Strength, a: Line, b: Line) -> Bool {

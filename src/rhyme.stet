@@ -48,6 +48,18 @@ pub fn rhymes(strength: Strength, a: [Word], b: [Word]) -> Bool {
   common_ending(left.letters(), right.letters()) >= strength.letters
 }
 
+// Two lines are the same if setting their refrain aside leaves nothing of either.
+pub fn repeats(a: [Word], b: [Word]) -> Bool {
+  claim result == is_repeat(a, b)
+
+  var left = Rest(a), right = Rest(b)
+  while set_aside(edit left, edit right) is not none {
+    invariant is_repeat(a, b) == repeat_in(left.words(), right.words())
+  }
+
+  left.letters().is_empty() and right.letters().is_empty()
+}
+
 // If both lines end in the same word, or failing that the same part, takes it off and returns it.
 fn set_aside(edit left: Rest, edit right: Rest) -> [Char]? {
   spec whole = divided((old left).words(), (old right).words())
@@ -181,6 +193,13 @@ spec fn end_alike(a: [Char], b: [Char], count: Int) -> Bool {
     and every i in 0..count { a[a.size - 1 - i] == b[b.size - 1 - i] }
 }
 
+pub spec fn is_repeat(a: [Word], b: [Word]) -> Bool { repeat_in(in_parts(a), in_parts(b)) }
+
+spec fn repeat_in(a: [[[Char]]], b: [[[Char]]]) -> Bool {
+  (_, left, right) = divided(a, b)
+  left.size == 0 and right.size == 0
+}
+
 // Tacking the same word onto two lines neither makes a rhyme nor spoils one, wherever each has its
 // hyphens.
 pub proof fn repeating_changes_nothing(
@@ -249,4 +268,21 @@ pub proof fn no_line_rhymes_with_itself(strength: Strength, line: [Word]) {
   claim not is_rhyme(strength, line, line)
 
   if line.size > 0 { no_line_rhymes_with_itself(strength, line[..line.size - 1]) }
+}
+
+pub proof fn every_line_repeats_itself(line: [Word]) {
+  claim is_repeat(line, line)
+
+  if line.size > 0 { every_line_repeats_itself(line[..line.size - 1]) }
+}
+
+// A line with a letter more, less or different, such as ı for i, never passes for a repeat.
+pub proof fn a_repeat_has_the_same_letters(a: [Word], b: [Word]) {
+  claim if is_repeat(a, b) {
+    a.flat_map(word => word.letters) == b.flat_map(word => word.letters)
+  }
+
+  parts_have_the_letters(a)
+  parts_have_the_letters(b)
+  no_letter_is_lost(in_parts(a), in_parts(b))
 }

@@ -54,6 +54,21 @@ test "dotted and dotless I differ in a rhyme and in a refrain" {
   expect shared("dağ SIR", "bağ sır") == ("sır", "ağ")
 }
 
+fn is_same(a: Str, b: Str) -> Bool { repeats(meter.scan(a).words, meter.scan(b).words) }
+
+test "two lines are the same if their refrain is all of both" {
+  line = "Gidiyorum gündüz gece"
+  expect is_same(line, each(line, "GİDİYORUM, gündüz-gece!", "gidi-yorum gündüz gece"))
+  other = each(
+    "GIDIYORUM gündüz gece",
+    "Gündüz gece",
+    "Ah gidiyorum gündüz gece",
+    "Gidiyorum gündüzgece",
+    "…",
+  )
+  expect not is_same(line, other) and not is_same(other, line)
+}
+
 // Ways to go from one letter to the next, each as it's typed and as the model is given it.
 const gaps = [
   ("", ""),
@@ -90,6 +105,7 @@ test "the refrain and the ending are those that a plain model finds" (
   a = written(start_a + end.map(((letter, gap, _)) => (letter, gap)))
   b = written(start_b + end.map(((letter, _, gap)) => (letter, gap)))
   expect shared(a.0, b.0) == model.compare(a.1, b.1)
+  expect is_same(a.0, b.0) == model.is_same(a.1, b.1)
 }
 
 test "two lines agree with the model, however their last four letters are divided" {
@@ -102,6 +118,7 @@ test "two lines agree with the model, however their last four letters are divide
   for a in ends {
     for b in ends {
       expect shared("k{a}", "{start}{b}") == model.compare("k{a}", "{start}{b}")
+      expect is_same("k{a}", "{start}{b}") == model.is_same("k{a}", "{start}{b}")
     }
   }
 }

@@ -2,9 +2,11 @@
 import ./meter { Line, Meter }
 import ./rhyme { Comparison, Strength }
 
-// A letter for each line, as in "abab". Lines with the same letter have to rhyme, but x is free.
+// A mark for each line, as in "abab" or "a1aB". Lines with the same letter have to rhyme, but x is
+// free. Lines with the same digit have to be the same line.
 pub type Pattern = Text
-  where it.size == 4 and it.bytes.all(b => b is 'a'..='z'), "must be four letters from a to z"
+  where it.size == 4 and it.bytes.all(b => b is 'a'..='z' | 'A'..='W' | 'Y' | 'Z' | '1'..='9'),
+    "must be four of a to z, A to Z other than X, and 1 to 9"
 
 pub data Form { meter: Meter, pattern: Pattern, strength: Strength }
 
@@ -17,10 +19,23 @@ pub fn Form.links(self, first: Place, second: Place) -> Bool {
   @pattern[first] == @pattern[second] and @pattern[first] != 'x'
 }
 
+pub fn is_for_repeats(mark: u8) -> Bool { mark is '1'..='9' }
+
+// Says whether two lines that both have this mark are as it asks.
+pub fn agree(mark: u8, strength: Strength, a: Line, b: Line) -> Bool {
+  claim result == are_agreed(mark, strength, a, b)
+
+  if is_for_repeats(mark) { return rhyme.repeats(a.words, b.words) }
+  rhyme.rhymes(strength, a.words, b.words)
+}
+
 // How two lines compare that have to rhyme.
 pub data Link { first: Place, second: Place, comparison: Comparison, rhymes: Bool }
 
-pub data Verdict { is_sound: Bool, links: List<Link> }
+// Whether two lines are the same that have to be.
+pub data Repeat { first: Place, second: Place, is_same: Bool }
+
+pub data Verdict { is_sound: Bool, links: List<Link>, repeats: List<Repeat> }
 
 // Each two lines are compared by themselves. If a whole group shared one refrain, then a third line
 // that lacks it could let two others pass on nothing but a repeated word.
@@ -36,31 +51,65 @@ pub fn judge(form: Form, lines: [Line; 4]) -> Verdict {
       and is_true_of(link, form.strength, lines[first], lines[second])
   }
 
-  links = form.linked_places().map(((first, second)) => {
+  // So are every two that have to be the same.
+  claim result.repeats.size == repeating_places(form).size
+  claim every i, repeat in result.repeats {
+    (first, second) = repeating_places(form)[i]
+    repeat.first == first
+      and repeat.second == second
+      and repeat.is_same == rhyme.is_repeat(lines[first].words, lines[second].words)
+  }
+
+  links = form.rhyming_pairs().map(((first, second)) => {
     comparison = rhyme.compare(lines[first].words, lines[second].words)
     Link { first, second, comparison, rhymes: comparison.ending.size >= form.strength.letters }
   })
 
+  repeats = form.repeating_pairs().map(((first, second)) => {
+    Repeat { first, second, is_same: rhyme.repeats(lines[first].words, lines[second].words) }
+  })
+
   are_in_meter = lines.all(line => meter.meets(form.meter, line))
-  Verdict { is_sound: are_in_meter and links.all(link => link.rhymes), links }
+  are_linked = links.all(link => link.rhymes) and repeats.all(repeat => repeat.is_same)
+  Verdict { is_sound: are_in_meter and are_linked, links, repeats }
 }
 
 const pairs: [(Place, Place); 6] = [(0, 1), (0, 2), (0, 3), (1, 2), (1, 3), (2, 3)]
 
-fn Form.linked_places(self) -> List<(Place, Place)> {
+fn Form.rhyming_pairs(self) -> List<(Place, Place)> {
   claim result == rhyming_places(self)
   claim every first in 0..4 {
     every second in 0..4 {
-      result.has((first, second)) == (first < second and @links(first, second))
+      result.has((first, second))
+        == (first < second and @links(first, second) and not is_for_repeats(@pattern[first]))
     }
   }
 
-  pairs.filter(((first, second)) => @links(first, second))
+  pairs.filter(((first, second)) => @links(first, second) and not is_for_repeats(@pattern[first]))
+}
+
+fn Form.repeating_pairs(self) -> List<(Place, Place)> {
+  claim result == repeating_places(self)
+  claim every first in 0..4 {
+    every second in 0..4 {
+      result.has((first, second))
+        == (first < second and @links(first, second) and is_for_repeats(@pattern[first]))
+    }
+  }
+
+  pairs.filter(((first, second)) => @links(first, second) and is_for_repeats(@pattern[first]))
 }
 
 pub spec fn rhyming_places(form: Form) -> [(Int, Int)] {
   all = [(0, 1), (0, 2), (0, 3), (1, 2), (1, 3), (2, 3)]
-  all.filter(((a, b)) => form.pattern[a] == form.pattern[b] and form.pattern[a] != 'x')
+  all.filter(
+    ((a, b)) => form.pattern[a] == form.pattern[b] and form.pattern[a] is not ('x' | '1'..='9')
+  )
+}
+
+pub spec fn repeating_places(form: Form) -> [(Int, Int)] {
+  all = [(0, 1), (0, 2), (0, 3), (1, 2), (1, 3), (2, 3)]
+  all.filter(((a, b)) => form.pattern[a] == form.pattern[b] and form.pattern[a] is '1'..='9')
 }
 
 pub spec fn is_true_of(link: Link, strength: Strength, a: Line, b: Line) -> Bool {
@@ -77,10 +126,18 @@ pub spec fn is_sound(form: Form, a: Line, b: Line, c: Line, d: Line) -> Bool {
     and go_together(form, 2, c, 3, d)
 }
 
-// Both lines are in meter, and they rhyme if the pattern asks that of their places.
+// Both lines are in meter, and they rhyme or repeat if the pattern asks that of their places.
 pub spec fn go_together(form: Form, first: Place, a: Line, second: Place, b: Line) -> Bool {
   is_free = form.pattern[first] == 'x' or form.pattern[first] != form.pattern[second]
   meter.is_in_meter(form.meter, a)
     and meter.is_in_meter(form.meter, b)
-    and (is_free or rhyme.is_rhyme(form.strength, a.words, b.words))
+    and (is_free or are_agreed(form.pattern[first], form.strength, a, b))
+}
+
+pub spec fn are_agreed(mark: u8, strength: Strength, a: Line, b: Line) -> Bool {
+  if mark is '1'..='9' {
+    rhyme.is_repeat(a.words, b.words)
+  } else {
+    rhyme.is_rhyme(strength, a.words, b.words)
+  }
 }

@@ -40,4 +40,23 @@ test "a verdict says which lines were compared, and which of them clash" {
     == [(0, 2, false), (1, 3, true)]
 }
 
-expect Pattern.of(each("", "aba", "ababa", "ABAB", "ab b", "ıab")) is none
+test "a capital asks for a rhyme, and has nothing to do with its small letter" {
+  expect is_sound_as(each("AAxA", "AAaA", "bbBb"), mani)
+  expect not is_sound_as(each("AAAA", "BxBx"), mani)
+}
+
+test "a digit asks for the same line, which needn't rhyme but has to meet the meter" {
+  expect is_sound_as(each("1a1a", "1213"), [mani[2], mani[1], mani[2], mani[3]])
+  expect not is_sound_as("1111", [mani[2], mani[2], mani[2], mani[3]])
+  expect not is_sound_as("11xx", mani)
+  expect not is_sound_as("11xx", ["gül olsun", "gül olsun", mani[2], mani[3]])
+}
+
+expect Pattern.of(each("", "aba", "ababa", "ABAX", "ab b", "ıab", "aba0", "abİ")) is none
+
+test "a pattern has only the marks that are listed" {
+  marks = "abcdefghijklmnopqrstuvwxyzABCDEFGHIJKLMNOPQRSTUVWYZ123456789"
+  for byte in u8(0)..128 {
+    expect (Pattern.of("ab{Char(byte)}a") is not none) == marks.has(byte)
+  }
+}
