@@ -95,3 +95,22 @@ pub fn fits(texts: [List<Text>; 4], scheme: Scheme, letters: Int) -> List<[Int; 
 
   found
 }
+
+// The pattern of an earlier stanza, and the lines that were kept, if any were.
+pub data Kept { pattern: Text, lines: List<Text> }
+
+// Returns the JSON of a line's tie.
+pub fn tie(earlier: [Kept], mark: u8, text: Str, letters: Int) -> Text {
+  var ties = List<Text>()
+  for at, kept in earlier {
+    for place, other in kept.lines {
+      if kept.pattern[place] != mark or mark is 'a'..='z' { continue }
+      (refrain, ending) = compare(other, text)
+      more = if mark.is_digit() { "" } else { ",\"refrain\":\"{refrain}\",\"ending\":\"{ending}\"" }
+      holds = agree(mark, other, text, letters)
+      ties.push("\{\"stanza\":{at + 1},\"line\":{place + 1},\"holds\":{holds}{more}}")
+    }
+  }
+
+  ties.first_where(shown => shown.contains("\"holds\":false")) else ties.first() else "null"
+}

@@ -9,7 +9,7 @@ import ./access { Viewer }
 import ./fits
 import ./meter { Line }
 import ./paging { PageSize }
-import ./rhyme { Comparison, Strength }
+import ./rhyme { Strength }
 import ./stanza { by_place, Form, judge, Link, Repeat }
 import ./state { database, KeptReading, Reading, StanzaKey, State, Variant, VariantNumber }
 import ./variants { VariantView }
@@ -220,7 +220,7 @@ fn judged(form: Form, reading: Reading, chosen: [Variant; 4]) -> ReadingView {
 fn rhyme_view(link: Link) -> RhymeView {
   RhymeView {
     lines: [link.first + 1, link.second + 1],
-    refrain: link.comparison.refrain.map(word => meter.spell(word)).join(" "),
+    refrain: link.comparison.spelled_refrain(),
     ending: meter.spell(link.comparison.ending),
     rhymes: link.rhymes,
   }
@@ -263,11 +263,8 @@ spec fn are_repeats_of(shown: [RepeatView], form: Form, lines: [Line; 4]) -> Boo
 }
 
 spec fn tells(shown: RhymeView, strength: Strength, a: Line, b: Line) -> Bool {
-  shown.rhymes == rhyme.is_rhyme(strength, a.words, b.words) and any found: Comparison {
-    rhyme.is_comparison(found, a.words, b.words)
-      and shown.refrain == found.refrain.map(word => meter.spell(word)).join(" ")
-      and shown.ending.char_list() == found.ending
-  }
+  shown.rhymes == rhyme.is_rhyme(strength, a.words, b.words)
+    and rhyme.is_spelled(shown.refrain, shown.ending, a.words, b.words)
 }
 
 // The stanza exists, and has a variant under each of these four numbers.

@@ -17,6 +17,10 @@ claim Strength.half.letters == 1 and Strength.full.letters == 2 and Strength.ric
 // both have just before it. An ending may span words, as in "güle naz" and "gülen az".
 pub data Comparison { refrain: List<List<Char>>, ending: List<Char> }
 
+pub fn Comparison.spelled_refrain(self) -> Text {
+  @refrain.map(word => meter.spell(word)).join(" ")
+}
+
 pub fn compare(a: [Word], b: [Word]) -> Comparison {
   claim is_comparison(result, a, b)
   claim every strength: Strength {
@@ -167,6 +171,15 @@ spec fn in_parts(words: [Word]) -> [[[Char]]] { words.map(word => word.parts) }
 pub spec fn is_comparison(found: Comparison, a: [Word], b: [Word]) -> Bool {
   (refrain, left, right) = divided(in_parts(a), in_parts(b))
   found.refrain == refrain and is_longest_ending(found.ending, left, right)
+}
+
+// These are the refrain and the ending of the two lines, as a poet is shown them.
+pub spec fn is_spelled(refrain: Str, ending: Str, a: [Word], b: [Word]) -> Bool {
+  any found: Comparison {
+    is_comparison(found, a, b)
+      and refrain == found.refrain.map(word => meter.spell(word)).join(" ")
+      and ending.char_list() == found.ending
+  }
 }
 
 spec fn is_longest_ending<T: Exact>(end: [T], a: [T], b: [T]) -> Bool {
