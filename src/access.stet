@@ -4,8 +4,10 @@ import error
 import server/http
 import server/private_rows { Private, Reader }
 import server/saved_state { Tx }
+import ./meter
 import ./stanza { by_place, Form }
 import ./state { Circle, Poem, Reading, State, Variant }
+import ./ties { TiedLine, TiedLines }
 
 // A member of one circle. The fields are private, so that a handler can't read as anyone else.
 pub check Viewer { reader: Reader, id: Text }
@@ -64,9 +66,9 @@ pub fn Viewer.form(self, state: State, poem: Str, number: Int) -> Form {
   spec wanted = state.form_at((@circle_id(), poem, number))
   claim if succeeds { wanted == result } else { wanted is none }
 
-  Poem { meter, strength, .. } = @poem(state, poem)
+  held_to = @poem(state, poem)
   stored = error.found(state.stanzas.get((@reader.owner, poem, number)))
-  Form { meter, pattern: @open(stored).pattern, strength }
+  Form { meter: held_to.meter, pattern: @open(stored).pattern, strength: held_to.strength }
 }
 
 // Fails with 422, since a variant's number comes from a request's body or query and not its path.
@@ -106,6 +108,29 @@ fn Viewer.variants_of_line(self, state: State, poem: Str, stanza: Int, line: Int
 
 pub fn Viewer.kept_reading(self, state: State, poem: Str, stanza: Int) -> Reading? {
   @open(try state.readings.get((@reader.owner, poem, stanza))).variants
+}
+
+// Returns the kept lines that have a capital or a digit, for each stanza before this one.
+pub fn Viewer.tied_before(self, state: State, poem: Str, stanza: Int) -> List<TiedLines> {
+  claim result == state.tied_before((@circle_id(), poem, stanza))
+
+  List.filled_by(stanza - 1, index => @tied_lines(state, poem, index + 1))
+}
+
+fn Viewer.tied_lines(self, state: State, poem: Str, stanza: Int) -> TiedLines {
+  claim every place in 0..4 {
+    result[place] == state.tied_line_at((@circle_id(), poem, stanza), place)
+  }
+
+  reading = @kept_reading(state, poem, stanza) else return [none, none, none, none]
+  stored = state.stanzas.get((@reader.owner, poem, stanza)) else panic("a reading's stanza exists")
+  pattern = @open(stored).pattern
+  by_place<TiedLine?>(place => {
+    if not ties.is_carried(pattern[place]) { return none }
+    kept = state.variants.get((@reader.owner, poem, stanza, place + 1, reading[place]))
+      else panic("a reading is made of its own stanza's variants")
+    TiedLine { mark: pattern[place], line: meter.scan(@open(kept).text) }
+  })
 }
 
 pub fn Viewer.must_be_host(self, state: State) {

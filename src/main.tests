@@ -786,6 +786,84 @@ test "a pattern with any other mark is refused, in a poem or an added stanza" wi
   })
 }
 
+const free_line = "Sen gelince sevdiğim"
+
+// Starts a poem in 4+3 with these patterns, and returns its path. Stanza 1 rhymes on "ül", and only
+// the first of stanza 2's three last lines rhymes with both of those.
+fn write_kosma(host: TestClient, patterns: List<Text>) -> Text {
+  poem = start_poem(host, [4, 3], patterns)
+  first = [free_line, "Bahçelerde gül olsun", free_line, "Dallarında tül olsun"]
+  write_lines(host, "{poem}/stanzas/1", first)
+  write_lines(host, "{poem}/stanzas/2", [free_line, free_line, free_line])
+  for text in ["Dertlerimiz kül olsun", "Yollarımız düz olsun", "Pencerede tül olsun"] {
+    _ = write_line(host, "{poem}/stanzas/2", 4, text)
+  }
+
+  poem
+}
+
+// Returns the JSON of the tie of each of a line's variants.
+fn ties_of(poet: TestClient, stanza: Str, line: Int) -> List<Text> {
+  (shown, variants) = (poet.get("{stanza}/lines"), "lines.{line - 1}.variants")
+  List.filled_by(shown.int_at("{variants}.size"), i => shown.json_at("{variants}.{i}.tie"))
+}
+
+test "a variant is shown with its tie, once an earlier stanza has a reading" with scenarios {
+  with_server(() => {
+    ann = sign_up("ann")
+    poem = write_kosma(ann, ["xBxB", "xxxB", "xxxB"])
+    (first, second) = ("{poem}/stanzas/1", "{poem}/stanzas/2")
+    expect ties_of(ann, second, 4) == ["null", "null", "null"]
+
+    _ = keep(ann, first, "1,1,1,1")
+    expected = [
+      `{"stanza":1,"line":2,"holds":true,"refrain":"olsun","ending":"ül"}`,
+      `{"stanza":1,"line":2,"holds":false,"refrain":"olsun","ending":""}`,
+      `{"stanza":1,"line":4,"holds":false,"refrain":"tül olsun","ending":""}`,
+    ]
+
+    for i, tie in expected {
+      expect ties_of(ann, second, 4)[i] == tie
+      expect ann.get("{second}/trial?variants=1,1,1,{i + 1}").json_at("lines.3.tie") == tie
+      expect keep(ann, second, "1,1,1,{i + 1}").json_at("lines.3.tie") == tie
+      expect ann.get(poem).json_at("stanzas.1.reading.lines.3.tie") == tie
+    }
+
+    clash = write_line(ann, second, 4, "Yollarımız düz olsun")
+    expect clash.status() == 201 and clash.json_at("tie") == expected[1]
+    for line in 1..=3 { expect ties_of(ann, second, line) == ["null"] }
+    for line in 1..=4 { expect ties_of(ann, first, line) == ["null"] }
+  })
+}
+
+test "a line doesn't answer to another poem" with scenarios {
+  with_server(() => {
+    ann = sign_up("ann")
+    circle = found_circle(ann)
+    [ours, theirs] = [0, 1].map(_ => start_model_poem(ann, circle, [:opening, :closing], "full"))
+      else panic("there are two")
+    for poem in [ours, theirs] {
+      write_lines(ann, "{poem}/stanzas/1", ["bir su", "bir kır", "bir su", "bir sır"])
+    }
+
+    _ = keep(ann, "{theirs}/stanzas/1", "1,1,1,1")
+    expect write_line(ann, "{ours}/stanzas/2", 4, "bir su").json_at("tie") == "null"
+    expect write_line(ann, "{theirs}/stanzas/2", 4, "bir su").json_at("tie.holds") == "false"
+  })
+}
+
+test "a repeated write gets its first reply, though the tie has changed since" with scenarios {
+  with_server(() => {
+    ann = sign_up("ann")
+    poem = write_kosma(ann, ["xBxB", "xxxB"])
+    keyed = ann.with_header("idempotency-key", "k")
+    first = write_line(keyed, "{poem}/stanzas/2", 4, free_line)
+    _ = keep(ann, "{poem}/stanzas/1", "1,1,1,1")
+    expect write_line(keyed, "{poem}/stanzas/2", 4, free_line).body == first.body
+    expect first.json_at("tie") == "null" and ties_of(ann, "{poem}/stanzas/2", 4)[3] != "null"
+  })
+}
+
 // What two poets can do to a poem of two stanzas. Ann is the host.
 type Poet = ann | bo
 type StanzaIndex = Int where 0 <= it < 2

@@ -12,6 +12,7 @@ import ./paging { PageSize }
 import ./rhyme { Strength }
 import ./stanza { by_place, Form, judge, Link, Repeat }
 import ./state { database, KeptReading, Reading, StanzaKey, State, Variant, VariantNumber }
+import ./ties { TiedLines }
 import ./variants { VariantView }
 
 pub fn add_routes(edit router: http.Router<Text>) {
@@ -189,8 +190,8 @@ pub data ReadingView {
 pub ReadingView is Json
 
 // This is the only place that marks a stanza as sound. The mark isn't stored, so it can't go stale.
-fn judged(form: Form, reading: Reading, chosen: [Variant; 4]) -> ReadingView {
-  claim is_judged(result, form, reading, chosen)
+fn judged(form: Form, earlier: [TiedLines], reading: Reading, chosen: [Variant; 4]) -> ReadingView {
+  claim is_judged(result, form, earlier, reading, chosen)
   claim result.sound == stanza.is_sound(
     form,
     meter.scan(result.lines[0].text),
@@ -205,7 +206,7 @@ fn judged(form: Form, reading: Reading, chosen: [Variant; 4]) -> ReadingView {
       and result.rhymes.all(pair => pair.rhymes)
       and result.repeats.all(pair => pair.same))
 
-  lines = by_place(i => variants.view(form.meter, reading[i], chosen[i]))
+  lines = by_place(i => variants.view(form, earlier, i, reading[i], chosen[i]))
   [a, b, c, d] = lines
   verdict =
     judge(form, [meter.scan(a.text), meter.scan(b.text), meter.scan(c.text), meter.scan(d.text)])
@@ -231,7 +232,13 @@ fn repeat_view(repeat: Repeat) -> RepeatView {
 }
 
 // `shown` has these four variants, under these numbers, and all that it says of them is true.
-spec fn is_judged(shown: ReadingView, form: Form, reading: Reading, chosen: [Variant; 4]) -> Bool {
+spec fn is_judged(
+  shown: ReadingView,
+  form: Form,
+  earlier: [TiedLines],
+  reading: Reading,
+  chosen: [Variant; 4],
+) -> Bool {
   lines = [
     meter.scan(chosen[0].text),
     meter.scan(chosen[1].text),
@@ -240,7 +247,7 @@ spec fn is_judged(shown: ReadingView, form: Form, reading: Reading, chosen: [Var
   ]
   shown.sound == stanza.is_sound(form, lines[0], lines[1], lines[2], lines[3])
     and (every i in 0..4 {
-      variants.shows(shown.lines[i], form.meter, reading[i], chosen[i])
+      variants.shows(shown.lines[i], form, earlier, i, reading[i], chosen[i])
     })
     and are_rhymes_of(shown.rhymes, form, lines)
     and are_repeats_of(shown.repeats, form, lines)
@@ -283,7 +290,7 @@ pub spec fn shows(shown: ReadingView, state: State, key: StanzaKey, reading: Rea
     and state.variant_at((circle, poem, number, 2, reading[1])) is some(b)
     and state.variant_at((circle, poem, number, 3, reading[2])) is some(c)
     and state.variant_at((circle, poem, number, 4, reading[3])) is some(d)
-    and is_judged(shown, form, reading, [a, b, c, d])
+    and is_judged(shown, form, state.tied_before(key), reading, [a, b, c, d])
 }
 
 pub fn view(state: State, viewer: Viewer, poem: Str, stanza: Int, reading: Reading) -> ReadingView {
@@ -302,7 +309,7 @@ pub fn view(state: State, viewer: Viewer, poem: Str, stanza: Int, reading: Readi
     viewer.variant(state, poem, stanza, 4, reading[3]),
   ]
 
-  judged(form, reading, chosen)
+  judged(form, viewer.tied_before(state, poem, stanza), reading, chosen)
 }
 
 data Trial is http.Query { variants: Text }

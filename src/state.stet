@@ -6,7 +6,8 @@ import server/saved_state { Tx }
 import server/store
 import ./meter { Meter }
 import ./rhyme { Strength }
-import ./stanza { Form, Pattern }
+import ./stanza { Form, Pattern, Place }
+import ./ties { TiedLine, TiedLines }
 
 pub const max_stanzas = 100
 
@@ -118,6 +119,32 @@ pub spec fn State.form_at(self, key: StanzaKey) -> Form? {
   poem = try @poems.row((key.0, key.1))?.read(reader)
   stored = try @stanzas.row(key)?.read(reader)
   Form { meter: poem.meter, pattern: stored.pattern, strength: poem.strength }
+}
+
+// The variant of this line that's in its stanza's kept reading.
+pub spec fn State.kept_at(self, key: LineKey) -> Variant? {
+  (circle, poem, stanza, line) = key
+  reading = try @reading_at((circle, poem, stanza))
+  @variant_at((circle, poem, stanza, line, try reading.get(line - 1)))
+}
+
+pub spec fn State.tied_line_at(self, key: StanzaKey, place: Place) -> TiedLine? {
+  mark = (try @stanzas.row(key)?.read(private_rows.read_as(key.0))).pattern[place]
+  kept = try @kept_at((key.0, key.1, key.2, place + 1))
+  if mark is 'a'..='z' { none } else { TiedLine { mark, line: meter.scan(kept.text) } }
+}
+
+// All that a stanza's lines may answer to outside it.
+pub spec fn State.tied_before(self, key: StanzaKey) -> [TiedLines] {
+  range_list(1, key.2).map(number => {
+    earlier = (key.0, key.1, number)
+    [
+      @tied_line_at(earlier, 0),
+      @tied_line_at(earlier, 1),
+      @tied_line_at(earlier, 2),
+      @tied_line_at(earlier, 3),
+    ]
+  })
 }
 
 // `listed` has as many variants as the line does, each in the place of its number.

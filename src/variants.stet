@@ -5,11 +5,13 @@ import server/private_rows { Private }
 import server/saved_state { Tx }
 import server/verbs { Verbs }
 import ./access
-import ./meter { Meter }
+import ./meter
+import ./stanza { Form, Place }
 import ./state {
-  database, LineKey, LineNumber, LineText, next_number_leaves_no_hole, State, Variant,
+  database, LineNumber, LineText, next_number_leaves_no_hole, StanzaKey, State, Variant,
   VariantNumber,
 }
+import ./ties { Tie, TiedLines }
 
 pub fn add_routes(edit router: http.Router<Text>) {
   router.write("POST /circles/:circle/poems/:poem/stanzas/:stanza/lines/:line/variants", write)
@@ -26,12 +28,21 @@ pub data VariantView {
   missed_pauses: List<Int>,
   unknown_characters: Text,
   meets_meter: Bool,
+  tie: Tie?,
 }
 
 pub VariantView is Json { writes_null = true }
 
-// `shown` is this variant as it was written, and all that it says of the meter is true of its text.
-pub spec fn shows(shown: VariantView, poem_meter: Meter, number: Int, variant: Variant) -> Bool {
+// `shown` is this variant as it was written, and all that it says of the meter and the tie is true
+// of its text.
+pub spec fn shows(
+  shown: VariantView,
+  form: Form,
+  earlier: [TiedLines],
+  place: Place,
+  number: Int,
+  variant: Variant,
+) -> Bool {
   line = meter.scan(variant.text)
   shown.number == number
     and shown.text == variant.text
@@ -39,17 +50,24 @@ pub spec fn shows(shown: VariantView, poem_meter: Meter, number: Int, variant: V
     and shown.rewrites == variant.rewrites
     and shown.written_at == variant.written_at
     and shown.syllables == meter.vowels_in(line.words)
-    and shown.missed_pauses == meter.pauses_inside_words(poem_meter, line)
+    and shown.missed_pauses == meter.pauses_inside_words(form.meter, line)
     and shown.unknown_characters.char_list() == line.unknown
-    and shown.meets_meter == meter.is_in_meter(poem_meter, line)
+    and shown.meets_meter == meter.is_in_meter(form.meter, line)
+    and ties.is_tie(shown.tie, earlier, form.pattern[place], form.strength, line)
 }
 
-pub fn view(poem_meter: Meter, number: Int, variant: Variant) -> VariantView {
-  claim shows(result, poem_meter, number, variant)
+pub fn view(
+  form: Form,
+  earlier: [TiedLines],
+  place: Place,
+  number: Int,
+  variant: Variant,
+) -> VariantView {
+  claim shows(result, form, earlier, place, number, variant)
 
   // A poet whose line misses the meter is always told why, and no other is told of a fault.
   claim result.meets_meter
-    == (result.syllables == poem_meter.sum()
+    == (result.syllables == form.meter.sum()
       and result.missed_pauses.is_empty()
       and result.unknown_characters.is_empty())
 
@@ -61,9 +79,10 @@ pub fn view(poem_meter: Meter, number: Int, variant: Variant) -> VariantView {
     rewrites: variant.rewrites,
     written_at: variant.written_at,
     syllables: meter.syllables(line.words),
-    missed_pauses: meter.missed_pauses(poem_meter, line),
+    missed_pauses: meter.missed_pauses(form.meter, line),
     unknown_characters: meter.spell(line.unknown),
-    meets_meter: meter.meets(poem_meter, line),
+    meets_meter: meter.meets(form.meter, line),
+    tie: ties.find(earlier, form.pattern[place], form.strength, line),
   }
 }
 
@@ -111,7 +130,14 @@ fn add_variant(
       and stored.rewrites == new.rewrites
       and stored.poet == tx.user_id
       and state.form_at((circle, poem, stanza)) is some(held_to)
-      and shows(result, held_to.meter, result.number, stored)
+      and shows(
+        result,
+        held_to,
+        state.tied_before((circle, poem, stanza)),
+        line - 1,
+        result.number,
+        stored,
+      )
   }
 
   // Nothing else changes, so not even the host's own line can alter a kept reading.
@@ -140,7 +166,7 @@ fn add_variant(
   number = state.variants.count_under((circle, poem, stanza, line)) + 1
   state.variants.insert((circle, poem, stanza, line, number), Private(circle, variant))
   proof next_number_leaves_no_hole(old state, state, (circle, poem, stanza, line, number))
-  view(form.meter, number, variant)
+  view(form, viewer.tied_before(state, poem, stanza), line - 1, number, variant)
 }
 
 pub data LineView is Json { number: Int, variants: List<VariantView> }
@@ -167,36 +193,47 @@ pub fn lines_view(
   claim succeeds == (state.seats.has((circle, caller.id)) and stored_form is not none)
   claim if succeeds {
     result.lines.size == 4 and every place, shown in result.lines {
-      stored_form is some(form)
-        and shows_line(shown, state, form.meter, (circle, poem, stanza, place + 1))
+      stored_form is some(form) and shows_line(shown, state, form, (circle, poem, stanza), place)
     }
   }
 
   viewer = access.viewer_for(state, caller, circle)
-  poem_meter = viewer.form(state, poem, stanza).meter
-  LinesView { lines: line_views(poem_meter, viewer.variants(state, poem, stanza)) }
+  form = viewer.form(state, poem, stanza)
+  earlier = viewer.tied_before(state, poem, stanza)
+  LinesView { lines: line_views(form, earlier, viewer.variants(state, poem, stanza)) }
 }
 
-fn line_views(poem_meter: Meter, rivals: [List<Variant>; 4]) -> List<LineView> {
+fn line_views(form: Form, earlier: [TiedLines], rivals: [List<Variant>; 4]) -> List<LineView> {
   claim result.size == 4 and every place, shown in result {
     shown.number == place + 1
       and shown.variants.size == rivals[place].size
-      and every i, item in shown.variants { shows(item, poem_meter, i + 1, rivals[place][i]) }
+      and every i, item in shown.variants {
+        shows(item, form, earlier, place, i + 1, rivals[place][i])
+      }
   }
 
   List.filled_by(4, place => LineView {
     number: place + 1,
-    variants: List.filled_by(rivals[place].size, i => view(poem_meter, i + 1, rivals[place][i])),
+    variants: List.filled_by(
+      rivals[place].size,
+      i => view(form, earlier, place, i + 1, rivals[place][i]),
+    ),
   })
 }
 
 // Each variant is shown under the number that it's stored by, and none is left out.
-spec fn shows_line(shown: LineView, state: State, poem_meter: Meter, key: LineKey) -> Bool {
-  (circle, poem, stanza, line) = key
-  shown.number == line
-    and state.has_only_variants_up_to(key, shown.variants.size)
+spec fn shows_line(
+  shown: LineView,
+  state: State,
+  form: Form,
+  key: StanzaKey,
+  place: Place,
+) -> Bool {
+  (circle, poem, stanza) = key
+  shown.number == place + 1
+    and state.has_only_variants_up_to((circle, poem, stanza, place + 1), shown.variants.size)
     and every i, item in shown.variants {
-      state.variant_at((circle, poem, stanza, line, i + 1)) is some(variant)
-        and shows(item, poem_meter, i + 1, variant)
+      state.variant_at((circle, poem, stanza, place + 1, i + 1)) is some(variant)
+        and shows(item, form, state.tied_before(key), place, i + 1, variant)
     }
 }
