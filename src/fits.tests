@@ -18,19 +18,31 @@ fn sample() -> Variants {
 }
 
 test "variants fit only with their own partners" {
-  expect find(form, sample(), (0, 0, 0, 0), 9) == [(0, 0, 1, 1), (2, 0, 0, 1)]
+  expect find(form, [], sample(), (0, 0, 0, 0), 9) == [(0, 0, 1, 1), (2, 0, 0, 1)]
 }
 
 test "a page begins at its cursor, which needn't be a fit" {
-  expect find(form, sample(), (0, 0, 1, 1), 1) == [(0, 0, 1, 1)]
-  expect find(form, sample(), (0, 0, 1, 2), 1) == [(2, 0, 0, 1)]
-  expect find(form, sample(), (9, 9, 9, 9), 1).is_empty()
+  expect find(form, [], sample(), (0, 0, 1, 1), 1) == [(0, 0, 1, 1)]
+  expect find(form, [], sample(), (0, 0, 1, 2), 1) == [(2, 0, 0, 1)]
+  expect find(form, [], sample(), (9, 9, 9, 9), 1).is_empty()
+}
+
+test "a variant whose tie fails is in no fit, whichever its place" {
+  place = each(0..4)
+  tied = Form { ..form, pattern: ["Axxx", "xAxx", "xxAx", "xxxA"][place] }
+  earlier: [TiedLines] = [[none, ties.TiedLine { mark: 'A', line: meter.scan("tül") }, none, none]]
+  texts: [List<Text>; 4] = stanza.by_place(i => {
+    if i == place { ["yüce bir dağ", "açan bir gül"] } else { ["akan dere"] }
+  })
+
+  expect find(tied, earlier, scanned(texts), (0, 0, 0, 0), 9)
+    == [[(1, 0, 0, 0), (0, 1, 0, 0), (0, 0, 1, 0), (0, 0, 0, 1)][place]]
 }
 
 test "nothing fits while a line is unwritten" {
   var variants = sample()
   variants[each(0..4)] = []
-  expect find(form, variants, (0, 0, 0, 0), 9).is_empty()
+  expect find(form, [], variants, (0, 0, 0, 0), 9).is_empty()
 }
 
 test "the fits are those that a plain model finds" (
@@ -42,18 +54,22 @@ test "the fits are those that a plain model finds" (
   expected =
     model.fits(texts, scheme, Int(strength) + 1).map(n => (n[0] - 1, n[1] - 1, n[2] - 1, n[3] - 1))
   drawn = Form { meter: [1, 1], pattern: scheme.pattern, strength }
-  expect find(drawn, scanned(texts), (0, 0, 0, 0), 256) == expected
+  expect find(drawn, [], scanned(texts), (0, 0, 0, 0), 256) == expected
 }
 
 // Fails if the search takes a second of CPU time, which a test counts in steps on any machine. Each
 // line's texts are repeated until it has the 200 variants that the quota allows.
-fn find_in_full_stanza(held_to: Form, texts: [List<Text>; 4]) -> List<Choice> {
+fn find_in_full_stanza(
+  held_to: Form,
+  texts: [List<Text>; 4],
+  earlier: [TiedLines] = [],
+) -> List<Choice> {
   variants = scanned(stanza.by_place(place => {
     List.filled_by(200, i => copy texts[place][i % texts[place].size])
   }))
 
   tasks.isolated(limits: tasks.Limits { cpu: :total(1s) }, () => {
-    find(held_to, variants, (0, 0, 0, 0), 201)
+    find(held_to, earlier, variants, (0, 0, 0, 0), 201)
   })
 }
 
@@ -77,4 +93,12 @@ test "a full stanza is searched quickly, whichever lines keep it from fitting" {
   }
 
   expect find_in_full_stanza(held_to, texts).size == if faults == 0 { 201 } else { 0 }
+}
+
+test "a full stanza is searched quickly, though it answers to all of 99 others" {
+  set_time_limit(120s)
+  kept = ties.TiedLine { mark: 'A', line: meter.scan("yüce bir sağ") }
+  earlier = List.filled<TiedLines>(99, [kept, kept, kept, kept])
+  texts: [List<Text>; 4] = [["yüce bir dağ"], ["yeşil bir bağ"], ["yeni bir çağ"], ["ince bir ağ"]]
+  expect find_in_full_stanza(Form { ..form, pattern: "AAAA" }, texts, earlier).size == 201
 }

@@ -836,6 +836,117 @@ test "a variant is shown with its tie, once an earlier stanza has a reading" wit
   })
 }
 
+// Keeps a reading in the first two stanzas of a koşma of three, and writes two last lines for the
+// third. Returns the poem's path.
+fn write_three_stanzas(host: TestClient) -> Text {
+  poem = write_kosma(host, ["xBxB", "xxxB", "xxxB"])
+  [first, second, third] = [1, 2, 3].map(n => "{poem}/stanzas/{n}") else panic("there are three")
+  expect fits_of(host, second) == "[[1,1,1,1],[1,1,1,2],[1,1,1,3]]"
+
+  kept = keep(host, first, "1,1,1,1")
+  expect kept.json_at("sound") == "true" and kept.json_at("repeats") == "[]"
+  expect kept.json_at("rhymes") == `[{"lines":[2,4],"refrain":"olsun","ending":"ül","rhymes":true}]`
+  expect fits_of(host, second) == "[[1,1,1,1]]"
+
+  write_lines(host, third, [free_line, free_line, free_line])
+  for (text, ending) in [("Ocağımız kül olsun", "ül"), ("Sevdiğini tez bulsun", "lsun")] {
+    written = write_line(host, third, 4, text)
+    expect written.json_at("tie.holds") == "true" and written.text_at("tie.ending") == ending
+  }
+
+  expect fits_of(host, third) == "[[1,1,1,1],[1,1,1,2]]"
+  _ = keep(host, second, "1,1,1,1")
+  poem
+}
+
+test "a fit has to rhyme with the kept lines of every earlier stanza" with scenarios {
+  with_server(() => {
+    ann = sign_up("ann")
+    poem = write_three_stanzas(ann)
+    third = "{poem}/stanzas/3"
+    expect ties_of(ann, third, 4)[0]
+      == `{"stanza":2,"line":4,"holds":false,"refrain":"kül olsun","ending":"z"}`
+    expect fits_of(ann, third) == "[[1,1,1,2]]"
+    expect keep(ann, third, "1,1,1,1").json_at("sound") == "false"
+    expect keep(ann, third, "1,1,1,2").json_at("sound") == "true"
+  })
+}
+
+test "later stanzas keep their variants when the host changes her mind, and are judged again"
+    with scenarios {
+  with_server(() => {
+    ann = sign_up("ann")
+    poem = write_three_stanzas(ann)
+    (first, second) = ("{poem}/stanzas/1", "{poem}/stanzas/2")
+    _ = keep(ann, "{poem}/stanzas/3", "1,1,1,2")
+    before = ann.get(poem).body
+    _ = write_line(ann, first, 4, "Sofranızda bal olsun")
+    expect ann.get(poem).body == before
+
+    kept = keep(ann, first, "1,1,1,2")
+    expect kept.status() == 200 and kept.json_at("sound") == "false"
+    for is_restarted in [false, true] {
+      if is_restarted {
+        kill()
+        start([])
+      }
+
+      shown = ann.get(poem)
+      expect [0, 1, 2].map(i => shown.json_at("stanzas.{i}.reading.sound"))
+        == ["false", "false", "true"]
+      expect [0, 1, 2, 3].all(i => shown.int_at("stanzas.1.reading.lines.{i}.number") == 1)
+      expect shown.json_at("stanzas.1.reading.lines.3.tie")
+        == `{"stanza":1,"line":4,"holds":false,"refrain":"olsun","ending":"l"}`
+      expect fits_of(ann, second) == "[]"
+    }
+
+    _ = keep(ann, first, "1,1,1,1")
+    expect ann.get(poem).body == before
+  })
+}
+
+test "a line with a digit has to repeat that of an earlier stanza" with scenarios {
+  with_server(() => {
+    ann = sign_up("ann")
+    poem = write_veysel(ann)
+    _ = keep(ann, "{poem}/stanzas/1", "1,1,1,1")
+    _ = ann.post("{poem}/stanzas", `{"pattern":"bbb1"}`)
+    second = "{poem}/stanzas/2"
+    write_lines(ann, second, [
+      "Dünyaya geldiğim anda",
+      "Yürüdüm aynı zamanda",
+      "İki kapılı bir handa",
+    ])
+    for i, text in ["Yürüyorum gündüz gece", "Gidiyorum gündüz gece", "Gündüz gece"] {
+      written = write_line(ann, second, 4, text)
+      expect written.status() == 201
+      expect written.json_at("tie") == "\{\"stanza\":1,\"line\":2,\"holds\":{i == 1}}"
+    }
+
+    expect fits_of(ann, second) == "[[1,1,1,2]]"
+    expect keep(ann, second, "1,1,1,2").json_at("sound") == "true"
+  })
+}
+
+test "a small letter ties nothing, and nor does another capital" with scenarios {
+  with_server(() => {
+    ann = sign_up("ann")
+    for (opening, closing) in [
+      ("xbxb", "xxxb"),
+      ("xbxb", "xxxB"),
+      ("xBxB", "xxxC"),
+      ("xBxB", "xxxb"),
+    ] {
+      poem = write_kosma(ann, [opening, closing])
+      for (stanza, variants) in [(1, "1,1,1,1"), (2, "1,1,1,2")] {
+        path = "{poem}/stanzas/{stanza}"
+        expect keep(ann, path, variants).json_at("sound") == "true"
+        for line in 1..=4 { expect ties_of(ann, path, line).all(tie => tie == "null") }
+      }
+    }
+  })
+}
+
 test "a line doesn't answer to another poem" with scenarios {
   with_server(() => {
     ann = sign_up("ann")

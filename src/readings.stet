@@ -62,8 +62,9 @@ spec fn is_fit(state: State, key: StanzaKey, reading: Reading) -> Bool {
     and state.variant_at((circle, poem, number, 2, reading[1])) is some(b)
     and state.variant_at((circle, poem, number, 3, reading[2])) is some(c)
     and state.variant_at((circle, poem, number, 4, reading[3])) is some(d)
-    and stanza.is_sound(
+    and ties.is_sound(
       form,
+      state.tied_before(key),
       meter.scan(a.text),
       meter.scan(b.text),
       meter.scan(c.text),
@@ -156,11 +157,18 @@ fn stored_fits(
 
   form = viewer.form(state, poem, stanza)
   lines = scanned(viewer.variants(state, poem, stanza))
-  found = fits.find(form, lines, (from[0] - 1, from[1] - 1, from[2] - 1, from[3] - 1), limit)
+  earlier = viewer.tied_before(state, poem, stanza)
+  found =
+    fits.find(form, earlier, lines, (from[0] - 1, from[1] - 1, from[2] - 1, from[3] - 1), limit)
   prove if state.has_no_holes() {
     every reading: Reading {
       if is_fit(state, key, reading) {
-        fits.is_fit(form, lines, (reading[0] - 1, reading[1] - 1, reading[2] - 1, reading[3] - 1))
+        fits.is_fit(
+          form,
+          earlier,
+          lines,
+          (reading[0] - 1, reading[1] - 1, reading[2] - 1, reading[3] - 1),
+        )
       }
     }
   }
@@ -192,8 +200,9 @@ pub ReadingView is Json
 // This is the only place that marks a stanza as sound. The mark isn't stored, so it can't go stale.
 fn judged(form: Form, earlier: [TiedLines], reading: Reading, chosen: [Variant; 4]) -> ReadingView {
   claim is_judged(result, form, earlier, reading, chosen)
-  claim result.sound == stanza.is_sound(
+  claim result.sound == ties.is_sound(
     form,
+    earlier,
     meter.scan(result.lines[0].text),
     meter.scan(result.lines[1].text),
     meter.scan(result.lines[2].text),
@@ -202,7 +211,7 @@ fn judged(form: Form, earlier: [TiedLines], reading: Reading, chosen: [Variant; 
 
   // The mark never disagrees with the reasons that are shown beside it.
   claim result.sound
-    == (result.lines.all(line => line.meets_meter)
+    == (result.lines.all(line => line.meets_meter and line.tie?.holds != false)
       and result.rhymes.all(pair => pair.rhymes)
       and result.repeats.all(pair => pair.same))
 
@@ -211,7 +220,7 @@ fn judged(form: Form, earlier: [TiedLines], reading: Reading, chosen: [Variant; 
   verdict =
     judge(form, [meter.scan(a.text), meter.scan(b.text), meter.scan(c.text), meter.scan(d.text)])
   ReadingView {
-    sound: verdict.is_sound,
+    sound: verdict.is_sound and lines.all(line => line.tie?.holds != false),
     lines,
     rhymes: verdict.links.map(link => rhyme_view(link)),
     repeats: verdict.repeats.map(repeat => repeat_view(repeat)),
@@ -245,7 +254,7 @@ spec fn is_judged(
     meter.scan(chosen[2].text),
     meter.scan(chosen[3].text),
   ]
-  shown.sound == stanza.is_sound(form, lines[0], lines[1], lines[2], lines[3])
+  shown.sound == ties.is_sound(form, earlier, lines[0], lines[1], lines[2], lines[3])
     and (every i in 0..4 {
       variants.shows(shown.lines[i], form, earlier, i, reading[i], chosen[i])
     })

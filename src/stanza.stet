@@ -1,4 +1,5 @@
-// Judges four lines together, against a meter and a rhyme pattern.
+// Judges four lines by themselves, against a meter and a rhyme pattern. What they owe to earlier
+// stanzas is in ties.stet.
 import ./meter { Line, Meter }
 import ./rhyme { Comparison, Strength }
 
@@ -126,12 +127,16 @@ pub spec fn is_sound(form: Form, a: Line, b: Line, c: Line, d: Line) -> Bool {
     and go_together(form, 2, c, 3, d)
 }
 
-// Both lines are in meter, and they rhyme or repeat if the pattern asks that of their places.
-pub spec fn go_together(form: Form, first: Place, a: Line, second: Place, b: Line) -> Bool {
-  is_free = form.pattern[first] == 'x' or form.pattern[first] != form.pattern[second]
+spec fn go_together(form: Form, first: Place, a: Line, second: Place, b: Line) -> Bool {
   meter.is_in_meter(form.meter, a)
     and meter.is_in_meter(form.meter, b)
-    and (is_free or are_agreed(form.pattern[first], form.strength, a, b))
+    and are_paired(form, first, a, second, b)
+}
+
+// The lines rhyme or repeat, if the pattern asks that of their places.
+pub spec fn are_paired(form: Form, first: Place, a: Line, second: Place, b: Line) -> Bool {
+  is_free = form.pattern[first] == 'x' or form.pattern[first] != form.pattern[second]
+  is_free or are_agreed(form.pattern[first], form.strength, a, b)
 }
 
 pub spec fn are_agreed(mark: u8, strength: Strength, a: Line, b: Line) -> Bool {

@@ -2,7 +2,7 @@
 import json { Json }
 import ./meter { Line }
 import ./rhyme { Strength }
-import ./stanza
+import ./stanza { Form }
 
 // Says whether a mark means something outside its own stanza.
 pub fn is_carried(mark: u8) -> Bool { mark is 'A'..='Z' | '1'..='9' }
@@ -81,6 +81,15 @@ pub spec fn holds(earlier: [TiedLines], mark: u8, strength: Strength, line: Line
   every at: Position {
     if answered(earlier, mark, at) is some(other) { stanza.are_agreed(mark, strength, other, line) }
   }
+}
+
+// The four lines are sound by themselves, and none has a tie that fails.
+pub spec fn is_sound(form: Form, earlier: [TiedLines], a: Line, b: Line, c: Line, d: Line) -> Bool {
+  stanza.is_sound(form, a, b, c, d)
+    and holds(earlier, form.pattern[0], form.strength, a)
+    and holds(earlier, form.pattern[1], form.strength, b)
+    and holds(earlier, form.pattern[2], form.strength, c)
+    and holds(earlier, form.pattern[3], form.strength, d)
 }
 
 // `found` names the right line, and all that it says of the two is true.
