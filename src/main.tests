@@ -836,12 +836,16 @@ test "a variant is shown with its tie, once an earlier stanza has a reading" wit
   })
 }
 
+fn is_sound(poet: TestClient, poem: Str) -> Bool {
+  json.decode<Bool>(poet.get(poem).json_at("sound"))
+}
+
 // Keeps a reading in the first two stanzas of a koşma of three, and writes two last lines for the
 // third. Returns the poem's path.
 fn write_three_stanzas(host: TestClient) -> Text {
   poem = write_kosma(host, ["xBxB", "xxxB", "xxxB"])
   [first, second, third] = [1, 2, 3].map(n => "{poem}/stanzas/{n}") else panic("there are three")
-  expect fits_of(host, second) == "[[1,1,1,1],[1,1,1,2],[1,1,1,3]]"
+  expect fits_of(host, second) == "[[1,1,1,1],[1,1,1,2],[1,1,1,3]]" and not is_sound(host, poem)
 
   kept = keep(host, first, "1,1,1,1")
   expect kept.json_at("sound") == "true" and kept.json_at("repeats") == "[]"
@@ -867,8 +871,9 @@ test "a fit has to rhyme with the kept lines of every earlier stanza" with scena
     expect ties_of(ann, third, 4)[0]
       == `{"stanza":2,"line":4,"holds":false,"refrain":"kül olsun","ending":"z"}`
     expect fits_of(ann, third) == "[[1,1,1,2]]"
-    expect keep(ann, third, "1,1,1,1").json_at("sound") == "false"
-    expect keep(ann, third, "1,1,1,2").json_at("sound") == "true"
+    expect not is_sound(ann, poem)
+    expect keep(ann, third, "1,1,1,1").json_at("sound") == "false" and not is_sound(ann, poem)
+    expect keep(ann, third, "1,1,1,2").json_at("sound") == "true" and is_sound(ann, poem)
   })
 }
 
@@ -881,7 +886,7 @@ test "later stanzas keep their variants when the host changes her mind, and are 
     _ = keep(ann, "{poem}/stanzas/3", "1,1,1,2")
     before = ann.get(poem).body
     _ = write_line(ann, first, 4, "Sofranızda bal olsun")
-    expect ann.get(poem).body == before
+    expect ann.get(poem).body == before and is_sound(ann, poem)
 
     kept = keep(ann, first, "1,1,1,2")
     expect kept.status() == 200 and kept.json_at("sound") == "false"
@@ -897,11 +902,11 @@ test "later stanzas keep their variants when the host changes her mind, and are 
       expect [0, 1, 2, 3].all(i => shown.int_at("stanzas.1.reading.lines.{i}.number") == 1)
       expect shown.json_at("stanzas.1.reading.lines.3.tie")
         == `{"stanza":1,"line":4,"holds":false,"refrain":"olsun","ending":"l"}`
-      expect fits_of(ann, second) == "[]"
+      expect fits_of(ann, second) == "[]" and not is_sound(ann, poem)
     }
 
     _ = keep(ann, first, "1,1,1,1")
-    expect ann.get(poem).body == before
+    expect ann.get(poem).body == before and is_sound(ann, poem)
   })
 }
 
@@ -910,7 +915,9 @@ test "a line with a digit has to repeat that of an earlier stanza" with scenario
     ann = sign_up("ann")
     poem = write_veysel(ann)
     _ = keep(ann, "{poem}/stanzas/1", "1,1,1,1")
+    expect is_sound(ann, poem)
     _ = ann.post("{poem}/stanzas", `{"pattern":"bbb1"}`)
+    expect not is_sound(ann, poem)
     second = "{poem}/stanzas/2"
     write_lines(ann, second, [
       "Dünyaya geldiğim anda",
@@ -924,7 +931,43 @@ test "a line with a digit has to repeat that of an earlier stanza" with scenario
     }
 
     expect fits_of(ann, second) == "[[1,1,1,2]]"
-    expect keep(ann, second, "1,1,1,2").json_at("sound") == "true"
+    expect keep(ann, second, "1,1,1,2").json_at("sound") == "true" and is_sound(ann, poem)
+  })
+}
+
+test "a poem isn't sound until every stanza is kept, in any order" with scenarios {
+  with_server(() => {
+    ann = sign_up("ann")
+    circle = found_circle(ann)
+    made = ann.post("{circle}/poems", `{"title":"a","meter":[1],"patterns":["xxxx"]}`)
+    expect made.json_at("sound") == "false"
+
+    poem = write_kosma(ann, ["xBxB", "xxxB"])
+    expect keep(ann, "{poem}/stanzas/2", "1,1,1,2").json_at("sound") == "true"
+    expect not is_sound(ann, poem)
+    expect keep(ann, "{poem}/stanzas/1", "1,1,1,1").json_at("sound") == "true"
+    expect not is_sound(ann, poem)
+    _ = keep(ann, "{poem}/stanzas/2", "1,1,1,1")
+    expect is_sound(ann, poem)
+  })
+}
+
+test "two readings that clash never make a sound poem, though they're kept at once" with scenarios {
+  with_server(() => {
+    ann = sign_up("ann")
+    poem = start_poem(ann, [1], ["xxxB", "xxxB"])
+    write_lines(ann, "{poem}/stanzas/1", ["su", "su", "su", "gül"])
+    write_lines(ann, "{poem}/stanzas/2", ["su", "su", "su", "dağ"])
+    replies = simulate(only: [], () => tasks.map_index(3, i => {
+      if i == 0 { ann.get(poem) } else { keep(ann, "{poem}/stanzas/{i}", "1,1,1,1") }
+    }))
+
+    expect replies.map(reply => reply.status()) == [200, 200, 200]
+    expect replies[0].json_at("sound") == "false" and replies[1].json_at("sound") == "true"
+    expect replies[2].json_at("sound") == "{replies[2].json_at("lines.3.tie") == "null"}"
+    shown = ann.get(poem)
+    expect shown.json_at("stanzas.0.reading") == replies[1].body
+    expect shown.json_at("stanzas.1.reading.sound") == "false" and shown.json_at("sound") == "false"
   })
 }
 
@@ -943,6 +986,8 @@ test "a small letter ties nothing, and nor does another capital" with scenarios 
         expect keep(ann, path, variants).json_at("sound") == "true"
         for line in 1..=4 { expect ties_of(ann, path, line).all(tie => tie == "null") }
       }
+
+      expect is_sound(ann, poem)
     }
   })
 }

@@ -67,6 +67,7 @@ pub data PoemView is Json {
   title: Text,
   meter: Meter,
   strength: Strength,
+  sound: Bool,
   stanzas: List<StanzaView>,
 }
 
@@ -99,6 +100,10 @@ pub fn poem_view(state: State, viewer: Viewer, id: Str) -> PoemView {
     }
   }
 
+  claim if succeeds {
+    result.sound == every shown in result.stanzas { shown.reading is some(kept) and kept.sound }
+  }
+
   poem = viewer.poem(state, id)
   numbers = viewer.stanza_numbers(state, id)
   var stanzas = List<StanzaView>()
@@ -111,7 +116,8 @@ pub fn poem_view(state: State, viewer: Viewer, id: Str) -> PoemView {
     stanzas.push(stanza_view(state, viewer, id, number))
   }
 
-  PoemView { id, title: poem.title, meter: poem.meter, strength: poem.strength, stanzas }
+  sound = stanzas.all(shown => shown.reading?.sound == true)
+  PoemView { id, title: poem.title, meter: poem.meter, strength: poem.strength, sound, stanzas }
 }
 
 pub fn stanza_view(state: State, viewer: Viewer, poem: Str, number: Int) -> StanzaView {
