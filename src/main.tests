@@ -13,6 +13,7 @@ import server/two_worlds
 import ./meter
 import ./model { Scheme }
 import ./rhyme { Strength }
+import ./ties { Tie }
 
 fn with_server(scenario: fn()) { scenarios.run(main, scenario) }
 
@@ -1020,9 +1021,9 @@ test "a repeated write gets its first reply, though the tie has changed since" w
   })
 }
 
-// What two poets can do to a poem of two stanzas. Ann is the host.
+// What two poets can do to a poem of three stanzas. Ann is the host.
 type Poet = ann | bo
-type StanzaIndex = Int where 0 <= it < 2
+type StanzaIndex = Int where 0 <= it < 3
 type Place = Int where 0 <= it < 4
 type Number = Int where 1 <= it <= 3
 
@@ -1043,29 +1044,81 @@ fn ModelStanza.has(self, numbers: [Int; 4]) -> Bool {
   [0, 1, 2, 3].all(i => numbers[i] <= @texts[i].size)
 }
 
-data ShownVariant is json.Json { number: Int, text: Text }
+data ShownVariant is json.Json { number: Int, text: Text, tie: Tie? }
 data ShownReading is json.Json { sound: Bool, lines: List<ShownVariant> }
 
-fn ModelStanza.reading(self, numbers: [Int; 4], letters: Int) -> ShownReading {
-  lines =
-    [0, 1, 2, 3].map(i => ShownVariant { number: numbers[i], text: @texts[i][numbers[i] - 1] })
-  ShownReading { sound: model.fits(@texts, @scheme, letters).has(numbers), lines }
+data ModelPoem { stanzas: List<ModelStanza>, letters: Int }
+
+fn ModelPoem.kept_before(self, at: Int) -> List<model.Kept> {
+  @stanzas[..at].map(stanza => model.Kept {
+    pattern: stanza.scheme.pattern,
+    lines: stanza.kept.map(numbers => [0, 1, 2, 3].map(i => copy stanza.texts[i][numbers[i] - 1]))
+      else [],
+  })
 }
 
+fn ModelPoem.variant(self, at: Int, place: Int, number: Int) -> ShownVariant {
+  text = @stanzas[at].texts[place][number - 1]
+  tie = model.tie(@kept_before(at), @stanzas[at].scheme.pattern[place], text, @letters)
+  ShownVariant { number, text, tie: json.decode<Tie?>(tie) }
+}
+
+fn ModelPoem.fits(self, at: Int) -> List<[Int; 4]> {
+  model.tied_fits(@kept_before(at), @stanzas[at].texts, @stanzas[at].scheme, @letters)
+}
+
+fn ModelPoem.reading(self, at: Int, numbers: [Int; 4]) -> ShownReading {
+  lines = [0, 1, 2, 3].map(place => @variant(at, place, numbers[place]))
+  ShownReading { sound: @fits(at).has(numbers), lines }
+}
+
+type FirstDrafts = [[model.Drafts; 4]; 3]
+
 test "the server agrees with a plain model" (
-  schemes: [Scheme; 2],
+  schemes: [Scheme; 3],
   strength: Strength,
-  first_drafts: [[model.Drafts; 4]; 2],
+  first_drafts: FirstDrafts,
   actions: Actions,
 ) with scenarios {
   set_time_limit(120s)
+  compare_with_model(schemes, strength, first_drafts, actions)
+}
+
+// Every stanza is tied and kept before the actions begin, so most of those change some tie.
+test "the server agrees with a plain model of a tied poem" (
+  is_chorus: Bool,
+  strength: Strength,
+  first_drafts: FirstDrafts,
+  actions: Actions,
+) with scenarios {
+  set_time_limit(120s)
+  schemes: [Scheme; 3] = if is_chorus {
+    [:chorus, :mixed, :last_chorus]
+  } else {
+    [:opening, :both_cases, :closing]
+  }
+
+  keeps: [Action; 3] = [
+    :choose(:ann, 2, [1, 1, 1, 1]),
+    :choose(:ann, 0, [1, 1, 1, 1]),
+    :choose(:ann, 1, [1, 1, 1, 1]),
+  ]
+  compare_with_model(schemes, strength, first_drafts, keeps + actions)
+}
+
+fn compare_with_model(
+  schemes: [Scheme; 3],
+  strength: Strength,
+  first_drafts: FirstDrafts,
+  actions: [Action],
+) {
   with_server(() => {
     ann = sign_up("ann")
     circle = found_circle(ann)
     poets = [ann, admit(ann, circle, "bo").0]
     poem = start_model_poem(ann, circle, schemes, strength.name)
-    letters = Int(strength) + 1
-    var stanzas = schemes.map(scheme => ModelStanza { scheme }), steps = List<Action>()
+    stanzas = schemes.map(scheme => ModelStanza { scheme })
+    var expected = ModelPoem { stanzas, letters: Int(strength) + 1 }, steps = List<Action>()
     for at, lines in first_drafts {
       for place, drafts in lines {
         steps.append(drafts.map<Action>(draft => :add(:bo, at, place, draft)))
@@ -1077,20 +1130,24 @@ test "the server agrees with a plain model" (
         :add(poet, at, place, draft) => {
           reply =
             write_line(poets[Int(poet)], "{poem}/stanzas/{at + 1}", place + 1, model.line(draft))
-          stanzas[at].texts[place].push(model.line(draft))
-          expect reply.int_at("number") == stanzas[at].texts[place].size
+          expected.stanzas[at].texts[place].push(model.line(draft))
+          number = expected.stanzas[at].texts[place].size
+          expect json.decode<ShownVariant>(reply.body) == expected.variant(at, place, number)
         }
         :choose(poet, at, [a, b, c, d]) => {
           numbers: [Int; 4] = [a, b, c, d]
           trial = poets[Int(poet)].get("{poem}/stanzas/{at + 1}/trial?variants={a},{b},{c},{d}")
           kept = keep(poets[Int(poet)], "{poem}/stanzas/{at + 1}", "{a},{b},{c},{d}")
-          expect trial.status() == if stanzas[at].has(numbers) { 200 } else { 422 }
+          expect trial.status() == if expected.stanzas[at].has(numbers) { 200 } else { 422 }
           expect kept.status() == if poet is :ann { trial.status() } else { 403 }
           if trial.status() == 200 {
-            expect json.decode<ShownReading>(trial.body) == stanzas[at].reading(numbers, letters)
+            expect json.decode<ShownReading>(trial.body) == expected.reading(at, numbers)
           }
 
-          if kept.status() == 200 { stanzas[at].kept = numbers }
+          if kept.status() == 200 {
+            expect kept.body == trial.body
+            expected.stanzas[at].kept = numbers
+          }
         }
         :crash => {
           kill()
@@ -1099,18 +1156,22 @@ test "the server agrees with a plain model" (
       }
     }
 
-    for at, expected in stanzas {
+    var is_whole = true
+    for at, written in expected.stanzas {
       stanza = "{poem}/stanzas/{at + 1}"
-      expect page_through(ann, stanza, 7) == model.fits(expected.texts, expected.scheme, letters)
-      expect json.decode<ShownReading?>(ann.get(poem).json_at("stanzas.{at}.reading"))
-        == expected.kept.map(numbers => expected.reading(numbers, letters))
+      expect page_through(ann, stanza, 7) == expected.fits(at)
+      reading = written.kept.map(numbers => expected.reading(at, numbers))
+      expect json.decode<ShownReading?>(ann.get(poem).json_at("stanzas.{at}.reading")) == reading
+      if reading?.sound != true { is_whole = false }
 
       lines = ann.get("{stanza}/lines")
-      for place, texts in expected.texts {
+      for place, texts in written.texts {
         expect json.decode<List<ShownVariant>>(lines.json_at("lines.{place}.variants"))
-          == List.filled_by(texts.size, i => ShownVariant { number: i + 1, text: texts[i] })
+          == List.filled_by(texts.size, i => expected.variant(at, place, i + 1))
       }
     }
+
+    expect is_sound(ann, poem) == is_whole
   })
 }
 

@@ -112,5 +112,19 @@ pub fn tie(earlier: [Kept], mark: u8, text: Str, letters: Int) -> Text {
     }
   }
 
-  ties.first_where(shown => shown.contains("\"holds\":false")) else ties.first() else "null"
+  ties.first_where(shown => has_failed(shown)) else ties.first() else "null"
 }
+
+// Those of a stanza's fits that have no tie that fails.
+pub fn tied_fits(
+  earlier: [Kept],
+  texts: [List<Text>; 4],
+  scheme: Scheme,
+  letters: Int,
+) -> List<[Int; 4]> {
+  fits(texts, scheme, letters).filter(numbers => [0, 1, 2, 3].all(place => {
+    not has_failed(tie(earlier, scheme.pattern[place], texts[place][numbers[place] - 1], letters))
+  }))
+}
+
+fn has_failed(shown: Str) -> Bool { shown.contains("\"holds\":false") }
