@@ -17,7 +17,7 @@ data Lines is Json { lines: List<Line> }
 data Fits is Json { fits: List<List<Int>> }
 data Reading is Json { sound: Bool }
 data Stanza is Json { reading: Reading? }
-data Poem is Json { stanzas: List<Stanza> }
+data Poem is Json { sound: Bool, stanzas: List<Stanza> }
 
 // Starts the server, and waits until it says that it's ready.
 fn start() -> exec.Child {
@@ -49,14 +49,22 @@ const sound = [("dağ", "gül"), ("dağ", "tül"), ("dağ", "kül"), ("dağ", "m
 
 data Target { circle: Text, poem: Text }
 
+fn Target.write_line(self, poet: web.Client, stanza: Int, line: Int, text: Str) {
+  _ = poet.post_json<Draft>(
+    "/circles/{@circle}/poems/{@poem}/stanzas/{stanza}/lines/{line}/variants",
+    json.encode(Draft { text }),
+  )
+}
+
 fn Target.write(self, poet: web.Client, stanza: Int, words: [(Str, Str)], gap: Str = " ") {
   for index, (first, last) in words {
-    draft = json.encode(Draft { text: longest_line(first, last, gap) })
-    _ = poet.post_json<Draft>(
-      "/circles/{@circle}/poems/{@poem}/stanzas/{stanza}/lines/{index + 1}/variants",
-      draft,
-    )
+    @write_line(poet, stanza, index + 1, longest_line(first, last, gap))
   }
+}
+
+fn Target.keep(self, host: web.Client, stanza: Int) {
+  choice = web.Request { method: "PUT", body: :json(`{"variants":[1,1,1,1]}`) }
+  _ = host.request("/circles/{@circle}/poems/{@poem}/stanzas/{stanza}/reading", choice)
 }
 
 fn Target.count_fits(self, poet: web.Client, stanza: Int) -> Int {
@@ -64,6 +72,65 @@ fn Target.count_fits(self, poet: web.Client, stanza: Int) -> Int {
   page = poet.get_json<Fits>("/circles/{@circle}/poems/{@poem}/stanzas/{stanza}/fits?limit=200")
   Console.print("stanza {stanza}: {page.fits.size} fits in {Clock.monotonic() - began}")
   page.fits.size
+}
+
+// Returns a word that's different for each number, and rhymes with all the others.
+fn rhyming_word(number: Int) -> Text {
+  consonants = "bcdfghjklmnprstvyz"
+  "{[number / 324, number / 18 % 18, number % 18].map(i => consonants[i..i + 1]).join("")}ül"
+}
+
+fn timed<E>(name: Str, limit: Duration, call: fn() fails E) {
+  began = Clock.monotonic()
+  call()
+  took = Clock.monotonic() - began
+  Console.print("{name}: {took}")
+  if took >= limit { panic("{name} is too slow") }
+}
+
+// Fills a poem of 100 stanzas that all have this pattern, with 200 variants of each line in the
+// last. Every line agrees with every other, so no comparison is cut short.
+fn check_tied_poem(
+  host: web.Client,
+  poets: [web.Client],
+  circle: Str,
+  pattern: Str,
+  meter: List<Int>,
+  limit: Duration,
+  text: fn(Int) -> Text,
+) {
+  new = NewPoem { title: "Koşma", meter, patterns: List.filled(100, copy pattern) }
+  poem = host.post_json<Made>("/circles/{circle}/poems", json.encode(new)).id
+  target = Target { circle, poem }
+  for i in 0..800 { target.write_line(poets[i / 200], 100, i % 4 + 1, text(i)) }
+  for stanza in 1..100 {
+    for line in 1..=4 {
+      target.write_line(host, stanza, line, text(800 + stanza * 4 + line))
+    }
+
+    target.keep(host, stanza)
+  }
+
+  Console.print("{pattern}, as in: {text(0).first_bytes(40)}")
+  timed("keeping", limit, () => target.keep(host, 100))
+  timed("writing", limit, () => target.write_line(host, 99, 4, text(1_300)))
+  timed("fits", limit, () => if target.count_fits(host, 100) != 200 { panic("a fit is lost") })
+  timed("trial", limit, () => {
+    trial = host.get_json<Reading>(
+      "/circles/{circle}/poems/{poem}/stanzas/100/trial?variants=200,200,200,200"
+    )
+    if not trial.sound { panic("the trial is wrong") }
+  })
+
+  timed("lines", limit, () => {
+    _ = host.get_json<Lines>("/circles/{circle}/poems/{poem}/stanzas/100/lines")
+  })
+
+  timed("poem", limit, () => {
+    if not host.get_json<Poem>("/circles/{circle}/poems/{poem}").sound {
+      panic("the poem isn't sound")
+    }
+  })
 }
 
 fn main() {
@@ -75,9 +142,13 @@ fn main() {
   target = Target { circle, poem }
 
   // Four poets fill the first three stanzas. Half of the third's lines have hyphens for spaces.
-  for name in ["bo", "can", "dan", "ece"] {
+  poets = ["bo", "can", "dan", "ece"].map(name => {
     poet = join(name)
     _ = host.post_json<Made>("/circles/{circle}/members", json.encode(Named { name }))
+    poet
+  })
+
+  for poet in poets {
     for i in 0..50 {
       target.write(poet, 1, hardest)
       target.write(poet, 2, sound)
@@ -87,8 +158,7 @@ fn main() {
 
   for stanza in 1..=100 {
     if stanza > 3 { target.write(host, stanza, sound) }
-    choice = web.Request { method: "PUT", body: :json(`{"variants":[1,1,1,1]}`) }
-    _ = host.request("/circles/{circle}/poems/{poem}/stanzas/{stanza}/reading", choice)
+    target.keep(host, stanza)
   }
 
   // It's all really on the disk.
@@ -103,6 +173,16 @@ fn main() {
   stanzas = host.get_json<Poem>("/circles/{circle}/poems/{poem}").stanzas
   marks = stanzas.filter_map(stanza => stanza.reading?.sound)
   if marks != [false, true, false] + List.filled(97, true) { panic("the readings are wrong") }
+
+  // With ordinary lines no reply may take a second. The longest lines only have to be answered.
+  check_tied_poem(host, poets, circle, "AAAA", [6, 5], 1s, i => {
+    "Yüce dağ başında açan {rhyming_word(i)} olsun"
+  })
+
+  check_tied_poem(host, poets, circle, "1111", [4, 4], 1s, _ => "Gidiyorum gündüz gece")
+  check_tied_poem(host, poets, circle, "AAAA", [1, 1], forever, i => {
+    "{rhyming_word(i)} {"ş{if i % 2 == 0 { "-" } else { " " }}".repeat(95)}gül"
+  })
 
   // On Windows, :term is a kill.
   stopped = exec.stop(server, :term, 10s)
