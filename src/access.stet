@@ -5,7 +5,7 @@ import server/http
 import server/private_rows { Private, Reader }
 import server/saved_state { Tx }
 import ./meter
-import ./stanza { by_place, Form }
+import ./stanza { by_place, Form, Pattern }
 import ./state { Circle, Poem, Reading, State, Variant }
 import ./ties { TiedLine, TiedLines }
 
@@ -110,10 +110,12 @@ pub fn Viewer.kept_reading(self, state: State, poem: Str, stanza: Int) -> Readin
   @open(try state.readings.get((@reader.owner, poem, stanza))).variants
 }
 
-// Returns the kept lines that have a capital or a digit, for each stanza before this one.
+// Returns the kept lines that have a capital or a digit, for each stanza before this one. A stanza
+// of small letters answers to none of them, so it doesn't pay for reading them.
 pub fn Viewer.tied_before(self, state: State, poem: Str, stanza: Int) -> List<TiedLines> {
   claim result == state.tied_before((@circle_id(), poem, stanza))
 
+  if not @pattern(state, poem, stanza).bytes.any(mark => ties.is_carried(mark)) { return [] }
   List.filled_by(stanza - 1, index => @tied_lines(state, poem, index + 1))
 }
 
@@ -123,14 +125,20 @@ fn Viewer.tied_lines(self, state: State, poem: Str, stanza: Int) -> TiedLines {
   }
 
   reading = @kept_reading(state, poem, stanza) else return [none, none, none, none]
-  stored = state.stanzas.get((@reader.owner, poem, stanza)) else panic("a reading's stanza exists")
-  pattern = @open(stored).pattern
+  pattern = @pattern(state, poem, stanza)
   by_place<TiedLine?>(place => {
     if not ties.is_carried(pattern[place]) { return none }
     kept = state.variants.get((@reader.owner, poem, stanza, place + 1, reading[place]))
       else panic("a reading is made of its own stanza's variants")
     TiedLine { mark: pattern[place], line: meter.scan(@open(kept).text) }
   })
+}
+
+fn Viewer.pattern(self, state: State, poem: Str, stanza: Int) -> Pattern {
+  claim state.pattern_at((@circle_id(), poem, stanza)) == result
+
+  stored = state.stanzas.get((@reader.owner, poem, stanza))
+  @open(stored else panic("the caller has found this stanza, or its reading")).pattern
 }
 
 pub fn Viewer.must_be_host(self, state: State) {

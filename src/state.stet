@@ -121,6 +121,10 @@ pub spec fn State.form_at(self, key: StanzaKey) -> Form? {
   Form { meter: poem.meter, pattern: stored.pattern, strength: poem.strength }
 }
 
+pub spec fn State.pattern_at(self, key: StanzaKey) -> Pattern? {
+  @stanzas.row(key)?.read(private_rows.read_as(key.0))?.pattern
+}
+
 // The variant of this line that's in its stanza's kept reading.
 pub spec fn State.kept_at(self, key: LineKey) -> Variant? {
   (circle, poem, stanza, line) = key
@@ -129,13 +133,17 @@ pub spec fn State.kept_at(self, key: LineKey) -> Variant? {
 }
 
 pub spec fn State.tied_line_at(self, key: StanzaKey, place: Place) -> TiedLine? {
-  mark = (try @stanzas.row(key)?.read(private_rows.read_as(key.0))).pattern[place]
+  mark = (try @pattern_at(key))[place]
   kept = try @kept_at((key.0, key.1, key.2, place + 1))
   if mark is 'a'..='z' { none } else { TiedLine { mark, line: meter.scan(kept.text) } }
 }
 
 // All that a stanza's lines may answer to outside it.
 pub spec fn State.tied_before(self, key: StanzaKey) -> [TiedLines] {
+  if @pattern_at(key) is some(pattern) and pattern.bytes.all(mark => mark is 'a'..='z') {
+    return []
+  }
+
   range_list(1, key.2).map(number => {
     earlier = (key.0, key.1, number)
     [
