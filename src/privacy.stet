@@ -45,7 +45,9 @@ pub fn trial_keeps_secret(
 
   if state.seats.has((secret.circle(), caller.id)) { return proof_only(true) }
   before = outcome(() => readings.trial_view(state, caller, key.0, key.1, key.2, reading))
+  spec original = state
   secret.save(edit state)
+  proof same_tied_lines(original, state, key)
   after = outcome(() => readings.trial_view(state, caller, key.0, key.1, key.2, reading))
   proof_only(identical(before, after))
 }
@@ -68,6 +70,7 @@ pub fn lines_keep_secret(
   }
 
   proof same_variants(original, state, viewer, key.1, key.2)
+  proof same_tied_lines(original, state, key)
   proof_only(identical(before, after))
 }
 
@@ -91,6 +94,7 @@ pub fn fits_keep_secret(
   }
 
   proof same_variants(original, state, viewer, key.1, key.2)
+  proof same_tied_lines(original, state, key)
   proof_only(identical(before, after))
 }
 
@@ -108,7 +112,9 @@ pub fn stanza_keeps_secret(
   if state.seats.has((secret.circle(), caller.id)) { return proof_only(true) }
   before =
     outcome(() => poems.stanza_view(state, access.viewer_for(state, caller, circle), poem, number))
+  spec original = state
   secret.save(edit state)
+  proof same_tied_lines(original, state, (circle, poem, number))
   after =
     outcome(() => poems.stanza_view(state, access.viewer_for(state, caller, circle), poem, number))
   proof_only(identical(before, after))
@@ -128,5 +134,20 @@ proof fn same_variants(a: State, b: State, viewer: Viewer, poem: Str, stanza: In
   claim if viewer.variants(a, poem, stanza) returns xs
       and viewer.variants(b, poem, stanza) returns ys {
     identical(xs, ys)
+  }
+}
+
+// A stanza answers to the same lines in any two states that agree on its poem up to there.
+proof fn same_tied_lines(a: State, b: State, key: StanzaKey) {
+  claim if agree_up_to(a, b, key) { identical(a.tied_before(key), b.tied_before(key)) }
+}
+
+spec fn agree_up_to(a: State, b: State, key: StanzaKey) -> Bool {
+  (circle, poem, last) = key
+  a.pattern_at(key) == b.pattern_at(key) and every number in 1..last {
+    a.pattern_at((circle, poem, number)) == b.pattern_at((circle, poem, number))
+      and every line in 1..=4 {
+        a.kept_at((circle, poem, number, line)) == b.kept_at((circle, poem, number, line))
+      }
   }
 }

@@ -217,8 +217,8 @@ fn judged(form: Form, earlier: [TiedLines], reading: Reading, chosen: [Variant; 
 
   lines = by_place(i => variants.view(form, earlier, i, reading[i], chosen[i]))
   [a, b, c, d] = lines
-  verdict =
-    judge(form, [meter.scan(a.text), meter.scan(b.text), meter.scan(c.text), meter.scan(d.text)])
+  heard = [meter.scan(a.text), meter.scan(b.text), meter.scan(c.text), meter.scan(d.text)]
+  verdict = judge(form, heard)
   ReadingView {
     sound: verdict.is_sound and lines.all(line => line.tie?.holds != false),
     lines,
@@ -228,6 +228,10 @@ fn judged(form: Form, earlier: [TiedLines], reading: Reading, chosen: [Variant; 
 }
 
 fn rhyme_view(link: Link) -> RhymeView {
+  claim result.lines == [link.first + 1, link.second + 1] and result.rhymes == link.rhymes
+  claim result.refrain == link.comparison.refrain.map(word => meter.spell(word)).join(" ")
+  claim result.ending.char_list() == link.comparison.ending
+
   RhymeView {
     lines: [link.first + 1, link.second + 1],
     refrain: link.comparison.spelled_refrain(),

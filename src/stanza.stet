@@ -43,6 +43,11 @@ pub data Verdict { is_sound: Bool, links: List<Link>, repeats: List<Repeat> }
 pub fn judge(form: Form, lines: [Line; 4]) -> Verdict {
   claim result.is_sound == is_sound(form, lines[0], lines[1], lines[2], lines[3])
 
+  claim result.is_sound
+    == (lines.all(line => meter.is_in_meter(form.meter, line))
+      and result.links.all(link => link.rhymes)
+      and result.repeats.all(repeat => repeat.is_same))
+
   // Every two lines that have to rhyme are compared, and no others.
   claim result.links.size == rhyming_places(form).size
   claim every i, link in result.links {

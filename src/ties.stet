@@ -26,7 +26,16 @@ pub fn find(earlier: [TiedLines], mark: u8, strength: Strength, line: Line) -> T
   if not is_carried(mark) { return none }
   var first: Tie? = none
   for at, lines in earlier {
+    invariant holds_so_far(first, earlier, mark, strength, line, (at + 1, 1))
+
     for place in 0..4 {
+      invariant holds_so_far(first, earlier, mark, strength, line, (at + 1, place + 1))
+
+      prove every seen: Line {
+        (answered(earlier, mark, (at + 1, place + 1)) == seen)
+          == (lines[place] is some(kept) and kept.mark == mark and kept.line == seen)
+      }
+
       other = lines[place] else continue
       if other.mark != mark { continue }
       if not stanza.agree(mark, strength, other.line, line) {
@@ -41,6 +50,9 @@ pub fn find(earlier: [TiedLines], mark: u8, strength: Strength, line: Line) -> T
 }
 
 fn compare(at: Position, other: TiedLine, line: Line, is_agreed: Bool) -> Tie {
+  claim (result.stanza, result.line) == at and result.holds == is_agreed
+  claim is_spelled(result, other.mark, other.line, line)
+
   tie = Tie { stanza: at.0, line: at.1, holds: is_agreed, refrain: none, ending: none }
   if stanza.is_for_repeats(other.mark) { return tie }
   found = rhyme.compare(other.line.words, line.words)
@@ -111,12 +123,29 @@ pub spec fn is_tie(
 }
 
 spec fn is_true_of(tie: Tie, mark: u8, strength: Strength, a: Line, b: Line) -> Bool {
-  tie.holds == stanza.are_agreed(mark, strength, a, b)
-    and if mark is '1'..='9' {
-      tie.refrain is none and tie.ending is none
-    } else {
-      tie.refrain is some(refrain)
-        and tie.ending is some(ending)
-        and rhyme.is_spelled(refrain, ending, a.words, b.words)
-    }
+  tie.holds == stanza.are_agreed(mark, strength, a, b) and is_spelled(tie, mark, a, b)
+}
+
+spec fn is_spelled(tie: Tie, mark: u8, a: Line, b: Line) -> Bool {
+  if mark is '1'..='9' { return tie.refrain is none and tie.ending is none }
+  tie.refrain is some(refrain)
+    and tie.ending is some(ending)
+    and rhyme.is_spelled(refrain, ending, a.words, b.words)
+}
+
+// No line before `end` fails, and `first` is the tie with the first of them, if there is one.
+spec fn holds_so_far(
+  first: Tie?,
+  earlier: [TiedLines],
+  mark: u8,
+  strength: Strength,
+  line: Line,
+  end: Position,
+) -> Bool {
+  tie = first else return is_free_before(earlier, mark, end)
+  tie.holds
+    and answered(earlier, mark, (tie.stanza, tie.line)) is some(other)
+    and is_true_of(tie, mark, strength, other, line)
+    and is_free_before(earlier, mark, (tie.stanza, tie.line))
+    and holds_before(earlier, mark, strength, line, end)
 }
