@@ -1,4 +1,6 @@
 // The routes for poems and their stanzas.
+part proofs/poems
+
 import json { Json }
 import server/http { Created, Reply, Request, Response, SignedIn }
 import server/private_rows { Private }
@@ -8,8 +10,9 @@ import ./meter { Meter }
 import ./paging { Wanted }
 import ./readings { ReadingView }
 import ./rhyme { Strength }
-import ./stanza { Pattern }
+import ./stanza { Pattern, Place }
 import ./state { database, max_stanzas, Poem, Stanza, StanzaKey, State, Title }
+import ./ties
 
 pub fn add_routes(edit router: http.Router<Text>) {
   router.write("POST /circles/:circle/poems", create)
@@ -104,6 +107,13 @@ pub fn poem_view(state: State, viewer: Viewer, id: Str) -> PoemView {
     result.sound == every shown in result.stanzas { shown.reading is some(kept) and kept.sound }
   }
 
+  // Each of a pair is a stanza's number and a place in it.
+  claim every pair: ((Int, Place), (Int, Place)) {
+    if succeeds and result.sound and pair.0.0 >= 1 and pair.0 < pair.1 {
+      are_joined(state, viewer.circle_id(), id, pair.0, pair.1)
+    }
+  }
+
   poem = viewer.poem(state, id)
   numbers = viewer.stanza_numbers(state, id)
   var stanzas = List<StanzaView>()
@@ -117,7 +127,36 @@ pub fn poem_view(state: State, viewer: Viewer, id: Str) -> PoemView {
   }
 
   sound = stanzas.all(shown => shown.reading?.sound == true)
+  prove every number: Int {
+    if sound { is_kept_sound(state, (viewer.circle_id(), id, number)) }
+  }
+
+  proof sound_stanzas_are_joined(state, viewer.circle_id(), id)
   PoemView { id, title: poem.title, meter: poem.meter, strength: poem.strength, sound, stanzas }
+}
+
+// If the two places have the same capital then their kept lines rhyme, and if they have the same
+// digit then those are the same line. This doesn't go by way of ties, so it shares no slip with
+// them.
+spec fn are_joined(
+  state: State,
+  circle: Str,
+  poem: Str,
+  first: (Int, Place),
+  second: (Int, Place),
+) -> Bool {
+  opaque
+  ours = state.form_at((circle, poem, first.0)) else return true
+  theirs = state.form_at((circle, poem, second.0)) else return true
+  mark = ours.pattern[first.1]
+  if mark != theirs.pattern[second.1] or mark is 'a'..='z' { return true }
+  state.kept_at((circle, poem, first.0, first.1 + 1)) is some(a)
+    and state.kept_at((circle, poem, second.0, second.1 + 1)) is some(b)
+    and if mark is '1'..='9' {
+      rhyme.is_repeat(meter.scan(a.text).words, meter.scan(b.text).words)
+    } else {
+      rhyme.is_rhyme(ours.strength, meter.scan(a.text).words, meter.scan(b.text).words)
+    }
 }
 
 pub fn stanza_view(state: State, viewer: Viewer, poem: Str, number: Int) -> StanzaView {

@@ -55,7 +55,7 @@ fn list_fits(
 }
 
 // The variants that are stored under these four numbers make a sound stanza.
-spec fn is_fit(state: State, key: StanzaKey, reading: Reading) -> Bool {
+pub spec fn is_fit(state: State, key: StanzaKey, reading: Reading) -> Bool {
   (circle, poem, number) = key
   state.form_at(key) is some(form)
     and state.variant_at((circle, poem, number, 1, reading[0])) is some(a)
