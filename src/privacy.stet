@@ -1,5 +1,6 @@
 // Proves that a circle's lines and readings make no difference to what an outsider reads, in that
-// circle or any other, even by way of a refusal. Nothing calls this code. Add a function here for
+// circle or any other, even by way of a refusal. Nor do those of a later stanza or another poem
+// make any to what a member reads of a stanza. Nothing calls this code. Add a function here for
 // each new read of those two tables.
 import error
 import server/http { SignedIn }
@@ -20,11 +21,17 @@ fn outcome<T: Owned>(reply: fn() -> T fails error.Error) -> Outcome<T> {
 // A row that a circle adds or replaces.
 pub type Secret = line(VariantKey, Private<Variant>) | reading(StanzaKey, Private<KeptReading>)
 
-fn Secret.circle(self) -> Text {
+fn Secret.stanza(self) -> StanzaKey {
   match self {
-    :line(key, _) => key.0
-    :reading(key, _) => key.0
+    :line(key, _) => (key.0, key.1, key.2)
+    :reading(key, _) => key
   }
+}
+
+// A row may only matter to a member of its circle, in its own stanza or a later one of its poem.
+fn Secret.may_matter(self, state: State, caller: SignedIn<Text>, key: StanzaKey) -> Bool {
+  (circle, poem, number) = @stanza()
+  state.seats.has((circle, caller.id)) and circle == key.0 and poem == key.1 and number <= key.2
 }
 
 fn Secret.save(self, edit state: State) {
@@ -43,7 +50,7 @@ pub fn trial_keeps_secret(
 ) -> ProofOnly<Bool> fails nothing {
   claim result
 
-  if state.seats.has((secret.circle(), caller.id)) { return proof_only(true) }
+  if secret.may_matter(state, caller, key) { return proof_only(true) }
   before = outcome(() => readings.trial_view(state, caller, key.0, key.1, key.2, reading))
   spec original = state
   secret.save(edit state)
@@ -60,7 +67,7 @@ pub fn lines_keep_secret(
 ) -> ProofOnly<Bool> fails nothing {
   claim result
 
-  if state.seats.has((secret.circle(), caller.id)) { return proof_only(true) }
+  if secret.may_matter(state, caller, key) { return proof_only(true) }
   before = outcome(() => variants.lines_view(state, caller, key.0, key.1, key.2))
   spec original = state
   secret.save(edit state)
@@ -84,7 +91,7 @@ pub fn fits_keep_secret(
 ) -> ProofOnly<Bool> fails nothing {
   claim result
 
-  if state.seats.has((secret.circle(), caller.id)) { return proof_only(true) }
+  if secret.may_matter(state, caller, key) { return proof_only(true) }
   before = outcome(() => readings.fit_page(state, caller, key.0, key.1, key.2, from, limit))
   spec original = state
   secret.save(edit state)
@@ -103,24 +110,22 @@ pub fn stanza_keeps_secret(
   edit state: State,
   secret: Secret,
   caller: SignedIn<Text>,
-  circle: Str,
-  poem: Str,
-  number: Int,
+  key: StanzaKey,
 ) -> ProofOnly<Bool> fails nothing {
   claim result
 
-  if state.seats.has((secret.circle(), caller.id)) { return proof_only(true) }
+  if secret.may_matter(state, caller, key) { return proof_only(true) }
   before =
-    outcome(() => poems.stanza_view(state, access.viewer_for(state, caller, circle), poem, number))
+    outcome(() => poems.stanza_view(state, access.viewer_for(state, caller, key.0), key.1, key.2))
   spec original = state
   secret.save(edit state)
-  proof same_tied_lines(original, state, (circle, poem, number))
+  proof same_tied_lines(original, state, key)
   after =
-    outcome(() => poems.stanza_view(state, access.viewer_for(state, caller, circle), poem, number))
+    outcome(() => poems.stanza_view(state, access.viewer_for(state, caller, key.0), key.1, key.2))
   proof_only(identical(before, after))
 }
 
-// The same variants are fetched from any two states that agree on the viewer's circle.
+// The same variants are fetched from any two states that agree on the stanza.
 proof fn same_variants(a: State, b: State, viewer: Viewer, poem: Str, stanza: Int) {
   require every line in 1..=4 {
     a.variants.count_in(:under((viewer.circle_id(), poem, stanza, line)))
@@ -128,7 +133,9 @@ proof fn same_variants(a: State, b: State, viewer: Viewer, poem: Str, stanza: In
   }
 
   require every key: VariantKey {
-    if key.0 == viewer.circle_id() { a.variant_at(key) == b.variant_at(key) }
+    if key.0 == viewer.circle_id() and key.1 == poem and key.2 == stanza {
+      a.variant_at(key) == b.variant_at(key)
+    }
   }
 
   claim if viewer.variants(a, poem, stanza) returns xs

@@ -385,6 +385,9 @@ fn keep_reading(
       and has_reading(old state, key, reading))
   claim if succeeds { state.reading_at(key) == reading }
   claim if succeeds { shows(result, old state, key, reading) }
+
+  // Nothing else changes, so every other stanza keeps the variants that it had.
+  claim identical(state, State { ..old state, readings: state.readings })
   claim if succeeds { state.readings.differs_only_at((old state).readings, key) }
 
   viewer = access.writer_for(state, tx, circle)
