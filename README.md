@@ -2,7 +2,8 @@
 
 An HTTP service where a circle of poets writes Turkish folk-style poems together. Every rewrite of a
 line is kept as a variant. The service finds the variants that meet the meter and rhyme together in
-each four-line stanza, and the host chooses the reading that the circle keeps.
+each four-line stanza, and the host chooses the reading that the circle keeps. A rhyme or a repeated
+line can be carried through the whole poem.
 
 ## Running it
 `stet build` writes the server to tmp/main. It listens on 127.0.0.1:8080 and saves its data in data/,
@@ -35,6 +36,31 @@ call $stanza/fits                                           # {"fits":[[2,1,1,1]
 call $stanza/reading -X PUT --json '{"variants":[2,1,1,1]}' # {"sound":true,…}
 ```
 
+## A koşma from start to end
+The capital B carries one rhyme, the ayak, through both stanzas. This goes on in the same circle.
+
+```sh
+poem=$circle/poems/$(call $circle/poems --json '{"title":"Koşma","meter":[6,5],"patterns":["aBaB","cccB"]}' | field id)
+add() { call $poem/stanzas/$1/lines/$2/variants --json "{\"text\":\"$3\"}"; }
+keep() { call $poem/stanzas/$1/reading -X PUT --json "{\"variants\":[$2]}"; }
+
+add 1 1 "Yüce dağ başında eriyor karlar"
+add 1 2 "Bizim bahçemizde açan gül olsun"
+add 1 3 "Gurbet ellerinde bekleşir yârlar"
+add 1 4 "Yârin saçlarında ince tül olsun"
+keep 1 1,1,1,1                             # {"sound":true,…}
+
+add 2 1 "Sabahın yelleri eser serince"     # {…,"tie":null}
+add 2 2 "Gönlüm şenleniyor seni görünce"
+add 2 3 "Dertlerim dağılır yüzün gülünce"
+add 2 4 "Dağların yolları bize düz olsun"  # {…,"tie":{"stanza":1,"line":2,"holds":false,"refrain":"olsun","ending":""}}
+add 2 4 "Eski dertlerimiz yanıp kül olsun" # {…,"tie":{"stanza":1,"line":2,"holds":true,"refrain":"olsun","ending":"ül"}}
+
+call $poem/stanzas/2/fits                  # {"fits":[[1,1,1,2]],"next":null}
+keep 2 1,1,1,2                             # {"sound":true,…}
+call $poem | field sound                   # True
+```
+
 ## Routes
 C is `/circles/:circle`, P is `C/poems/:poem` and S is `P/stanzas/:stanza`. Stanzas, lines and each
 line's variants are numbered from 1.
@@ -50,9 +76,9 @@ line's variants are numbered from 1.
 | `DELETE C/members/:member` | host, or that member | Removes a member, by id. Their lines stay |
 | `POST C/poems` | host | Starts a poem with a `title`, a `meter`, a list of `patterns` (one for each stanza) and an optional `strength` |
 | `GET C/poems` | member | Lists the poems |
-| `GET P` | member | Shows the poem, with each stanza's kept reading |
+| `GET P` | member | Shows the poem, with each stanza's kept reading, and whether it's all `sound` |
 | `POST P/stanzas` | host | Adds a stanza with this `pattern` |
-| `POST S/lines/:line/variants` | member | Adds a variant with this `text`, and says how it scans. `rewrites` may name the variant that it came from |
+| `POST S/lines/:line/variants` | member | Adds a variant with this `text`, and says how it scans and what its `tie` is. `rewrites` may name the variant that it came from |
 | `GET S/lines` | member | Shows every variant of the four lines |
 | `GET S/fits` | member | Lists the sound combinations, each as four variant numbers |
 | `GET S/trial?variants=2,1,1,1` | member | Says whether a combination is sound, and why |
@@ -66,7 +92,9 @@ code and a `message`.
 - **Meter.** `[6,5]` means eleven syllables, with a pause after the sixth that has to fall between
   words. Each vowel is a syllable.
 - **Pattern.** In `"abab"` or `"aaxa"`, every two lines with the same letter have to rhyme, and a line
-  marked `x` is free.
+  marked `x` is free. A small letter only means something inside its stanza. A capital from A to Z,
+  other than X, asks for a rhyme through the whole poem, and `B` has nothing to do with `b`. A digit
+  from 1 to 9 asks for the same line through the whole poem, as in `"a1a1"`, and not for a rhyme.
 - **Parts.** A word's parts are its runs of letters between single visible hyphens. An apostrophe or a
   soft hyphen divides nothing. No pause falls at a single hyphen.
 - **Refrain.** If both lines end in the same word, ignoring hyphens, it's set aside. Failing that, if
@@ -77,6 +105,16 @@ code and a `message`.
   "tül ol-sun" have no refrain, and rhyme on "olsun".
 - **Rhyme.** The last letters before the refrain have to match: one if the `strength` is `half`, two
   if it's `full` (the default), and three if it's `rich`.
+- **Repeat.** Two lines are the same if setting their refrain aside leaves nothing of either. A trial
+  or a kept reading lists its own pairs of letters in `rhymes`, and of digits in `repeats`.
+- **Tie.** A line answers to those with its capital or digit in the kept readings of all earlier
+  stanzas, sound or not. A variant's `tie` is null if there are none. Otherwise it has the `stanza`
+  and `line` of the first that it fails against, and `holds` is false. If it fails against none, it
+  names the first of them, and `holds` is true. A capital's tie also has their `refrain` and `ending`.
+- **Sound.** A combination is sound, and a fit, if its lines meet the meter, its `rhymes` and
+  `repeats` pass, and no tie fails. A poem is sound if every stanza has a kept reading that is. The
+  host may keep and change readings in any order. Later stanzas keep their variants, and are judged
+  again at once.
 - **Letters.** Case is ignored the Turkish way, so I is ı and İ is i.
 
 NOTES.md has the finer points and any open question.
@@ -96,8 +134,13 @@ These begin once a line's text is composed, so that each letter or dash is one c
   itself, and one that ends in ı never rhymes with one that ends in i.
 - Lines that rhyme would also rhyme if only whole words were set aside.
 - What a poet is told is true of the text that's shown: its syllables, each missed pause, its unknown
-  characters and `meets_meter`, and the refrain and ending of each two lines that have to rhyme.
-- A reading is marked sound exactly when its four lines meet the meter and rhyme together.
+  characters and `meets_meter`, the refrain and ending of each two lines that have to rhyme, and
+  whether each two are the same that have to be.
+- Two lines count as the same exactly as described above. Every line is the same as itself, and never
+  as one with other letters.
+- A tie names the line described above, and its `holds`, `refrain` and `ending` are true of the two.
+- A reading is marked sound exactly when its four lines meet the meter, rhyme and repeat as their
+  pattern asks, and agree with every earlier line that they answer to.
 
 ### Proved of the stored data
 These hold for every route, and are also checked on every write.
@@ -120,7 +163,14 @@ These are about the function that each route calls, from its inputs to the value
   reads back as the first fit of the next page.
 - A trial and a kept reading show the variants that were chosen, and are marked sound exactly when
   those are a fit. The host's choice of four variants that exist is accepted, and stored as given.
-- A poem is shown with its stored title and form, and with every stanza and its kept reading.
+- A poem is shown with its stored title and form, and with every stanza and its kept reading. It's
+  marked sound exactly when each stanza has a reading that is.
+- In a poem marked sound, every two kept lines with the same capital rhyme, and every two with the same
+  digit are the same line.
+- Each tie that's shown, and each fit, goes by the readings that are kept in the earlier stanzas.
+- A variant or a reading in a later stanza, or in another poem, makes no difference to a stanza's
+  lines, ties, fits, trials or kept reading (src/privacy.stet).
+- Keeping a reading changes nothing else that's stored, so every other stanza keeps its variants.
 
 ### Proved of privacy
 - A circle's stored rows are only opened for one of its members, or to check the rules.
@@ -146,5 +196,7 @@ These are about the function that each route calls, from its inputs to the value
   circle's later writes. Nothing checks how long a reply takes.
 - Writes at the same time, crashes, power loss and a full disk.
 - The quotas, which are checked on every write.
+- Which marks a pattern may have.
 - How long the search for fits takes. With 200 variants of each line it's under 0.1 s, or about 0.5 s
-  if every variant has a hundred words or parts.
+  if every variant has a hundred words or parts. In the last of 100 tied stanzas it's about 0.1 s, or
+  about 0.6 s with such lines, and no other reply takes as long.
