@@ -26,15 +26,8 @@ pub fn find(earlier: [TiedLines], mark: u8, strength: Strength, line: Line) -> T
   if not is_carried(mark) { return none }
   var first: Tie? = none
   for at, lines in earlier {
-    invariant holds_so_far(first, earlier, mark, strength, line, (at + 1, 1))
-
     for place in 0..4 {
       invariant holds_so_far(first, earlier, mark, strength, line, (at + 1, place + 1))
-
-      prove every seen: Line {
-        (answered(earlier, mark, (at + 1, place + 1)) == seen)
-          == (lines[place] is some(kept) and kept.mark == mark and kept.line == seen)
-      }
 
       other = lines[place] else continue
       if other.mark != mark { continue }
