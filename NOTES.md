@@ -1,18 +1,19 @@
 # Notes
 
 ## Open questions about the spec
-1. **May setting a part aside make two lines the same?** Rule 4 used to say that it never makes a
-   combination sound, which was written when only rhymes were judged. The owner's own example has
-   "gündüz-gece" repeat "gündüz gece", in a fit, and that takes setting a part aside. So rule 4 now
-   speaks of rhymes alone, where it's as strict as before.
+1. **May a poet withdraw a variant that's in the kept reading?** The ticket doesn't say. Its words
+   couldn't be hidden without changing the reading, which rule 6 leaves to the host alone. So that
+   withdrawal gets 409 `in_reading`, until the host keeps a reading without the variant.
 
 ## Rules that must always hold
 1. A line that I wrote is never lost or altered, whoever writes after me or at the same moment.
+   One that I withdraw myself doesn't count as lost.
 2. A stanza is marked sound only when all four lines meet the meter, rhyme and repeat as its pattern
    asks, and have no tie that fails.
-3. Every combination that fits is shown, and none that doesn't.
+3. Every combination that fits is shown, and none that doesn't. No fit has a withdrawn variant, and
+   every sound combination of the others is still listed.
 4. A word or a part that ends both lines never passes for their rhyme. Setting a part aside never
-   makes a rhyme.
+   makes a rhyme, though it may make two lines the same.
 5. Dotted and dotless I are never taken for each other.
 6. Only our host chooses the reading that we keep, and no later line changes it.
 7. Nobody outside our circle reads or writes our poems, or learns of them from a count or a refusal.
@@ -25,6 +26,10 @@
     same digit are the same line.
 13. Nothing written or kept in a later stanza changes an earlier one's fits, ties or soundness.
 14. Keeping one stanza's reading never changes which variants another keeps.
+15. Nobody but its poet withdraws a variant, and there's no undoing it.
+16. A withdrawal never changes another variant's words or number.
+17. A withdrawn variant is in no kept reading, and its words are no longer shown. The one exception is
+    the first reply to a write that's repeated with its idempotency key.
 
 ## Other rules
 - A line that misses the meter is still kept. It never appears in a fit.
@@ -36,7 +41,8 @@
 - A word that's set aside whole is shown in `refrain` without its hyphens.
 - Soundness and ties aren't stored, so lines are always judged by today's rules and readings. A kept
   reading keeps its variants, though its mark may change when a rule or an earlier reading does.
-- A write that's repeated with its idempotency key gets its first reply, with the ties of that time.
+- A write that's repeated with its idempotency key gets its first reply, with the ties of that time,
+  and any words that have been withdrawn since.
 - A tie says nothing of the meter, so it may hold though either line misses it. Nor does it cover the
   lines of the variant's own stanza, which are in `rhymes` and `repeats`.
 - A character that can't be sounded out is passed over when two lines are compared, so "gül 1" and
@@ -45,7 +51,11 @@
   and "kar" are one word, since poets often leave off the circumflex.
 - A line doesn't rhyme with itself, so a line that's repeated under a capital fails its tie.
 - The host may keep a reading that isn't sound, and it's marked as not sound.
-- A rewrite never replaces a line. No line or account can be edited or deleted.
+- A rewrite never replaces a line. No line can be edited, and no account can be edited or deleted.
+- A withdrawn variant keeps its number, still counts toward the quotas, and may be named in
+  `rewrites`. Its words stay in the saved data.
+- Another member gets 403 `not_poet` for withdrawing a variant, even one that's withdrawn or kept.
+- A poet who has left can't withdraw their variants, unless the host admits them again.
 - A rhyme's letters may span words. Lines with different letters in the pattern may rhyme too.
 - The same text sent twice makes two variants, unless the idempotency key is the same.
 - A poem's title, meter and strength, and a stanza's pattern, are fixed once they're set.
