@@ -34,13 +34,14 @@ pub type LineNumber = Int where 1 <= it <= 4
 pub type VariantNumber = Int where it >= 1
 
 // One wording of a line, exactly as it was sent. `rewrites` is the variant that its poet worked
-// from.
+// from. A withdrawn variant keeps its row, so its number stays taken and the quotas count it.
 pub data Variant {
   text: LineText,
   poet: Text,
   poet_name: Text,
   rewrites: VariantNumber?,
   written_at: Moment,
+  is_withdrawn: Bool = false,
 }
 
 // The number of one variant of each line.
@@ -99,6 +100,13 @@ pub const database = saved_state.Database<State>.new()
 
 pub fn State.is_host(self, circle: Str, member: Str) -> Bool {
   @circles.get(circle) is some(stored) and stored.read(private_rows.read_as(circle))?.host == member
+}
+
+fn State.is_kept_and_withdrawn(self, key: VariantKey) -> Bool {
+  (circle, poem, stanza, line, number) = key
+  reader = private_rows.read_as(circle)
+  @variants.get(key)?.read(reader)?.is_withdrawn == true
+    and @readings.get((circle, poem, stanza))?.read(reader)?.variants.get(line - 1) == number
 }
 
 // What's stored under a key, for the claims on the routes.
@@ -244,9 +252,22 @@ pub State is saved_state.Stored {
       tx.keeps_rule("a stanza is in a poem, and is numbered with no hole", stanzas_in_order)
     proved require kept_stanzas_in_order
 
-    lines_are_kept = variants.all_old_rows(before.variants, _ => false)
-    kept_lines_are_kept = tx.keeps_rule("a variant is never changed or removed", lines_are_kept)
+    lines_are_kept = variants.all_changes(before.variants, ((circle, _, _, _, _), was, now) => {
+      if was is none { return true }
+      written = was?.read(private_rows.read_as(circle)) else return false
+      now?.read(private_rows.read_as(circle)) == Variant { ..written, is_withdrawn: true }
+    })
+
+    kept_lines_are_kept =
+      tx.keeps_rule("a variant is never removed, and only changes by withdrawal", lines_are_kept)
     proved require kept_lines_are_kept
+
+    withdrawn_by_poet = variants.all_changes(before.variants, ((circle, _, _, _, _), was, _) => {
+      was is none or was?.read(private_rows.read_as(circle))?.poet == tx.user_id
+    })
+
+    kept_withdrawn_by_poet = tx.keeps_rule("only its poet withdraws a variant", withdrawn_by_poet)
+    proved require kept_withdrawn_by_poet
 
     signed_by_member = variants.all_changes(before.variants, ((circle, _, _, _, _), _, now) => {
       seats.has((circle, tx.user_id))
@@ -257,17 +278,21 @@ pub State is saved_state.Stored {
       tx.keeps_rule("a variant is signed by the member who wrote it", signed_by_member)
     proved require kept_signed_by_member
 
-    in_a_stanza = variants.all_changes(before.variants, ((circle, poem, stanza, line, _), _, _) => {
-      stanzas.has((circle, poem, stanza)) and 1 <= line <= 4
-    })
+    // A withdrawal leaves a variant's key and `rewrites` alone, so these three are about new rows.
+    in_a_stanza = variants.all_changes(
+      before.variants,
+      ((circle, poem, stanza, line, _), was, _) => {
+        was is not none or (stanzas.has((circle, poem, stanza)) and 1 <= line <= 4)
+      },
+    )
 
     kept_in_a_stanza = tx.keeps_rule("a variant is in one of a stanza's four lines", in_a_stanza)
     proved require kept_in_a_stanza
 
     variants_in_order = variants.all_changes(
       before.variants,
-      ((circle, poem, stanza, line, number), _, _) => {
-        1 <= number <= variants.count_under((circle, poem, stanza, line))
+      ((circle, poem, stanza, line, number), was, _) => {
+        was is not none or 1 <= number <= variants.count_under((circle, poem, stanza, line))
       },
     )
 
@@ -277,7 +302,8 @@ pub State is saved_state.Stored {
 
     rewrites_earlier = variants.all_changes(
       before.variants,
-      ((circle, poem, stanza, line, _), _, now) => {
+      ((circle, poem, stanza, line, _), was, now) => {
+        if was is not none { return true }
         original = now?.read(private_rows.read_as(circle))?.rewrites else return true
         before.variants.has((circle, poem, stanza, line, original))
       },
@@ -303,6 +329,18 @@ pub State is saved_state.Stored {
     kept_made_of_variants =
       tx.keeps_rule("a reading is made of its own stanza's variants", made_of_variants)
     proved require kept_made_of_variants
+
+    // This could be broken by keeping a reading, or by withdrawing a variant.
+    none_withdrawn = readings.all_changes(before.readings, ((circle, poem, stanza), _, now) => {
+      kept = now?.read(private_rows.read_as(circle)) else return false
+      [1, 2, 3, 4].all(line => {
+        not after.is_kept_and_withdrawn((circle, poem, stanza, line, kept.variants[line - 1]))
+      })
+    })
+      and variants.all_changes(before.variants, (key, _, _) => not after.is_kept_and_withdrawn(key))
+
+    kept_none_withdrawn = tx.keeps_rule("a kept reading has no withdrawn variant", none_withdrawn)
+    proved require kept_none_withdrawn
 
     // The rules above already say this of circles, variants and readings, by reading them.
     owned_by_circle = seats.all_changes(

@@ -28,6 +28,11 @@ fn put_variant(
   state.variants.put(key, Private("c", variant))
 }
 
+fn mark(edit state: State, key: VariantKey, is_withdrawn: Bool) {
+  variant = state.variants.get(key)?.read(private_rows.read_as("c")) else panic("it was written")
+  state.variants.put(key, Private("c", Variant { ..variant, is_withdrawn }))
+}
+
 fn put_reading(edit state: State, variants: Reading) {
   state.readings.put(("c", "p", 1), Private("c", KeptReading { variants }))
 }
@@ -95,11 +100,50 @@ test "the host sets a poem's form, and it never changes" {
   expect refusal("ann", state => state.stanzas.remove(("c", "p", 1))) == rule
 }
 
-test "a variant is never changed or removed, even by its poet or the host" {
-  rule = "a variant is never changed or removed"
+test "a variant is never edited or removed, even by its poet or the host" {
+  rule = "a variant is never removed, and only changes by withdrawal"
   who = each("ann", "bo")
   expect refusal(who, state => put_variant(edit state, ("c", "p", 1, 1, 1), who, "kül")) == rule
   expect refusal(who, state => state.variants.remove(("c", "p", 1, 1, 1))) == rule
+}
+
+// The one variant of the sample's that isn't kept.
+const spare: VariantKey = ("c", "p", 1, 4, 2)
+
+fn sample_with_withdrawal() -> State {
+  var state = sample()
+  mark(edit state, spare, true)
+  state
+}
+
+test "a withdrawal changes no words, and can't be undone" {
+  rule = "a variant is never removed, and only changes by withdrawal"
+  expect refusal("bo", state => {
+    put_variant(edit state, spare, "bo", "kül")
+    mark(edit state, spare, true)
+  }) == rule
+
+  before = sample_with_withdrawal()
+  expect refusal_from(before, "bo", state => mark(edit state, spare, false)) == rule
+  expect refusal_from(before, "bo", state => state.variants.remove(spare)) == rule
+}
+
+test "only its poet withdraws a variant" {
+  expect is_allowed("bo", state => mark(edit state, spare, true))
+  expect refusal(each("ann", "can", "dan", ""), state => mark(edit state, spare, true))
+    == "only its poet withdraws a variant"
+}
+
+test "a kept reading has no withdrawn variant, whichever comes first" {
+  rule = "a kept reading has no withdrawn variant"
+  line = each(1..=4)
+  expect refusal("bo", state => mark(edit state, ("c", "p", 1, line, 1), true)) == rule
+
+  var before = sample(), reading: Reading = [1, 1, 1, 1]
+  put_variant(edit before, ("c", "p", 1, line, 2), "bo")
+  mark(edit before, ("c", "p", 1, line, 2), true)
+  reading[line - 1] = 2
+  expect refusal_from(before, "ann", state => put_reading(edit state, reading)) == rule
 }
 
 test "a variant is signed by the member who wrote it" {
