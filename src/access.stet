@@ -88,6 +88,23 @@ pub fn Viewer.variant(
   @open(stored)
 }
 
+// Only a variant's poet may withdraw it, and not even the host may do it for them.
+pub fn Viewer.own_variant(
+  self,
+  state: State,
+  poem: Str,
+  stanza: Int,
+  line: Int,
+  number: Int,
+) -> Variant {
+  variant = @open(error.found(state.variants.get((@reader.owner, poem, stanza, line, number))))
+  if variant.poet != @id {
+    fail error.forbidden("Only the poet who wrote a variant may withdraw it.", code: "not_poet")
+  }
+
+  variant
+}
+
 // Returns the variants of each of a stanza's lines, with variant n at index n - 1.
 pub fn Viewer.variants(self, state: State, poem: Str, stanza: Int) -> [List<Variant>; 4] {
   claim every place in 0..4 {

@@ -52,7 +52,7 @@ fn main() {
   port = settings.port("PORT") else 8080
   http_config = http.Config {
     max_body: 65_536,
-    logged_params: ["circle", "member", "poem", "stanza", "line"],
+    logged_params: ["circle", "member", "poem", "stanza", "line", "number"],
   }
 
   // Check the settings first, since opening the data may upgrade it, and that can't be undone.

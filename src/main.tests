@@ -1021,6 +1021,106 @@ test "a repeated write gets its first reply, though the tie has changed since" w
   })
 }
 
+fn withdraw(poet: TestClient, stanza: Str, line: Int, number: Int) -> Reply {
+  poet.delete("{stanza}/lines/{line}/variants/{number}")
+}
+
+fn refusal_of(reply: Reply) -> (Int, Text) { (reply.status(), reply.text_at("error")) }
+
+// Bo has written a mani. Line 3's first variant is a slip, which its second rewrites.
+fn gather_with_slip() -> Gathering {
+  gathering = gather()
+  write_lines(gathering.bo, gathering.stanza, [
+    "Bahçelerde gül olsun",
+    "Dallarında tül olsun",
+    "Sen gelince sevdiğin",
+    "Dertlerimiz kül olsun",
+  ])
+
+  _ = write_line(gathering.bo, gathering.stanza, 3, "Sen gelince sevdiğim", rewrites: 1)
+  gathering
+}
+
+fn admit_cem(host: TestClient, poem: Str) -> TestClient {
+  admit(host, poem.cut_text("/poems/").0, "cem").0
+}
+
+test "only its poet withdraws a variant, and a refusal changes nothing" with scenarios {
+  with_server(() => {
+    Gathering { ann, bo, poem, stanza, .. } = gather_with_slip()
+    (cem, outsider) = (admit_cem(ann, poem), sign_up("duru"))
+    expect fits_of(bo, stanza) == "[[1,1,1,1],[1,1,2,1]]"
+    saved = stored_rows()
+    for member in [ann, cem] {
+      expect refusal_of(withdraw(member, stanza, 3, 1)) == (403, "not_poet")
+      expect withdraw(member, stanza, 3, 9).status() == 404
+    }
+
+    for (line, number) in [(3, 9), (3, 0), (3, -1), (1, 2), (0, 1), (5, 1)] {
+      expect withdraw(bo, stanza, line, number).status() == 404
+    }
+
+    expect withdraw(bo, "{poem}/stanzas/2", 3, 1).status() == 404
+    expect withdraw(outsider, stanza, 3, 1).status() == 404
+    expect withdraw(outsider, stanza, 3, 1).body == withdraw(outsider, stanza, 3, 9).body
+    expect stored_rows() == saved and fits_of(bo, stanza) == "[[1,1,1,1],[1,1,2,1]]"
+
+    expect withdraw(bo, stanza, 3, 1).status() == 204
+    withdrawn = stored_rows()
+    expect withdraw(bo, stanza, 3, 1).status() == 204
+    expect refusal_of(withdraw(ann, stanza, 3, 1)) == (403, "not_poet")
+    expect withdrawn != saved and stored_rows() == withdrawn
+  })
+}
+
+test "a poet who has left can't withdraw a variant until they're back" with scenarios {
+  with_server(() => {
+    Gathering { ann, bo, bo_seat, poem, stanza } = gather_with_slip()
+    _ = bo.delete(bo_seat)
+    expect withdraw(bo, stanza, 3, 1).status() == 404
+    _ = ann.post("{poem.cut_text("/poems/").0}/members", named("bo"))
+    expect withdraw(bo, stanza, 3, 1).status() == 204
+  })
+}
+
+test "a withdrawn variant can't be tried or kept" with scenarios {
+  with_server(() => {
+    Gathering { ann, bo, poem, stanza, .. } = gather_with_slip()
+    _ = withdraw(bo, stanza, 3, 1)
+    for (variants, code) in [
+      ("1,1,1,1", "withdrawn_variant"),
+      ("1,1,1,9", "unknown_variant"),
+      ("9,1,1,1", "unknown_variant"),
+    ] {
+      expect refusal_of(bo.get("{stanza}/trial?variants={variants}")) == (422, code)
+      expect refusal_of(keep(ann, stanza, variants)) == (422, code)
+    }
+
+    expect bo.get(poem).json_at("stanzas.0.reading") == "null"
+    expect bo.get("{stanza}/trial?variants=1,1,2,1").json_at("sound") == "true"
+  })
+}
+
+test "a kept variant can't be withdrawn until the host keeps another" with scenarios {
+  with_server(() => {
+    Gathering { ann, bo, poem, stanza, .. } = gather_with_slip()
+    _ = keep(ann, stanza, "1,1,1,1")
+    saved = stored_rows()
+    for line in 1..=4 {
+      expect refusal_of(withdraw(bo, stanza, line, 1)) == (409, "in_reading")
+      expect refusal_of(withdraw(ann, stanza, line, 1)) == (403, "not_poet")
+    }
+
+    expect stored_rows() == saved
+
+    // The other lines still keep a variant with that number.
+    kept = keep(ann, stanza, "1,1,2,1")
+    expect withdraw(bo, stanza, 3, 1).status() == 204
+    expect refusal_of(keep(ann, stanza, "1,1,1,1")) == (422, "withdrawn_variant")
+    expect bo.get(poem).json_at("stanzas.0.reading") == kept.body
+  })
+}
+
 // What two poets can do to a poem of three stanzas. Ann is the host.
 type Poet = ann | bo
 type StanzaIndex = Int where 0 <= it < 3
@@ -1263,6 +1363,7 @@ fn set_up_customer(name: Str) -> Customer {
   _ = poet.get("{stanza}/fits?from=1,1,1,1")
   _ = poet.get("{stanza}/trial?variants=1,1,1,1")
   _ = keep(host, stanza, "1,1,1,1")
+  _ = withdraw(poet, stanza, 1, 2)
   Customer {
     people: [host, poet, log_in(name)],
     leavers: [(spare, host.new_request("DELETE", spare_seat, ""))],
@@ -1301,6 +1402,7 @@ const write_routes = [
   "POST /circles/:circle/poems",
   "POST /circles/:circle/poems/:poem/stanzas",
   "POST /circles/:circle/poems/:poem/stanzas/:stanza/lines/:line/variants",
+  "DELETE /circles/:circle/poems/:poem/stanzas/:stanza/lines/:line/variants/:number",
   "PUT /circles/:circle/poems/:poem/stanzas/:stanza/reading",
 ]
 
@@ -1316,6 +1418,8 @@ test "a poet who has left can't tell what we wrote afterward" with scenarios {
     _ = ann.delete(bo_seat)
     secret = worlds.secretly(owner: ann, outsiders: [bo], () => {
       for line in 1..=4 { _ = write_line(ann, "{poem}/stanzas/1", line, "gül") }
+      _ = write_line(ann, "{poem}/stanzas/1", 1, "gül")
+      _ = withdraw(ann, "{poem}/stanzas/1", 1, 2)
       _ = ann.post("{poem}/stanzas", `{"pattern":"aaxa"}`)
       _ = start_mani(ann, circle, "gül")
       keep(ann, "{poem}/stanzas/1", "1,1,1,1")
@@ -1330,6 +1434,7 @@ test "a poet who has left can't tell what we wrote afterward" with scenarios {
         for line in 1..=4 { _ = write_line(bo, stanza, line, "gül") }
         _ = bo.get("{stanza}/trial?variants=1,1,1,1")
         _ = keep(bo, stanza, "1,1,1,1")
+        for number in 1..=2 { _ = withdraw(bo, stanza, 1, number) }
       }
 
       _ = bo.post("{path}/stanzas", `{"pattern":"aaxa"}`)

@@ -322,6 +322,17 @@ pub fn view(state: State, viewer: Viewer, poem: Str, stanza: Int, reading: Readi
     viewer.variant(state, poem, stanza, 4, reading[3]),
   ]
 
+  // This comes after all four are found, so that a variant that was never written is named first.
+  for place, variant in chosen {
+    if variant.is_withdrawn {
+      fail error.new(
+        422,
+        "Variant {reading[place]} of line {place + 1} has been withdrawn.",
+        code: "withdrawn_variant",
+      )
+    }
+  }
+
   judged(form, viewer.tied_before(state, poem, stanza), reading, chosen)
 }
 
@@ -392,7 +403,7 @@ fn keep_reading(
 
   viewer = access.writer_for(state, tx, circle)
   viewer.must_be_host(state)
-  kept = view(state, viewer, poem, stanza, reading)  // This fails unless all four exist.
+  kept = view(state, viewer, poem, stanza, reading)  // This fails unless all four are on offer.
   state.readings.put((circle, poem, stanza), Private(circle, KeptReading { variants: reading }))
   kept
 }

@@ -1,4 +1,5 @@
-// The routes for writing lines, and for seeing a stanza's rival lines side by side.
+// The routes for writing and withdrawing lines, and for seeing a stanza's rival lines side by side.
+import error
 import json { Json }
 import server/http { Created, Reply, Request, Response, SignedIn }
 import server/private_rows { Private }
@@ -15,6 +16,11 @@ import ./ties { Tie, TiedLines }
 
 pub fn add_routes(edit router: http.Router<Text>) {
   router.write("POST /circles/:circle/poems/:poem/stanzas/:stanza/lines/:line/variants", write)
+  router.write(
+    "DELETE /circles/:circle/poems/:poem/stanzas/:stanza/lines/:line/variants/:number",
+    withdraw,
+  )
+
   router.read("GET /circles/:circle/poems/:poem/stanzas/:stanza/lines", list)
 }
 
@@ -167,6 +173,45 @@ fn add_variant(
   state.variants.insert((circle, poem, stanza, line, number), Private(circle, variant))
   proof next_number_leaves_no_hole(old state, state, (circle, poem, stanza, line, number))
   view(form, viewer.tied_before(state, poem, stanza), line - 1, number, variant)
+}
+
+fn withdraw(
+  caller: SignedIn<Text>,
+  request: Request,
+  circle: Str,
+  poem: Str,
+  stanza: Int,
+  line: LineNumber,
+  number: VariantNumber,
+) -> Response {
+  database.write(request, caller, (state, tx) => {
+    withdraw_variant(edit state, tx, circle, poem, stanza, line, number)
+    http.empty(204)
+  })
+}
+
+fn withdraw_variant(
+  edit state: State,
+  tx: Tx,
+  circle: Str,
+  poem: Str,
+  stanza: Int,
+  line: LineNumber,
+  number: VariantNumber,
+) {
+  viewer = access.writer_for(state, tx, circle)
+  variant = viewer.own_variant(state, poem, stanza, line, number)
+
+  // Taking it out of the kept reading would change that, which is for the host alone.
+  if viewer.kept_reading(state, poem, stanza) is some(kept) and kept[line - 1] == number {
+    fail error.conflict(
+      "That variant is in the kept reading. The host has to keep another first.",
+      code: "in_reading",
+    )
+  }
+
+  withdrawn = Variant { ..variant, is_withdrawn: true }
+  state.variants.put((circle, poem, stanza, line, number), Private(circle, withdrawn))
 }
 
 pub data LineView is Json { number: Int, variants: List<VariantView> }
