@@ -1073,6 +1073,43 @@ test "only its poet withdraws a variant, and a refusal changes nothing" with sce
   })
 }
 
+test "a withdrawn variant keeps its place, and its words are no longer shown" with scenarios {
+  with_server(() => {
+    Gathering { ann, bo, stanza, .. } = gather_with_slip()
+    before = ann.get("{stanza}/lines")
+    slip = before.json_at("lines.2.variants.0")
+    for _ in 0..2 {
+      expect withdraw(bo, stanza, 3, 1).status() == 204
+      after = ann.get("{stanza}/lines")
+      expect after.body == before.body.replace(slip, `{"number":1,"withdrawn":true}`)
+      expect after.int_at("lines.2.variants.1.rewrites") == 1 and not after.contains("sevdiğin")
+    }
+  })
+}
+
+test "a repeated write gets its first reply, and doesn't bring back what was withdrawn"
+    with scenarios {
+  with_server(() => {
+    Gathering { bo, stanza, .. } = gather()
+    keyed = bo.with_header("idempotency-key", "k")
+    first = write_line(keyed, stanza, 1, "gül")
+    _ = withdraw(bo, stanza, 1, 1)
+    again = write_line(keyed, stanza, 1, "gül")
+    expect again.status() == 201 and again.body == first.body
+    expect bo.get("{stanza}/lines").json_at("lines.0.variants") == `[{"number":1,"withdrawn":true}]`
+  })
+}
+
+test "a poet at their quota may withdraw a variant, which still counts" with scenarios {
+  with_server(() => {
+    Gathering { ann, bo, stanza, .. } = gather()
+    for _ in 0..50 { _ = write_line(bo, stanza, 1, "gül") }
+    expect withdraw(bo, stanza, 1, 50).status() == 204
+    expect write_line(bo, stanza, 1, "kül").status() == 409
+    expect write_line(ann, stanza, 1, "kül").int_at("number") == 51
+  })
+}
+
 test "a poet who has left can't withdraw a variant until they're back" with scenarios {
   with_server(() => {
     Gathering { ann, bo, bo_seat, poem, stanza } = gather_with_slip()

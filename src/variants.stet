@@ -1,5 +1,6 @@
 // The routes for writing and withdrawing lines, and for seeing a stanza's rival lines side by side.
 import error
+import format
 import json { Json }
 import server/http { Created, Reply, Request, Response, SignedIn }
 import server/private_rows { Private }
@@ -214,7 +215,45 @@ fn withdraw_variant(
   state.variants.put((circle, poem, stanza, line, number), Private(circle, withdrawn))
 }
 
-pub data LineView is Json { number: Int, variants: List<VariantView> }
+// A withdrawn variant keeps its place in the list, but nothing else of it is shown.
+pub data WithdrawnView is Json { number: Int, withdrawn: Bool = true }
+pub type Listed = offered(VariantView) | withdrawn(WithdrawnView)
+
+// Each case is written as what it holds. `tag = :untagged` doesn't allow two that are objects.
+pub Listed is Json {
+  fn put_to(self, edit out: json.Out, levels: format.Levels) {
+    match self {
+      :offered(shown) => shown.put_to(edit out, levels)
+      :withdrawn(shown) => shown.put_to(edit out, levels)
+    }
+  }
+
+  fn get_from<I: format.Reader of json.In>(edit input: I, _: format.Levels) -> Listed? {
+    input.read_or_unfit<Listed>(none, "is only for replies")
+  }
+}
+
+fn listed(form: Form, earlier: [TiedLines], place: Place, number: Int, variant: Variant) -> Listed {
+  if variant.is_withdrawn { return :withdrawn(WithdrawnView { number }) }
+  :offered(view(form, earlier, place, number, variant))
+}
+
+spec fn lists(
+  item: Listed,
+  form: Form,
+  earlier: [TiedLines],
+  place: Place,
+  number: Int,
+  variant: Variant,
+) -> Bool {
+  match item {
+    :offered(shown) =>
+      not variant.is_withdrawn and shows(shown, form, earlier, place, number, variant)
+    :withdrawn(shown) => variant.is_withdrawn and shown.number == number and shown.withdrawn
+  }
+}
+
+pub data LineView is Json { number: Int, variants: List<Listed> }
 pub data LinesView is Json { lines: List<LineView> }
 
 fn list(
@@ -253,7 +292,7 @@ fn line_views(form: Form, earlier: [TiedLines], rivals: [List<Variant>; 4]) -> L
     shown.number == place + 1
       and shown.variants.size == rivals[place].size
       and every i, item in shown.variants {
-        shows(item, form, earlier, place, i + 1, rivals[place][i])
+        lists(item, form, earlier, place, i + 1, rivals[place][i])
       }
   }
 
@@ -261,7 +300,7 @@ fn line_views(form: Form, earlier: [TiedLines], rivals: [List<Variant>; 4]) -> L
     number: place + 1,
     variants: List.filled_by(
       rivals[place].size,
-      i => view(form, earlier, place, i + 1, rivals[place][i]),
+      i => listed(form, earlier, place, i + 1, rivals[place][i]),
     ),
   })
 }
@@ -279,6 +318,6 @@ spec fn shows_line(
     and state.has_only_variants_up_to((circle, poem, stanza, place + 1), shown.variants.size)
     and every i, item in shown.variants {
       state.variant_at((circle, poem, stanza, place + 1, i + 1)) is some(variant)
-        and shows(item, form, state.tied_before(key), place, i + 1, variant)
+        and lists(item, form, state.tied_before(key), place, i + 1, variant)
     }
 }
