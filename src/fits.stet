@@ -4,8 +4,8 @@ import ./meter { Line }
 import ./stanza { Form, Place }
 import ./ties { TiedLines }
 
-// The variants of each of a stanza's lines.
-pub type Variants = [List<Line>; 4]
+// The variants of each of a stanza's lines, with none in the place of one that's withdrawn.
+pub type Variants = [List<Line?>; 4]
 
 // An index into each of those four lists.
 pub type Choice = (Int, Int, Int, Int)
@@ -16,7 +16,11 @@ pub spec fn is_fit(form: Form, earlier: [TiedLines], variants: Variants, choice:
     and 0 <= b < variants[1].size
     and 0 <= c < variants[2].size
     and 0 <= d < variants[3].size
-    and ties.is_sound(form, earlier, variants[0][a], variants[1][b], variants[2][c], variants[3][d])
+    and variants[0][a] is some(first)
+    and variants[1][b] is some(second)
+    and variants[2][c] is some(third)
+    and variants[3][d] is some(fourth)
+    and ties.is_sound(form, earlier, first, second, third, fourth)
 }
 
 // `found` is the sound choices from `from` up to `to`, in order.
@@ -104,17 +108,19 @@ pub fn find(
   found
 }
 
-// Says of each of a line's variants whether it meets the meter, and has no tie that fails.
-fn usable_at(form: Form, earlier: [TiedLines], place: Place, rivals: [Line]) -> List<Bool> {
+// Says of each of a line's variants whether it's on offer, meets the meter and has no failed tie.
+fn usable_at(form: Form, earlier: [TiedLines], place: Place, rivals: [Line?]) -> List<Bool> {
   claim result.size == rivals.size
-  claim every i, line in rivals {
+  claim every i, rival in rivals {
     result[i]
-      == (meter.is_in_meter(form.meter, line)
+      == (rival is some(line)
+        and meter.is_in_meter(form.meter, line)
         and ties.holds(earlier, form.pattern[place], form.strength, line))
   }
 
-  rivals.map(line => {
-    meter.meets(form.meter, line)
+  rivals.map(rival => {
+    rival is some(line)
+      and meter.meets(form.meter, line)
       and ties.find(earlier, form.pattern[place], form.strength, line)?.holds != false
   })
 }
@@ -135,7 +141,9 @@ fn pairings(
       partners.has(j)
         == (usable[first][i]
           and usable[second][j]
-          and stanza.are_paired(form, first, variants[first][i], second, variants[second][j]))
+          and variants[first][i] is some(a)
+          and variants[second][j] is some(b)
+          and stanza.are_paired(form, first, a, second, b))
     }
   }
 
@@ -145,7 +153,9 @@ fn pairings(
     indexes_of_true(List.filled_by(others.size, j => {
       usable[first][i]
         and usable[second][j]
-        and (not is_linked or stanza.agree(form.pattern[first], form.strength, ours[i], others[j]))
+        and ours[i] is some(a)
+        and others[j] is some(b)
+        and (not is_linked or stanza.agree(form.pattern[first], form.strength, a, b))
     }))
   })
 }

@@ -3,7 +3,7 @@ import ./model { Drafts, Scheme }
 import ./rhyme { Strength }
 
 fn scanned(texts: [List<Text>; 4]) -> Variants {
-  stanza.by_place(i => texts[i].map(text => meter.scan(text)))
+  stanza.by_place(i => texts[i].map<Line?>(text => meter.scan(text)))
 }
 
 const form = Form { meter: [2, 2], pattern: "abab", strength: :full }
@@ -36,6 +36,17 @@ test "a variant whose tie fails is in no fit, whichever its place" {
   })
 
   expect find(tied, earlier, scanned(texts), (0, 0, 0, 0), 9)
+    == [[(1, 0, 0, 0), (0, 1, 0, 0), (0, 0, 1, 0), (0, 0, 0, 1)][place]]
+}
+
+test "a withdrawn variant is in no fit, whichever its place, and the others keep their numbers" {
+  place = each(0..4)
+  var variants = scanned(stanza.by_place(i => {
+    List.filled<Text>(if i == place { 2 } else { 1 }, "akan dere")
+  }))
+
+  variants[place][0] = none
+  expect find(Form { ..form, pattern: each("xxxx", "1111") }, [], variants, (0, 0, 0, 0), 9)
     == [[(1, 0, 0, 0), (0, 1, 0, 0), (0, 0, 1, 0), (0, 0, 0, 1)][place]]
 }
 

@@ -1087,6 +1087,32 @@ test "a withdrawn variant keeps its place, and its words are no longer shown" wi
   })
 }
 
+test "the fits leave out a withdrawn variant, whose number is never used again" with scenarios {
+  with_server(() => {
+    Gathering { ann, bo, poem, stanza, .. } = gather_with_slip()
+    cursor = bo.get("{stanza}/fits?limit=1").text_at("next")
+    _ = withdraw(bo, stanza, 3, 1)
+    for query in ["", "?from=1,1,1,1", "?limit=1"] {
+      expect bo.get("{stanza}/fits{query}").body == `{"fits":[[1,1,2,1]],"next":null}`
+    }
+
+    rewrite = write_line(admit_cem(ann, poem), stanza, 3, "Sen gelince a canım", rewrites: 1)
+    expect rewrite.status() == 201 and rewrite.int_at("number") == 3
+    expect fits_of(bo, stanza) == "[[1,1,2,1],[1,1,3,1]]"
+
+    expect withdraw(bo, stanza, 4, 1).status() == 204 and fits_of(bo, stanza) == "[]"
+    expect write_line(bo, stanza, 4, "Dertlerimiz kül olsun").int_at("number") == 2
+    expect fits_of(bo, stanza) == "[[1,1,2,2],[1,1,3,2]]"
+    expect page_through(bo, stanza, 1, cursor) == [[1, 1, 2, 2], [1, 1, 3, 2]]
+
+    lines = bo.get("{stanza}/lines").body
+    kill()
+    start([])
+    expect bo.get("{stanza}/lines").body == lines and fits_of(bo, stanza) == "[[1,1,2,2],[1,1,3,2]]"
+    expect keep(ann, stanza, "1,1,2,2").status() == 200 and is_sound(ann, poem)
+  })
+}
+
 test "a repeated write gets its first reply, and doesn't bring back what was withdrawn"
     with scenarios {
   with_server(() => {

@@ -178,11 +178,17 @@ fn stored_fits(
 
 fn scanned(rivals: [List<Variant>; 4]) -> fits.Variants {
   claim every place in 0..4 {
-    result[place].size == rivals[place].size
-      and every i, line in result[place] { line == meter.scan(rivals[place][i].text) }
+    result[place].size == rivals[place].size and every i, variant in rivals[place] {
+      match result[place][i] {
+        some(line) => not variant.is_withdrawn and line == meter.scan(variant.text)
+        none => variant.is_withdrawn
+      }
+    }
   }
 
-  by_place(place => rivals[place].map(variant => meter.scan(variant.text)))
+  by_place(place => rivals[place].map<Line?>(variant => {
+    if variant.is_withdrawn { none } else { meter.scan(variant.text) }
+  }))
 }
 
 pub data RhymeView { lines: [Int; 2], refrain: Text, ending: Text, rhymes: Bool }
