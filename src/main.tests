@@ -1193,6 +1193,7 @@ type Number = Int where 1 <= it <= 3
 type Action =
   | add(Poet, StanzaIndex, Place, model.Draft)
   | choose(Poet, StanzaIndex, [Number; 4])
+  | withdraw(Poet, StanzaIndex, Place, Number)
   | crash
 
 type Actions = List<Action> where it.size <= 12
@@ -1200,11 +1201,26 @@ type Actions = List<Action> where it.size <= 12
 data ModelStanza {
   scheme: Scheme,
   texts: [List<Text>; 4] = [[], [], [], []],
+  poets: [List<Poet>; 4] = [[], [], [], []],
+  withdrawn: Set<(Int, Int)> = Set(),  // by place and number
   kept: [Int; 4]? = none,
 }
 
 fn ModelStanza.has(self, numbers: [Int; 4]) -> Bool {
   [0, 1, 2, 3].all(i => numbers[i] <= @texts[i].size)
+}
+
+fn ModelStanza.has_withdrawn(self, numbers: [Int; 4]) -> Bool {
+  [0, 1, 2, 3].any(i => @withdrawn.has((i, numbers[i])))
+}
+
+// Returns the status of the reply.
+fn ModelStanza.withdraw(edit self, poet: Poet, place: Int, number: Int) -> Int {
+  if number > @texts[place].size { return 404 }
+  if @poets[place][number - 1] != poet { return 403 }
+  if @kept is some(numbers) and numbers[place] == number { return 409 }
+  @withdrawn.add((place, number))
+  204
 }
 
 data ShownVariant is json.Json { number: Int, text: Text, tie: Tie? }
@@ -1228,6 +1244,7 @@ fn ModelPoem.variant(self, at: Int, place: Int, number: Int) -> ShownVariant {
 
 fn ModelPoem.fits(self, at: Int) -> List<[Int; 4]> {
   model.tied_fits(@kept_before(at), @stanzas[at].texts, @stanzas[at].scheme, @letters)
+    .filter(numbers => not @stanzas[at].has_withdrawn(numbers))
 }
 
 fn ModelPoem.reading(self, at: Int, numbers: [Int; 4]) -> ShownReading {
@@ -1294,6 +1311,7 @@ fn compare_with_model(
           reply =
             write_line(poets[Int(poet)], "{poem}/stanzas/{at + 1}", place + 1, model.line(draft))
           expected.stanzas[at].texts[place].push(model.line(draft))
+          expected.stanzas[at].poets[place].push(poet)
           number = expected.stanzas[at].texts[place].size
           expect json.decode<ShownVariant>(reply.body) == expected.variant(at, place, number)
         }
@@ -1301,16 +1319,24 @@ fn compare_with_model(
           numbers: [Int; 4] = [a, b, c, d]
           trial = poets[Int(poet)].get("{poem}/stanzas/{at + 1}/trial?variants={a},{b},{c},{d}")
           kept = keep(poets[Int(poet)], "{poem}/stanzas/{at + 1}", "{a},{b},{c},{d}")
-          expect trial.status() == if expected.stanzas[at].has(numbers) { 200 } else { 422 }
-          expect kept.status() == if poet is :ann { trial.status() } else { 403 }
-          if trial.status() == 200 {
+          if not expected.stanzas[at].has(numbers) {
+            expect refusal_of(trial) == (422, "unknown_variant")
+          } else if expected.stanzas[at].has_withdrawn(numbers) {
+            expect refusal_of(trial) == (422, "withdrawn_variant")
+          } else {
+            expect trial.status() == 200
             expect json.decode<ShownReading>(trial.body) == expected.reading(at, numbers)
           }
 
+          expect kept.status() == if poet is :ann { trial.status() } else { 403 }
           if kept.status() == 200 {
             expect kept.body == trial.body
             expected.stanzas[at].kept = numbers
           }
+        }
+        :withdraw(poet, at, place, number) => {
+          reply = withdraw(poets[Int(poet)], "{poem}/stanzas/{at + 1}", place + 1, number)
+          expect reply.status() == expected.stanzas[at].withdraw(poet, place, number)
         }
         :crash => {
           kill()
@@ -1329,8 +1355,15 @@ fn compare_with_model(
 
       lines = ann.get("{stanza}/lines")
       for place, texts in written.texts {
-        expect json.decode<List<ShownVariant>>(lines.json_at("lines.{place}.variants"))
-          == List.filled_by(texts.size, i => expected.variant(at, place, i + 1))
+        expect lines.int_at("lines.{place}.variants.size") == texts.size
+        for number in 1..=texts.size {
+          shown = lines.json_at("lines.{place}.variants.{number - 1}")
+          if written.withdrawn.has((place, number)) {
+            expect shown == "\{\"number\":{number},\"withdrawn\":true}"
+          } else {
+            expect json.decode<ShownVariant>(shown) == expected.variant(at, place, number)
+          }
+        }
       }
     }
 
