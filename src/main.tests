@@ -1409,6 +1409,54 @@ test "a choice that races the variant it names is kept whole or refused" with sc
   })
 }
 
+test "a variant that's kept and withdrawn at once ends up as just one of those" with scenarios {
+  with_server(() => {
+    ann = sign_up("ann")
+    poem = start_mani(ann, found_circle(ann))
+    stanza = "{poem}/stanzas/1"
+    write_lines(ann, stanza, ["su", "su", "su", "gül"])
+    (kept, withdrawn) = simulate(
+      only: [],
+      () => tasks.all(() => keep(ann, stanza, "1,1,1,1"), () => withdraw(ann, stanza, 4, 1)),
+    )
+
+    (reading, lines) = (ann.get(poem).json_at("stanzas.0.reading"), ann.get("{stanza}/lines"))
+    if kept.status() == 200 {
+      expect refusal_of(withdrawn) == (409, "in_reading")
+      expect reading == kept.body and lines.contains("gül")
+    } else {
+      expect refusal_of(kept) == (422, "withdrawn_variant") and withdrawn.status() == 204
+      expect reading == "null" and not lines.contains("gül")
+    }
+  })
+}
+
+test "whatever fails, an acknowledged withdrawal stays, and spares a rewrite that races it"
+    with scenarios {
+  set_time_limit(120s)
+  with_server(() => {
+    ann = sign_up("ann")
+    stanza = "{start_mani(ann, found_circle(ann))}/stanzas/1"
+    slip = write_line(ann, stanza, 1, "gül").body
+    keyed = ann.with_header("idempotency-key", "k")
+    (withdrawn, written) = simulate(
+      () => tasks.all(
+        () => withdraw(ann, stanza, 1, 1),
+        () => write_line(keyed, stanza, 1, "kül", rewrites: 1),
+      )
+    )
+
+    gone = `{"number":1,"withdrawn":true}`
+    first = ann.get("{stanza}/lines").json_at("lines.0.variants.0")
+    expect first == gone or (first == slip and withdrawn.end is not :status(204))
+
+    expect withdraw(ann, stanza, 1, 1).status() == 204
+    rewrite = write_line(keyed, stanza, 1, "kül", rewrites: 1)
+    if written.end is :status(201) { expect rewrite.body == written.body }
+    expect ann.get("{stanza}/lines").json_at("lines.0.variants") == "[{gone},{rewrite.body}]"
+  })
+}
+
 test "a line that races its poet's dismissal is kept just if it was acknowledged" with scenarios {
   with_server(() => {
     Gathering { ann, bo, bo_seat, stanza, .. } = gather()
