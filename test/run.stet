@@ -12,9 +12,10 @@ data Named is Json { name: Text }
 data Made is Json { id: Text }
 data NewPoem is Json { title: Text, meter: List<Int>, patterns: List<Text> }
 data Draft is Json { text: Text }
-data Line is Json { variants: List<Draft> }
+data Listed is Json { text: Text?, withdrawn: Bool = false }
+data Line is Json { variants: List<Listed> }
 data Lines is Json { lines: List<Line> }
-data Fits is Json { fits: List<List<Int>> }
+data Fits is Json { fits: List<List<Int>>, next: Text? }
 data Reading is Json { sound: Bool }
 data Stanza is Json { reading: Reading? }
 data Poem is Json { sound: Bool, stanzas: List<Stanza> }
@@ -65,6 +66,13 @@ fn Target.write(self, poet: web.Client, stanza: Int, words: [(Str, Str)], gap: S
 fn Target.keep(self, host: web.Client, stanza: Int) {
   choice = web.Request { method: "PUT", body: :json(`{"variants":[1,1,1,1]}`) }
   _ = host.request("/circles/{@circle}/poems/{@poem}/stanzas/{stanza}/reading", choice)
+}
+
+fn Target.withdraw(self, poet: web.Client, stanza: Int, line: Int, number: Int) {
+  _ = poet.request(
+    "/circles/{@circle}/poems/{@poem}/stanzas/{stanza}/lines/{line}/variants/{number}",
+    web.Request { method: "DELETE" },
+  )
 }
 
 fn Target.count_fits(self, poet: web.Client, stanza: Int) -> Int {
@@ -131,6 +139,22 @@ fn check_tied_poem(
       panic("the poem isn't sound")
     }
   })
+
+  // Only the kept variant is left of each of the last three lines, so the whole search is made.
+  timed(
+    "597 withdrawals",
+    forever,
+    () => for i in 4..800 {
+      if i % 4 != 0 { target.withdraw(poets[i / 200], 100, i % 4 + 1, i / 4 + 1) }
+    },
+  )
+
+  timed("fits of the rest", limit, () => {
+    page = host.get_json<Fits>("/circles/{circle}/poems/{poem}/stanzas/100/fits?limit=200")
+    if page.fits != List.filled_by<List<Int>>(200, i => [i + 1, 1, 1, 1]) or page.next is not none {
+      panic("the fits are wrong")
+    }
+  })
 }
 
 fn main() {
@@ -161,11 +185,18 @@ fn main() {
     target.keep(host, stanza)
   }
 
+  target.withdraw(poets[3], 1, 4, 200)
+
   // It's all really on the disk.
   _ = exec.stop(server, :kill, 0s)
   server = start()
   lines = host.get_json<Lines>("/circles/{circle}/poems/{poem}/stanzas/1/lines").lines
   if lines.map(line => line.variants.size) != [200, 200, 200, 200] { panic("a variant is lost") }
+  shown = lines.flat_map(line => copy line.variants)
+  if shown.count(variant => variant.text is not none) != 799 or not shown[799].withdrawn {
+    panic("the withdrawal is lost")
+  }
+
   if [1, 2, 3].map(stanza => target.count_fits(host, stanza)) != [0, 200, 0] {
     panic("the fits are wrong")
   }
