@@ -170,7 +170,8 @@ pub fn stanza_view(state: State, viewer: Viewer, poem: Str, number: Int) -> Stan
   StanzaView { number, pattern, reading }
 }
 
-// The stanza exists, and so do any variants that the host kept, as the rules on the data require.
+// The stanza exists, and any variants that the host kept exist and aren't withdrawn, as the rules
+// on the data require.
 spec fn is_whole(state: State, key: StanzaKey) -> Bool {
   state.form_at(key) is not none
     and if state.reading_at(key) is some(kept) { readings.has_reading(state, key, kept) }

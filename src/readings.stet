@@ -54,7 +54,7 @@ fn list_fits(
   database.read(request, state => fit_page(state, caller, circle, poem, stanza, from, wanted.limit))
 }
 
-// The variants that are stored under these four numbers make a sound stanza.
+// The variants that are stored under these four numbers make a sound stanza, and none is withdrawn.
 pub spec fn is_fit(state: State, key: StanzaKey, reading: Reading) -> Bool {
   (circle, poem, number) = key
   state.form_at(key) is some(form)
@@ -62,6 +62,7 @@ pub spec fn is_fit(state: State, key: StanzaKey, reading: Reading) -> Bool {
     and state.variant_at((circle, poem, number, 2, reading[1])) is some(b)
     and state.variant_at((circle, poem, number, 3, reading[2])) is some(c)
     and state.variant_at((circle, poem, number, 4, reading[3])) is some(d)
+    and not (a.is_withdrawn or b.is_withdrawn or c.is_withdrawn or d.is_withdrawn)
     and ties.is_sound(
       form,
       state.tied_before(key),
@@ -293,11 +294,11 @@ spec fn tells(shown: RhymeView, strength: Strength, a: Line, b: Line) -> Bool {
     and rhyme.is_spelled(shown.refrain, shown.ending, a.words, b.words)
 }
 
-// The stanza exists, and has a variant under each of these four numbers.
+// The stanza exists, and has a variant under each of these four numbers that isn't withdrawn.
 pub spec fn has_reading(state: State, key: StanzaKey, reading: Reading) -> Bool {
   (circle, poem, number) = key
   state.form_at(key) is not none and every line in 1..=4 {
-    state.variant_at((circle, poem, number, line, reading[line - 1])) is not none
+    state.variant_at((circle, poem, number, line, reading[line - 1]))?.is_withdrawn == false
   }
 }
 
@@ -309,6 +310,7 @@ pub spec fn shows(shown: ReadingView, state: State, key: StanzaKey, reading: Rea
     and state.variant_at((circle, poem, number, 2, reading[1])) is some(b)
     and state.variant_at((circle, poem, number, 3, reading[2])) is some(c)
     and state.variant_at((circle, poem, number, 4, reading[3])) is some(d)
+    and not (a.is_withdrawn or b.is_withdrawn or c.is_withdrawn or d.is_withdrawn)
     and is_judged(shown, form, state.tied_before(key), reading, [a, b, c, d])
 }
 
@@ -329,14 +331,12 @@ pub fn view(state: State, viewer: Viewer, poem: Str, stanza: Int, reading: Readi
   ]
 
   // This comes after all four are found, so that a variant that was never written is named first.
-  for place, variant in chosen {
-    if variant.is_withdrawn {
-      fail error.new(
-        422,
-        "Variant {reading[place]} of line {place + 1} has been withdrawn.",
-        code: "withdrawn_variant",
-      )
-    }
+  if chosen.find_where(variant => variant.is_withdrawn) is some(place) {
+    fail error.new(
+      422,
+      "Variant {reading[place]} of line {place + 1} has been withdrawn.",
+      code: "withdrawn_variant",
+    )
   }
 
   judged(form, viewer.tied_before(state, poem, stanza), reading, chosen)

@@ -136,6 +136,7 @@ fn add_variant(
       and stored.text == new.text
       and stored.rewrites == new.rewrites
       and stored.poet == tx.user_id
+      and not stored.is_withdrawn
       and state.form_at((circle, poem, stanza)) is some(held_to)
       and shows(
         result,
@@ -200,6 +201,24 @@ fn withdraw_variant(
   line: LineNumber,
   number: VariantNumber,
 ) {
+  spec key = (circle, poem, stanza, line, number)
+
+  // A member may withdraw their own variant, even again, unless the host has kept it.
+  claim succeeds
+    == ((old state).seats.has((circle, tx.user_id))
+      and (old state).variant_at(key)?.poet == tx.user_id
+      and (old state).reading_at((circle, poem, stanza))?.get(line - 1) != number)
+
+  claim if succeeds {
+    (old state).variant_at(key) is some(written)
+      and state.variant_at(key) == Variant { ..written, is_withdrawn: true }
+  }
+
+  // Every other variant keeps its words and its number, and every stanza its reading.
+  claim state.variants.differs_only_at((old state).variants, key)
+  claim identical(state, State { ..old state, variants: state.variants })
+  claim if fails { identical(state, old state) }
+
   viewer = access.writer_for(state, tx, circle)
   variant = viewer.own_variant(state, poem, stanza, line, number)
 
@@ -234,6 +253,8 @@ pub Listed is Json {
 }
 
 fn listed(form: Form, earlier: [TiedLines], place: Place, number: Int, variant: Variant) -> Listed {
+  claim lists(result, form, earlier, place, number, variant)
+
   if variant.is_withdrawn { return :withdrawn(WithdrawnView { number }) }
   :offered(view(form, earlier, place, number, variant))
 }
