@@ -1,9 +1,9 @@
 # Turkish Syllable Verse Circle
 
 An HTTP service where a circle of poets writes Turkish folk-style poems together. Every rewrite of a
-line is kept as a variant. The service finds the variants that meet the meter and rhyme together in
-each four-line stanza, and the host chooses the reading that the circle keeps. A rhyme or a repeated
-line can be carried through the whole poem.
+line is kept as a variant, unless its own poet withdraws it. The service finds the variants that meet
+the meter and rhyme together in each four-line stanza, and the host chooses the reading that the
+circle keeps. A rhyme or a repeated line can be carried through the whole poem.
 
 ## Running it
 `stet build` writes the server to tmp/main. It listens on 127.0.0.1:8080 and saves its data in data/,
@@ -34,6 +34,9 @@ call $stanza/lines/4/variants --json '{"text":"Dertlerimiz kül olsun"}'
 
 call $stanza/fits                                           # {"fits":[[2,1,1,1]],"next":null}
 call $stanza/reading -X PUT --json '{"variants":[2,1,1,1]}' # {"sound":true,…}
+
+call $stanza/lines/1/variants/1 -X DELETE
+call $stanza/lines                                          # …{"number":1,"withdrawn":true},…
 ```
 
 ## A koşma from start to end
@@ -79,6 +82,7 @@ line's variants are numbered from 1.
 | `GET P` | member | Shows the poem, with each stanza's kept reading, and whether it's all `sound` |
 | `POST P/stanzas` | host | Adds a stanza with this `pattern` |
 | `POST S/lines/:line/variants` | member | Adds a variant with this `text`, and says how it scans and what its `tie` is. `rewrites` may name the variant that it came from |
+| `DELETE S/lines/:line/variants/:number` | its poet | Withdraws a variant for good. Any other member gets 403 `not_poet` |
 | `GET S/lines` | member | Shows every variant of the four lines |
 | `GET S/fits` | member | Lists the sound combinations, each as four variant numbers |
 | `GET S/trial?variants=2,1,1,1` | member | Says whether a combination is sound, and why |
@@ -87,6 +91,11 @@ line's variants are numbered from 1.
 The lists of circles, poems and fits take a `limit` of up to 200, and `from`, which is the last page's
 `next`. A write that repeats an `idempotency-key` header is only done once. An error has an `error`
 code and a `message`.
+
+A withdrawn variant keeps its place in `S/lines`, as just `{"number":1,"withdrawn":true}`, and is in
+no fit. Trying or keeping it gets 422 `withdrawn_variant`, or `unknown_variant` if another of the four
+was never written. A variant that's in the kept reading can't be withdrawn, and gets 409 `in_reading`,
+until the host keeps a reading without it.
 
 ## How verse is judged
 - **Meter.** `[6,5]` means eleven syllables, with a pause after the sixth that has to fall between
@@ -144,11 +153,13 @@ These begin once a line's text is composed, so that each letter or dash is one c
 
 ### Proved of the stored data
 These hold for every route, and are also checked on every write.
-- A variant is never changed or removed, and nor is a poem's form.
+- A variant is never removed, and its only change is to be withdrawn, for good and by its own poet.
+- A poem's form is never changed or removed.
 - A variant is signed by a member, and is in one of the four lines of a stanza that exists. A rewrite
   comes from an earlier variant of its line.
 - A line's variants, and a poem's stanzas, are numbered 1, 2, 3 with no hole.
-- Only the host sets a reading, and it names variants that its stanza has.
+- Only the host sets a reading, and it names variants that its stanza has. None of them is withdrawn,
+  then or while it's kept.
 - Only the host starts a poem, adds a stanza, or admits or dismisses a member. The host stays.
 
 The rules look at what a write changes, so nothing checks rows that were saved before a rule was.
@@ -158,11 +169,16 @@ These are about the function that each route calls, from its inputs to the value
 - A member's line for a stanza that exists is accepted, unless it rewrites a variant that doesn't. It's
   stored as it was sent, under the number that its poet is told, and nothing else changes. A quota
   can still refuse it afterward.
-- A member is shown every variant of a stanza, each under the number that it's stored by.
-- The pages of fits have only sound combinations of those numbers, in order, and skip none. A cursor
-  reads back as the first fit of the next page.
+- A withdrawal is accepted exactly when a member asks it of their own variant, and that isn't in the
+  kept reading. It marks that variant and changes no other, nor any reading. A refused one changes
+  nothing.
+- A member is shown every variant of a stanza, each under the number that it's stored by. Of one that's
+  withdrawn, they're only shown that it is.
+- The pages of fits have only sound combinations of variants that aren't withdrawn, in order, and skip
+  none. A cursor reads back as the first fit of the next page.
 - A trial and a kept reading show the variants that were chosen, and are marked sound exactly when
-  those are a fit. The host's choice of four variants that exist is accepted, and stored as given.
+  those are a fit. The host's choice is accepted exactly when its four variants exist and aren't
+  withdrawn, and is stored as given. No trial or reading shows a withdrawn variant.
 - A poem is shown with its stored title and form, and with every stanza and its kept reading. It's
   marked sound exactly when each stanza has a reading that is.
 - In a poem marked sound, every two kept lines with the same capital rhyme, and every two with the same
@@ -189,13 +205,14 @@ These are about the function that each route calls, from its inputs to the value
   own account.
 - Reading a request's path, query and body, passing those to the proved functions, and writing the
   JSON. Generated actions on the whole server are compared with a plain model (src/model.tests).
+- Which status and code a refusal has.
 - The order of a poem's stanzas, the poet's name on a new variant, and the routes for accounts,
   circles, members, listing poems and making poems and stanzas, beyond the rules on the data.
 - That an outsider learns nothing from the other replies, or of a circle's other rows. The access test
   tries every route. Another test compares what a poet who has left is sent, with and without the
   circle's later writes. Nothing checks how long a reply takes.
 - Writes at the same time, crashes, power loss and a full disk.
-- The quotas, which are checked on every write.
+- The quotas, which are checked on every write, and that a withdrawn variant counts toward them.
 - Which marks a pattern may have.
 - How long the search for fits takes. With 200 variants of each line it's under 0.1 s, or about 0.5 s
   if every variant has a hundred words or parts. In the last of 100 tied stanzas it's about 0.1 s, or
