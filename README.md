@@ -132,16 +132,20 @@ NOTES.md has the finer points and any open question.
 The proofs trust the library's store and sign-in, and say nothing of a call that panics.
 
 ### Proved of the verse
-These begin once a line's text is composed, so that each letter or dash is one character.
+A letter or dash that was typed as two characters, such as `--`, is first made into one, and that step
+is only tested. Rhymes, repeats and ties ignore any character that can't be sounded out, such as a digit
+or é. So "kafé" counts as the same line as "kaf", though it meets no meter.
 - A line's words are the letters between its spaces and punctuation, in order, and a word's parts are
-  those between its hyphens. No character that can't be sounded out is passed over. I and ı are one
-  letter, and İ and i (or Î and î) are another.
+  those between its hyphens. Every character that can't be sounded out is reported.
+- I and ı are one letter, and İ and i (or Î and î) are another.
 - A line has as many syllables as vowels, and meets the meter exactly when its count is right, each
   pause is between words, and it has no character that can't be sounded out.
-- Two lines rhyme exactly as described above. Adding the same word to both, however it's hyphenated,
-  never makes a rhyme. Nor does adding the same part, after a hyphen or a space. No line rhymes with
-  itself, and one that ends in ı never rhymes with one that ends in i.
-- Lines that rhyme would also rhyme if only whole words were set aside.
+- Two lines rhyme exactly as described above. No line rhymes with itself, and one that ends in ı never
+  rhymes with one that ends in i.
+- Adding the same word to both lines after a space never makes a rhyme, whatever hyphens it has inside.
+  Nor does adding the same part, after a hyphen or a space. A word that's joined on in any other way
+  can make one: "su'olsun" and "su-ol-sun" each rhyme with "tül olsun".
+- Setting a part aside never makes a rhyme between lines that wouldn't rhyme otherwise.
 - What a poet is told is true of the text that's shown: its syllables, each missed pause, its unknown
   characters and `meets_meter`, the refrain and ending of each two lines that have to rhyme, and
   whether each two are the same that have to be.
@@ -165,7 +169,9 @@ These hold for every route, and are also checked on every write.
 The rules look at what a write changes, so nothing checks rows that were saved before a rule was.
 
 ### Proved of the replies
-These are about the function that each route calls, from its inputs to the value that it returns.
+These are about the function that each route calls, from its inputs to the value that it returns. They
+don't cover a write that's repeated with its idempotency key. That gets its first reply again, which
+may have old ties, an old `sound` mark, or words that have since been withdrawn.
 - A member's line for a stanza that exists is accepted, unless it rewrites a variant that doesn't. It's
   stored as it was sent, under the number that its poet is told, and nothing else changes. A quota
   can still refuse it afterward.
