@@ -596,16 +596,17 @@ test "a trial is sound just if it's among the fits, and says why" with scenarios
   })
 }
 
-// Starts a stanza in aaxx that has these variants of line 1, and `second` for each other line.
-// Returns its path.
+// Starts a stanza that has these variants of line 1, and `second` for each other line. Returns its
+// path.
 fn write_couplet(
   host: TestClient,
   parts: [Int],
   firsts: [Str],
   second: Str,
   strength: Str = "full",
+  pattern: Str = "aaxx",
 ) -> Text {
-  stanza = "{start_poem(host, parts, ["aaxx"], strength)}/stanzas/1"
+  stanza = "{start_poem(host, parts, [pattern], strength)}/stanzas/1"
   for text in firsts { _ = write_line(host, stanza, 1, text) }
   for line in 2..=4 { _ = write_line(host, stanza, line, second) }
   stanza
@@ -647,6 +648,37 @@ test "a whole word is set aside before a part, and a soft hyphen makes no part" 
       stanza = write_couplet(ann, [4, 3], [first], second, strength)
       expect try_couplet(ann, stanza) == (refrain, ending, is_sound)
     }
+  })
+}
+
+// Says whether this variant of line 1 is the same as line 2, in a stanza in 11xx.
+fn is_repeated(poet: TestClient, stanza: Str, variant: Int = 1) -> Bool {
+  json.decode<Bool>(poet.get("{stanza}/trial?variants={variant},1,1,1").json_at("repeats.0.same"))
+}
+
+test "a line repeats its own respelling, and doesn't rhyme with it" with scenarios {
+  with_server(() => {
+    ann = sign_up("ann")
+    (spaced, slip) = ("Bahçelerde her şey var", "Bahçelerde herşey var")
+    couplet = write_couplet(ann, [4, 3], [spaced], slip)
+    expect ann.get("{couplet}/trial?variants=1,1,1,1").json_at("rhymes")
+      == `[{"lines":[1,2],"refrain":"bahçelerdeherşey var","ending":"","rhymes":false}]`
+    expect fits_of(ann, couplet) == "[]"
+
+    chorus = write_couplet(ann, [4, 3], [spaced], slip, pattern: "11xx")
+    expect is_repeated(ann, chorus) and fits_of(ann, chorus) == "[[1,1,1,1]]"
+
+    dotless = "Bahçelerde her sır var"
+    dotted = write_couplet(ann, [4, 3], [dotless], "Bahçelerde hersir var", pattern: "11xx")
+    expect not is_repeated(ann, dotted)
+  })
+}
+
+test "a pun still rhymes, since the rest of its lines differ" with scenarios {
+  with_server(() => {
+    ann = sign_up("ann")
+    pun = write_couplet(ann, [4, 3], ["Bülbül eder güle naz"], "Ağlayan çok gülen az")
+    expect try_couplet(ann, pun) == ("", "gülenaz", true)
   })
 }
 
