@@ -48,6 +48,7 @@ pub fn compare(a: Str, b: Str) -> (Text, Text) {
   }
 
   var x = joined(left), y = joined(right), ending = ""
+  if x == y { return (copy "{x} {refrain}".trim(), "") }
   while x.pop() is some(letter) and y.pop() == letter { ending = "{letter}{ending}" }
 
   (copy refrain.trim(), ending)

@@ -276,6 +276,17 @@ pub proof fn dotless_never_rhymes_with_dotted(strength: Strength, a: [Word], b: 
   rhyming_lines_end_alike(strength, in_parts(b), in_parts(a))
 }
 
+// A line is still the same line, wherever its spaces and hyphens fall.
+pub proof fn a_respelling_repeats_and_never_rhymes(strength: Strength, a: [Word], b: [Word]) {
+  require a.flat_map(word => word.letters) == b.flat_map(word => word.letters)
+  claim not is_rhyme(strength, a, b)
+  claim is_repeat(a, b)
+
+  parts_have_the_letters(a)
+  parts_have_the_letters(b)
+  no_letter_is_lost(in_parts(a), in_parts(b))
+}
+
 pub proof fn no_line_rhymes_with_itself(strength: Strength, line: [Word]) {
   claim not rhymes(strength, line, line)
   claim not is_rhyme(strength, line, line)
