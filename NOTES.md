@@ -13,7 +13,7 @@
 3. Every combination that fits is shown, and none that doesn't. No fit has a withdrawn variant, and
    every sound combination of the others is still listed.
 4. A word or a part that ends both lines never passes for their rhyme. Setting a part aside never
-   makes a rhyme, though it may make two lines the same.
+   makes a rhyme.
 5. Dotted and dotless I are never taken for each other.
 6. Only our host chooses the reading that we keep, and no later line changes it.
 7. Nobody outside our circle reads or writes our poems, or learns of them from a count or a refusal.
@@ -30,6 +30,7 @@
 16. A withdrawal never changes another variant's words or number.
 17. A withdrawn variant is in no kept reading, and its words are no longer shown. The one exception is
     the first reply to a write that's repeated with its idempotency key.
+18. Lines with the same letters, in order, never rhyme.
 
 ## Other rules
 - A line that misses the meter is still kept. It never appears in a fit.

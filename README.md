@@ -108,14 +108,18 @@ until the host keeps a reading without it.
   soft hyphen divides nothing. No pause falls at a single hyphen.
 - **Refrain.** If both lines end in the same word, ignoring hyphens, it's set aside. Failing that, if
   they end in the same part, that's set aside. This is repeated on what's left until neither applies.
+  If what's then left of both has the same letters in the same order, it's set aside too, as one run.
   `refrain` shows what was set aside, in the line's order, with a space between each. So "geldi
-  yavaş-yavaş" and "uçar yavaş yavaş" have the refrain "yavaş yavaş".
+  yavaş-yavaş" and "uçar yavaş yavaş" have the refrain "yavaş yavaş", and "bende her şey var" and
+  "bende herşey var" have "bendeherşey var".
   One limit is that a word is only compared with a word, and a part with a part. So "su-olsun" and
-  "tül ol-sun" have no refrain, and rhyme on "olsun".
+  "tül ol-sun" have no refrain, and rhyme on "olsun". Another is that the text can't tell a slip from
+  a pun like "güle naz" and "gülen az". So in lines that differ elsewhere, "her şey" and "herşey" rhyme.
 - **Rhyme.** The last letters before the refrain have to match: one if the `strength` is `half`, two
   if it's `full` (the default), and three if it's `rich`.
-- **Repeat.** Two lines are the same if setting their refrain aside leaves nothing of either. A trial
-  or a kept reading lists its own pairs of letters in `rhymes`, and of digits in `repeats`.
+- **Repeat.** Two lines are the same if they have the same letters in the same order, so that setting
+  their refrain aside leaves nothing of either. A trial or a kept reading lists its own pairs of
+  letters in `rhymes`, and of digits in `repeats`.
 - **Tie.** A line answers to those with its capital or digit in the kept readings of all earlier
   stanzas, sound or not. A variant's `tie` is null if there are none. Otherwise it has the `stanza`
   and `line` of the first that it fails against, and `holds` is false. If it fails against none, it
@@ -140,8 +144,8 @@ or é. So "kafé" counts as the same line as "kaf", though it meets no meter.
 - I and ı are one letter, and İ and i (or Î and î) are another.
 - A line has as many syllables as vowels, and meets the meter exactly when its count is right, each
   pause is between words, and it has no character that can't be sounded out.
-- Two lines rhyme exactly as described above. No line rhymes with itself, and one that ends in ı never
-  rhymes with one that ends in i.
+- Two lines rhyme exactly as described above. Lines with the same letters, in order, never rhyme, and
+  one that ends in ı never rhymes with one that ends in i.
 - Adding the same word to both lines after a space never makes a rhyme, whatever hyphens it has inside.
   Nor does adding the same part, after a hyphen or a space. A word that's joined on in any other way
   can make one: "su'olsun" and "su-ol-sun" each rhyme with "tül olsun".
@@ -149,8 +153,7 @@ or é. So "kafé" counts as the same line as "kaf", though it meets no meter.
 - What a poet is told is true of the text that's shown: its syllables, each missed pause, its unknown
   characters and `meets_meter`, the refrain and ending of each two lines that have to rhyme, and
   whether each two are the same that have to be.
-- Two lines count as the same exactly as described above. Every line is the same as itself, and never
-  as one with other letters.
+- Two lines count as the same exactly when they have the same letters, in order.
 - A tie names the line described above, and its `holds`, `refrain` and `ending` are true of the two.
 - A reading is marked sound exactly when its four lines meet the meter, rhyme and repeat as their
   pattern asks, and agree with every earlier line that they answer to.

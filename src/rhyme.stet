@@ -14,7 +14,8 @@ pub table Strength | letters: Int {
 claim Strength.half.letters == 1 and Strength.full.letters == 2 and Strength.rich.letters == 3
 
 // `refrain` is the words and parts of words that end both lines, and `ending` is the letters that
-// both have just before it. An ending may span words, as in "güle naz" and "gülen az".
+// both have just before it. An ending may span words, as in "güle naz" and "gülen az". But if it
+// would be all that's left of both lines, it's the first run of their refrain.
 pub data Comparison { refrain: List<List<Char>>, ending: List<Char> }
 
 pub fn Comparison.spelled_refrain(self) -> Text {
@@ -36,6 +37,11 @@ pub fn compare(a: [Word], b: [Word]) -> Comparison {
   }
 
   (rest_a, rest_b) = (left.letters(), right.letters())
+  if rest_a == rest_b and not rest_a.is_empty() {
+    refrain.insert(0, rest_a)
+    return Comparison { refrain, ending: [] }
+  }
+
   shared = common_ending(rest_a, rest_b)
   Comparison { refrain, ending: rest_a[rest_a.size - shared..] }
 }
@@ -49,19 +55,17 @@ pub fn rhymes(strength: Strength, a: [Word], b: [Word]) -> Bool {
     invariant is_rhyme(strength, a, b) == rhyme_in(strength, left.words(), right.words())
   }
 
-  common_ending(left.letters(), right.letters()) >= strength.letters
+  (rest_a, rest_b) = (left.letters(), right.letters())
+  rest_a != rest_b and common_ending(rest_a, rest_b) >= strength.letters
 }
 
-// Two lines are the same if setting their refrain aside leaves nothing of either.
+// Two lines are the same if setting their refrain aside leaves nothing of either, which is when
+// they have the same letters.
 pub fn repeats(a: [Word], b: [Word]) -> Bool {
   claim result == is_repeat(a, b)
 
-  var left = Rest(a), right = Rest(b)
-  while set_aside(edit left, edit right) is not none {
-    invariant is_repeat(a, b) == repeat_in(left.words(), right.words())
-  }
-
-  left.letters().is_empty() and right.letters().is_empty()
+  proof same_letters_leave_nothing(in_parts(a), in_parts(b))
+  Rest(a).letters() == Rest(b).letters()
 }
 
 // If both lines end in the same word, or failing that the same part, takes it off and returns it.
@@ -69,7 +73,7 @@ fn set_aside(edit left: Rest, edit right: Rest) -> [Char]? {
   spec whole = divided((old left).words(), (old right).words())
   claim match result {
     some(run) => whole == followed_by(divided(left.words(), right.words()), [run])
-    none => whole == ([], letters_of(left.words()), letters_of(right.words()))
+    none => whole == divided_as_runs(letters_of(left.words()), letters_of(right.words()))
   }
 
   (ours, theirs) = (try left.parts.last(), try right.parts.last())
@@ -148,7 +152,12 @@ spec fn divided(a: [[[Char]]], b: [[[Char]]]) -> ([[Char]], [Char], [Char]) {
     }
   }
 
-  ([], letters_of(a), letters_of(b))
+  divided_as_runs(letters_of(a), letters_of(b))
+}
+
+// Once no word or part can be set aside, the rest can be if it has the same letters in both lines.
+spec fn divided_as_runs(a: [Char], b: [Char]) -> ([[Char]], [Char], [Char]) {
+  if a == b and a.size > 0 { ([a], [], []) } else { ([], a, b) }
 }
 
 // The same lines, with more of a refrain after theirs.
@@ -276,7 +285,8 @@ pub proof fn dotless_never_rhymes_with_dotted(strength: Strength, a: [Word], b: 
   rhyming_lines_end_alike(strength, in_parts(b), in_parts(a))
 }
 
-// A line is still the same line, wherever its spaces and hyphens fall.
+// A line is the same as its own copy and doesn't rhyme with it, wherever each has its spaces and
+// hyphens.
 pub proof fn a_respelling_repeats_and_never_rhymes(strength: Strength, a: [Word], b: [Word]) {
   require a.flat_map(word => word.letters) == b.flat_map(word => word.letters)
   claim not is_rhyme(strength, a, b)
@@ -284,20 +294,7 @@ pub proof fn a_respelling_repeats_and_never_rhymes(strength: Strength, a: [Word]
 
   parts_have_the_letters(a)
   parts_have_the_letters(b)
-  no_letter_is_lost(in_parts(a), in_parts(b))
-}
-
-pub proof fn no_line_rhymes_with_itself(strength: Strength, line: [Word]) {
-  claim not rhymes(strength, line, line)
-  claim not is_rhyme(strength, line, line)
-
-  if line.size > 0 { no_line_rhymes_with_itself(strength, line[..line.size - 1]) }
-}
-
-pub proof fn every_line_repeats_itself(line: [Word]) {
-  claim is_repeat(line, line)
-
-  if line.size > 0 { every_line_repeats_itself(line[..line.size - 1]) }
+  same_letters_leave_nothing(in_parts(a), in_parts(b))
 }
 
 // A line with a letter more, less or different, such as ı for i, never passes for a repeat.

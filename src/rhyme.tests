@@ -58,14 +58,11 @@ fn is_same(a: Str, b: Str) -> Bool { repeats(meter.scan(a).words, meter.scan(b).
 
 test "two lines are the same if their refrain is all of both" {
   line = "Gidiyorum gündüz gece"
-  expect is_same(line, each(line, "GİDİYORUM, gündüz-gece!", "gidi-yorum gündüz gece"))
-  other = each(
-    "GIDIYORUM gündüz gece",
-    "Gündüz gece",
-    "Ah gidiyorum gündüz gece",
-    "Gidiyorum gündüzgece",
-    "…",
+  expect is_same(
+    line,
+    each(line, "GİDİYORUM, gündüz-gece!", "gidi-yorum gündüz gece", "Gidiyorum gündüzgece"),
   )
+  other = each("GIDIYORUM gündüz gece", "Gündüz gece", "Ah gidiyorum gündüz gece", "…")
   expect not is_same(line, other) and not is_same(other, line)
 }
 

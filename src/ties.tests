@@ -29,8 +29,10 @@ test "a tie names the first line that fails, or else the first of all" {
 
 test "a line that repeats the first of its digit still has to repeat the rest" {
   earlier = [Kept { pattern: "11xx", lines: ["gül-ler", "güller", "su", "su"] }]
-  expect named(earlier, '1', "GÜLLER") == (1, 1, true)
-  expect named(earlier, '1', "gül ler") == (1, 2, false)
+  expect named(earlier, '1', each("GÜLLER", "gül ler")) == (1, 1, true)
+
+  later = Kept { pattern: "1xxx", lines: ["küller", "su", "su", "su"] }
+  expect named(earlier + [later], '1', "güller") == (2, 1, false)
 }
 
 test "a tie is the one that a plain model finds" (

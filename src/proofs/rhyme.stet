@@ -8,11 +8,22 @@ proof fn rhyming_lines_end_alike(strength: Strength, a: [[[Char]]], b: [[[Char]]
   no_letter_is_lost(a, b)
 }
 
+proof fn same_letters_leave_nothing(a: [[[Char]]], b: [[[Char]]]) {
+  claim repeat_in(a, b) == (letters_of(a) == letters_of(b))
+
+  no_letter_is_lost(a, b)
+  spec lines = divided(a, b)
+  prove if letters_of(a) == letters_of(b) {
+    lines.1 == letters_of(a)[..lines.1.size] and lines.2 == letters_of(b)[..lines.2.size]
+  }
+}
+
 proof fn no_letter_is_lost(a: [[[Char]]], b: [[[Char]]]) {
   decreases a.sum(word => word.size + 1)
 
   spec lines = divided(a, b)
   claim letters_of(a) == lines.1 + joined(lines.0) and letters_of(b) == lines.2 + joined(lines.0)
+  claim if lines.1 == lines.2 { lines.1.size == 0 }
 
   if a.size > 0 and b.size > 0 {
     no_letter_is_lost(a[..a.size - 1], b[..b.size - 1])
