@@ -682,6 +682,20 @@ test "a pun still rhymes, since the rest of its lines differ" with scenarios {
   })
 }
 
+test "a line that can't be sounded out has no rhyme, and isn't even its own repeat" with scenarios {
+  with_server(() => {
+    ann = sign_up("ann")
+    odd = "Bahçelerde gül o kafé"
+    for second in ["Bahçelerde gül o kaf", odd] {
+      expect not is_repeated(ann, write_couplet(ann, [4, 3], [odd], second, pattern: "11xx"))
+    }
+
+    couplet = write_couplet(ann, [4, 3], ["Bahçelerde gül dalı\u{307}"], "Dallarında bal malı")
+    expect ann.get("{couplet}/trial?variants=1,1,1,1").json_at("rhymes")
+      == `[{"lines":[1,2],"refrain":"","ending":"","rhymes":false}]`
+  })
+}
+
 fn keep(host: TestClient, stanza: Str, variants: Str) -> Reply {
   host.put("{stanza}/reading", "\{\"variants\":[{variants}]}")
 }
@@ -940,6 +954,27 @@ test "later stanzas keep their variants when the host changes her mind, and are 
 
     _ = keep(ann, first, "1,1,1,1")
     expect ann.get(poem).body == before and is_sound(ann, poem)
+  })
+}
+
+test "no tie holds with a kept line that can't be sounded out" with scenarios {
+  with_server(() => {
+    ann = sign_up("ann")
+    poem = start_poem(ann, [4, 3], ["xxxB", "xxxB"])
+    (first, second) = ("{poem}/stanzas/1", "{poem}/stanzas/2")
+    write_lines(ann, first, [free_line, free_line, free_line, "Bahçelerde su_olsun"])
+    write_lines(ann, second, [free_line, free_line, free_line, "Dallarında tül olsun"])
+    expect keep(ann, first, "1,1,1,1").status() == 200
+    expect ties_of(ann, second, 4)
+      == [`{"stanza":1,"line":4,"holds":false,"refrain":"","ending":""}`]
+    expect fits_of(ann, second) == "[]"
+    expect keep(ann, second, "1,1,1,1").json_at("sound") == "false"
+
+    _ = write_line(ann, first, 4, "Bahçelerde gül olsun")
+    _ = keep(ann, first, "1,1,1,2")
+    expect ties_of(ann, second, 4)
+      == [`{"stanza":1,"line":4,"holds":true,"refrain":"olsun","ending":"ül"}`]
+    expect is_sound(ann, poem)
   })
 }
 
