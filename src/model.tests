@@ -1,8 +1,8 @@
 // A model of the verse, which works on plain text and calls nothing of the code's. Its few words
-// make rhymes, refrains and near misses common.
+// make rhymes, refrains and near misses common. A _ stands for whatever can't be sounded out.
 
-const words = ["kır", "sır", "bir", "ır", "ara", "yara", "k-ır", "s-ır", "kı-r"]
-pub type WordIndex = Int where 0 <= it < 9
+const words = ["kır", "sır", "bir", "ır", "ara", "yara", "k-ır", "s-ır", "kı-r", "s_ır"]
+pub type WordIndex = Int where 0 <= it < 10
 pub type Draft = (WordIndex, WordIndex)
 pub type Drafts = List<Draft> where 1 <= it.size <= 4
 
@@ -25,13 +25,15 @@ pub fn line(draft: Draft) -> Text { "{words[draft.0]} {words[draft.1]}" }
 
 fn syllables(text: Str) -> Int { text.char_list().count(c => "aıi".char_list().has(c)) }
 
+fn is_odd(text: Str) -> Bool { text.has('_') }
 fn last_word(text: Str) -> Str { text.split(' ').last() else "" }
 fn last_part(text: Str) -> Str { last_word(text).split('-').last() else "" }
 fn joined(text: Str) -> Text { text.replace("-", "").replace(" ", "") }
 
-// Returns the refrain and the ending of two lines, which have only small letters, with a single
-// space or hyphen between some of them.
+// Returns the refrain and the ending of two lines, which have only small letters or _, with a
+// single space or hyphen between some of them.
 pub fn compare(a: Str, b: Str) -> (Text, Text) {
+  if is_odd(a) or is_odd(b) { return ("", "") }
   var left = copy a, right = copy b, refrain = ""
   while not left.is_empty() and not right.is_empty() {
     (ours, theirs) = if joined(last_word(left)) == joined(last_word(right)) {
@@ -69,7 +71,7 @@ fn agree(mark: u8, a: Str, b: Str, letters: Int) -> Bool {
 // The meter is 1+1.
 pub fn is_sound(lines: [Str; 4], pattern: Str, letters: Int) -> Bool {
   for i, text in lines {
-    if not text.words().all(word => syllables(word) == 1) { return false }
+    if is_odd(text) or not text.words().all(word => syllables(word) == 1) { return false }
     for j in 0..i {
       must_agree = pattern[i] == pattern[j] and pattern[i] != 'x'
       if must_agree and not agree(pattern[i], text, lines[j], letters) { return false }

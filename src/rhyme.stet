@@ -1,7 +1,7 @@
 // Compares the endings of two lines, after setting aside the refrain (redif) that they share.
 part proofs/rhyme
 
-import ./meter { joined, Word, WordPart }
+import ./meter { joined, Line, Word, WordPart }
 
 // How many letters have to match: yarım, tam and zengin kafiye.
 pub table Strength | letters: Int {
@@ -306,4 +306,15 @@ pub proof fn a_repeat_has_the_same_letters(a: [Word], b: [Word]) {
   parts_have_the_letters(a)
   parts_have_the_letters(b)
   no_letter_is_lost(in_parts(a), in_parts(b))
+}
+
+// What can't be sounded out may hide any letters, so nothing is said to match in such a line.
+pub proof fn an_unknown_character_matches_nothing(strength: Strength, a: Line, b: Line) {
+  require a.unknown.size > 0 or b.unknown.size > 0
+  claim not is_rhyme(strength, a.words, b.words) and not is_repeat(a.words, b.words)
+  claim every found: Comparison {
+    if is_comparison(found, a.words, b.words) {
+      found.refrain.is_empty() and found.ending.is_empty()
+    }
+  }
 }
