@@ -31,6 +31,7 @@
 17. A withdrawn variant is in no kept reading, and its words are no longer shown. The one exception is
     the first reply to a write that's repeated with its idempotency key.
 18. Lines with the same letters, in order, never rhyme.
+19. No rhyme, repeat or tie holds with a line that can't be sounded out.
 
 ## Other rules
 - A line that misses the meter is still kept. It never appears in a fit.
@@ -44,10 +45,8 @@
   reading keeps its variants, though its mark may change when a rule or an earlier reading does.
 - A write that's repeated with its idempotency key gets its first reply, with the ties of that time,
   and any words that have been withdrawn since.
-- A tie says nothing of the meter, so it may hold though either line misses it. Nor does it cover the
-  lines of the variant's own stanza, which are in `rhymes` and `repeats`.
-- A character that can't be sounded out is passed over when two lines are compared, so "gül 1" and
-  "gül 2" are the same line, though neither meets a meter.
+- A tie says nothing of the meter, so it may hold though either line has the wrong count or pauses.
+  Nor does it cover the lines of the variant's own stanza, which are in `rhymes` and `repeats`.
 - A suffix isn't a refrain unless a hyphen makes it a part, so "geliyor" and "yazıyor" rhyme. "kâr"
   and "kar" are one word, since poets often leave off the circumflex.
 - A line doesn't rhyme with itself, so a line that's repeated under a capital fails its tie.

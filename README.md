@@ -129,6 +129,9 @@ until the host keeps a reading without it.
   host may keep and change readings in any order. Later stanzas keep their variants, and are judged
   again at once.
 - **Letters.** Case is ignored the Turkish way, so I is ı and İ is i.
+- **Unknown characters.** A line that has `unknown_characters`, such as a digit or é, can't be sounded
+  out. It's accepted and may be kept, but it meets no meter, rhymes with no line, and is the same as no
+  line, even its own copy. Any `refrain` and `ending` with it are "".
 
 NOTES.md has the finer points and any open question.
 
@@ -137,8 +140,7 @@ The proofs trust the library's store and sign-in, and say nothing of a call that
 
 ### Proved of the verse
 A letter or dash that was typed as two characters, such as `--`, is first made into one, and that step
-is only tested. Rhymes, repeats and ties ignore any character that can't be sounded out, such as a digit
-or é. So "kafé" counts as the same line as "kaf", though it meets no meter.
+is only tested.
 - A line's words are the letters between its spaces and punctuation, in order, and a word's parts are
   those between its hyphens. Every character that can't be sounded out is reported.
 - I and ı are one letter, and İ and i (or Î and î) are another.
@@ -153,7 +155,9 @@ or é. So "kafé" counts as the same line as "kaf", though it meets no meter.
 - What a poet is told is true of the text that's shown: its syllables, each missed pause, its unknown
   characters and `meets_meter`, the refrain and ending of each two lines that have to rhyme, and
   whether each two are the same that have to be.
-- Two lines count as the same exactly when they have the same letters, in order.
+- Two lines count as the same exactly when they have the same letters, in order, and both can be
+  sounded out.
+- No rhyme, repeat or tie holds with a line that can't be sounded out, and no refrain or ending is shown.
 - A tie names the line described above, and its `holds`, `refrain` and `ending` are true of the two.
 - A reading is marked sound exactly when its four lines meet the meter, rhyme and repeat as their
   pattern asks, and agree with every earlier line that they answer to.

@@ -153,9 +153,9 @@ spec fn are_joined(
   state.kept_at((circle, poem, first.0, first.1 + 1)) is some(a)
     and state.kept_at((circle, poem, second.0, second.1 + 1)) is some(b)
     and if mark is '1'..='9' {
-      rhyme.is_repeat(meter.scan(a.text).words, meter.scan(b.text).words)
+      rhyme.is_repeat(meter.scan(a.text), meter.scan(b.text))
     } else {
-      rhyme.is_rhyme(ours.strength, meter.scan(a.text).words, meter.scan(b.text).words)
+      rhyme.is_rhyme(ours.strength, meter.scan(a.text), meter.scan(b.text))
     }
 }
 

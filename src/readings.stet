@@ -285,13 +285,13 @@ spec fn are_repeats_of(shown: [RepeatView], form: Form, lines: [Line; 4]) -> Boo
   places = stanza.repeating_places(form)
   shown.size == places.size and every i, (first, second) in places {
     shown[i].lines == [first + 1, second + 1]
-      and shown[i].same == rhyme.is_repeat(lines[first].words, lines[second].words)
+      and shown[i].same == rhyme.is_repeat(lines[first], lines[second])
   }
 }
 
 spec fn tells(shown: RhymeView, strength: Strength, a: Line, b: Line) -> Bool {
-  shown.rhymes == rhyme.is_rhyme(strength, a.words, b.words)
-    and rhyme.is_spelled(shown.refrain, shown.ending, a.words, b.words)
+  shown.rhymes == rhyme.is_rhyme(strength, a, b)
+    and rhyme.is_spelled(shown.refrain, shown.ending, a, b)
 }
 
 // The stanza exists, and has a variant under each of these four numbers that isn't withdrawn.

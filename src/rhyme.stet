@@ -22,15 +22,19 @@ pub fn Comparison.spelled_refrain(self) -> Text {
   @refrain.map(word => meter.spell(word)).join(" ")
 }
 
-pub fn compare(a: [Word], b: [Word]) -> Comparison {
+// A character that can't be sounded out may stand for any letters, or for a gap between words.
+fn are_comparable(a: Line, b: Line) -> Bool { a.unknown.is_empty() and b.unknown.is_empty() }
+
+pub fn compare(a: Line, b: Line) -> Comparison {
   claim is_comparison(result, a, b)
   claim every strength: Strength {
     (result.ending.size >= strength.letters) == is_rhyme(strength, a, b)
   }
 
-  var left = Rest(a), right = Rest(b), refrain = List<List<Char>>()
+  if not are_comparable(a, b) { return Comparison { refrain: [], ending: [] } }
+  var left = Rest(a.words), right = Rest(b.words), refrain = List<List<Char>>()
   while set_aside(edit left, edit right) is some(repeated) {
-    invariant divided(in_parts(a), in_parts(b))
+    invariant divided(in_parts(a.words), in_parts(b.words))
       == followed_by(divided(left.words(), right.words()), refrain)
 
     refrain.insert(0, repeated)
@@ -47,10 +51,11 @@ pub fn compare(a: [Word], b: [Word]) -> Comparison {
 }
 
 // The search for fits calls this for every two variants, so it doesn't collect their refrain.
-pub fn rhymes(strength: Strength, a: [Word], b: [Word]) -> Bool {
+pub fn rhymes(strength: Strength, a: Line, b: Line) -> Bool {
   claim result == is_rhyme(strength, a, b)
 
-  var left = Rest(a), right = Rest(b)
+  if not are_comparable(a, b) { return false }
+  var left = Rest(a.words), right = Rest(b.words)
   while set_aside(edit left, edit right) is not none {
     invariant is_rhyme(strength, a, b) == rhyme_in(strength, left.words(), right.words())
   }
@@ -61,11 +66,11 @@ pub fn rhymes(strength: Strength, a: [Word], b: [Word]) -> Bool {
 
 // Two lines are the same if setting their refrain aside leaves nothing of either, which is when
 // they have the same letters.
-pub fn repeats(a: [Word], b: [Word]) -> Bool {
+pub fn repeats(a: Line, b: Line) -> Bool {
   claim result == is_repeat(a, b)
 
-  proof same_letters_leave_nothing(in_parts(a), in_parts(b))
-  Rest(a).letters() == Rest(b).letters()
+  proof same_letters_leave_nothing(in_parts(a.words), in_parts(b.words))
+  are_comparable(a, b) and Rest(a.words).letters() == Rest(b.words).letters()
 }
 
 // If both lines end in the same word, or failing that the same part, takes it off and returns it.
@@ -175,15 +180,20 @@ spec fn without_last_part(words: [[[Char]]]) -> [[[Char]]] {
 
 spec fn letters_of(words: [[[Char]]]) -> [Char] { words.flat_map(word => joined(word)) }
 spec fn in_parts(words: [Word]) -> [[[Char]]] { words.map(word => word.parts) }
+spec fn has_unknown(line: Line) -> Bool { line.unknown.size > 0 }
 
 // The ending is all the letters that both lines end with before their refrain.
-pub spec fn is_comparison(found: Comparison, a: [Word], b: [Word]) -> Bool {
-  (refrain, left, right) = divided(in_parts(a), in_parts(b))
+pub spec fn is_comparison(found: Comparison, a: Line, b: Line) -> Bool {
+  if has_unknown(a) or has_unknown(b) {
+    return found.refrain.is_empty() and found.ending.is_empty()
+  }
+
+  (refrain, left, right) = divided(in_parts(a.words), in_parts(b.words))
   found.refrain == refrain and is_longest_ending(found.ending, left, right)
 }
 
 // These are the refrain and the ending of the two lines, as a poet is shown them.
-pub spec fn is_spelled(refrain: Str, ending: Str, a: [Word], b: [Word]) -> Bool {
+pub spec fn is_spelled(refrain: Str, ending: Str, a: Line, b: Line) -> Bool {
   any found: Comparison {
     is_comparison(found, a, b)
       and refrain == found.refrain.map(word => meter.spell(word)).join(" ")
@@ -200,7 +210,11 @@ spec fn is_longest_ending<T: Exact>(end: [T], a: [T], b: [T]) -> Bool {
     and (rest_a == 0 or rest_b == 0 or a[rest_a - 1] != b[rest_b - 1])
 }
 
-pub spec fn is_rhyme(strength: Strength, a: [Word], b: [Word]) -> Bool {
+pub spec fn is_rhyme(strength: Strength, a: Line, b: Line) -> Bool {
+  not (has_unknown(a) or has_unknown(b)) and words_rhyme(strength, a.words, b.words)
+}
+
+spec fn words_rhyme(strength: Strength, a: [Word], b: [Word]) -> Bool {
   rhyme_in(strength, in_parts(a), in_parts(b))
 }
 
@@ -215,7 +229,9 @@ spec fn end_alike(a: [Char], b: [Char], count: Int) -> Bool {
     and every i in 0..count { a[a.size - 1 - i] == b[b.size - 1 - i] }
 }
 
-pub spec fn is_repeat(a: [Word], b: [Word]) -> Bool { repeat_in(in_parts(a), in_parts(b)) }
+pub spec fn is_repeat(a: Line, b: Line) -> Bool {
+  not (has_unknown(a) or has_unknown(b)) and repeat_in(in_parts(a.words), in_parts(b.words))
+}
 
 spec fn repeat_in(a: [[[Char]]], b: [[[Char]]]) -> Bool {
   (_, left, right) = divided(a, b)
@@ -232,7 +248,7 @@ pub proof fn repeating_changes_nothing(
   theirs: Word,
 ) {
   require ours.letters == theirs.letters
-  claim is_rhyme(strength, a + [ours], b + [theirs]) == is_rhyme(strength, a, b)
+  claim words_rhyme(strength, a + [ours], b + [theirs]) == words_rhyme(strength, a, b)
 }
 
 // Nor does tacking on the same part, whether each line has it after a hyphen or after a space.
@@ -246,7 +262,7 @@ pub proof fn repeating_a_part_changes_nothing(
 ) {
   require is_tacked_on(run, in_parts(a), in_parts(longer_a))
   require is_tacked_on(run, in_parts(b), in_parts(longer_b))
-  claim is_rhyme(strength, longer_a, longer_b) == is_rhyme(strength, a, b)
+  claim words_rhyme(strength, longer_a, longer_b) == words_rhyme(strength, a, b)
 }
 
 spec fn is_tacked_on(run: [Char], line: [[[Char]]], longer: [[[Char]]]) -> Bool {
@@ -256,7 +272,7 @@ spec fn is_tacked_on(run: [Char], line: [[[Char]]], longer: [[[Char]]]) -> Bool 
 
 // Lines that rhyme would also do so if only whole words were set aside.
 pub proof fn parts_never_make_a_rhyme(strength: Strength, a: [Word], b: [Word]) {
-  claim if is_rhyme(strength, a, b) { is_rhyme_by_whole_words(strength, a, b) }
+  claim if words_rhyme(strength, a, b) { is_rhyme_by_whole_words(strength, a, b) }
 
   if a.size > 0 and b.size > 0 {
     parts_never_make_a_rhyme(strength, a[..a.size - 1], b[..b.size - 1])
@@ -277,44 +293,42 @@ spec fn is_rhyme_by_whole_words(strength: Strength, a: [Word], b: [Word]) -> Boo
 }
 
 // Lines that end in ı and in i never rhyme, however much else they share.
-pub proof fn dotless_never_rhymes_with_dotted(strength: Strength, a: [Word], b: [Word]) {
-  require a.last()?.letters.last() == 'ı' and b.last()?.letters.last() == 'i'
+pub proof fn dotless_never_rhymes_with_dotted(strength: Strength, a: Line, b: Line) {
+  require a.words.last()?.letters.last() == 'ı' and b.words.last()?.letters.last() == 'i'
   claim not rhymes(strength, a, b) and not rhymes(strength, b, a)
 
-  rhyming_lines_end_alike(strength, in_parts(a), in_parts(b))
-  rhyming_lines_end_alike(strength, in_parts(b), in_parts(a))
+  rhyming_lines_end_alike(strength, in_parts(a.words), in_parts(b.words))
+  rhyming_lines_end_alike(strength, in_parts(b.words), in_parts(a.words))
 }
 
 // A line is the same as its own copy and doesn't rhyme with it, wherever each has its spaces and
 // hyphens.
-pub proof fn a_respelling_repeats_and_never_rhymes(strength: Strength, a: [Word], b: [Word]) {
-  require a.flat_map(word => word.letters) == b.flat_map(word => word.letters)
+pub proof fn a_respelling_repeats_and_never_rhymes(strength: Strength, a: Line, b: Line) {
+  require a.words.flat_map(word => word.letters) == b.words.flat_map(word => word.letters)
   claim not is_rhyme(strength, a, b)
-  claim is_repeat(a, b)
+  claim if a.unknown.is_empty() and b.unknown.is_empty() { is_repeat(a, b) }
 
-  parts_have_the_letters(a)
-  parts_have_the_letters(b)
-  same_letters_leave_nothing(in_parts(a), in_parts(b))
+  parts_have_the_letters(a.words)
+  parts_have_the_letters(b.words)
+  same_letters_leave_nothing(in_parts(a.words), in_parts(b.words))
 }
 
 // A line with a letter more, less or different, such as ı for i, never passes for a repeat.
-pub proof fn a_repeat_has_the_same_letters(a: [Word], b: [Word]) {
+pub proof fn a_repeat_has_the_same_letters(a: Line, b: Line) {
   claim if is_repeat(a, b) {
-    a.flat_map(word => word.letters) == b.flat_map(word => word.letters)
+    a.words.flat_map(word => word.letters) == b.words.flat_map(word => word.letters)
   }
 
-  parts_have_the_letters(a)
-  parts_have_the_letters(b)
-  no_letter_is_lost(in_parts(a), in_parts(b))
+  parts_have_the_letters(a.words)
+  parts_have_the_letters(b.words)
+  no_letter_is_lost(in_parts(a.words), in_parts(b.words))
 }
 
-// What can't be sounded out may hide any letters, so nothing is said to match in such a line.
+// Nothing is said to match in a line that can't be sounded out, even against its own copy.
 pub proof fn an_unknown_character_matches_nothing(strength: Strength, a: Line, b: Line) {
   require a.unknown.size > 0 or b.unknown.size > 0
-  claim not is_rhyme(strength, a.words, b.words) and not is_repeat(a.words, b.words)
+  claim not is_rhyme(strength, a, b) and not is_repeat(a, b)
   claim every found: Comparison {
-    if is_comparison(found, a.words, b.words) {
-      found.refrain.is_empty() and found.ending.is_empty()
-    }
+    if is_comparison(found, a, b) { found.refrain.is_empty() and found.ending.is_empty() }
   }
 }

@@ -2,12 +2,12 @@ import ./model
 
 // Returns the refrain and the ending that two lines share.
 fn shared(a: Str, b: Str) -> (Text, Text) {
-  found = compare(meter.scan(a).words, meter.scan(b).words)
+  found = compare(meter.scan(a), meter.scan(b))
   (found.refrain.map(word => meter.spell(word)).join(" "), meter.spell(found.ending))
 }
 
 fn strengths(a: Str, b: Str) -> List<Strength> {
-  Strength.all.filter(strength => rhymes(strength, meter.scan(a).words, meter.scan(b).words))
+  Strength.all.filter(strength => rhymes(strength, meter.scan(a), meter.scan(b)))
 }
 
 test "a rhyme is as strong as the letters that match" {
@@ -54,7 +54,7 @@ test "dotted and dotless I differ in a rhyme and in a refrain" {
   expect shared("dağ SIR", "bağ sır") == ("sır", "ağ")
 }
 
-fn is_same(a: Str, b: Str) -> Bool { repeats(meter.scan(a).words, meter.scan(b).words) }
+fn is_same(a: Str, b: Str) -> Bool { repeats(meter.scan(a), meter.scan(b)) }
 
 test "two lines are the same if their refrain is all of both" {
   line = "Gidiyorum gündüz gece"

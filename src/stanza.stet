@@ -26,8 +26,8 @@ pub fn is_for_repeats(mark: u8) -> Bool { mark is '1'..='9' }
 pub fn agree(mark: u8, strength: Strength, a: Line, b: Line) -> Bool {
   claim result == are_agreed(mark, strength, a, b)
 
-  if is_for_repeats(mark) { return rhyme.repeats(a.words, b.words) }
-  rhyme.rhymes(strength, a.words, b.words)
+  if is_for_repeats(mark) { return rhyme.repeats(a, b) }
+  rhyme.rhymes(strength, a, b)
 }
 
 // How two lines compare that have to rhyme.
@@ -63,16 +63,16 @@ pub fn judge(form: Form, lines: [Line; 4]) -> Verdict {
     (first, second) = repeating_places(form)[i]
     repeat.first == first
       and repeat.second == second
-      and repeat.is_same == rhyme.is_repeat(lines[first].words, lines[second].words)
+      and repeat.is_same == rhyme.is_repeat(lines[first], lines[second])
   }
 
   links = form.rhyming_pairs().map(((first, second)) => {
-    comparison = rhyme.compare(lines[first].words, lines[second].words)
+    comparison = rhyme.compare(lines[first], lines[second])
     Link { first, second, comparison, rhymes: comparison.ending.size >= form.strength.letters }
   })
 
   repeats = form.repeating_pairs().map(((first, second)) => {
-    Repeat { first, second, is_same: rhyme.repeats(lines[first].words, lines[second].words) }
+    Repeat { first, second, is_same: rhyme.repeats(lines[first], lines[second]) }
   })
 
   are_in_meter = lines.all(line => meter.meets(form.meter, line))
@@ -119,8 +119,7 @@ pub spec fn repeating_places(form: Form) -> [(Int, Int)] {
 }
 
 pub spec fn is_true_of(link: Link, strength: Strength, a: Line, b: Line) -> Bool {
-  rhyme.is_comparison(link.comparison, a.words, b.words)
-    and link.rhymes == rhyme.is_rhyme(strength, a.words, b.words)
+  rhyme.is_comparison(link.comparison, a, b) and link.rhymes == rhyme.is_rhyme(strength, a, b)
 }
 
 pub spec fn is_sound(form: Form, a: Line, b: Line, c: Line, d: Line) -> Bool {
@@ -145,9 +144,5 @@ pub spec fn are_paired(form: Form, first: Place, a: Line, second: Place, b: Line
 }
 
 pub spec fn are_agreed(mark: u8, strength: Strength, a: Line, b: Line) -> Bool {
-  if mark is '1'..='9' {
-    rhyme.is_repeat(a.words, b.words)
-  } else {
-    rhyme.is_rhyme(strength, a.words, b.words)
-  }
+  if mark is '1'..='9' { rhyme.is_repeat(a, b) } else { rhyme.is_rhyme(strength, a, b) }
 }

@@ -48,7 +48,7 @@ fn compare(at: Position, other: TiedLine, line: Line, is_agreed: Bool) -> Tie {
 
   tie = Tie { stanza: at.0, line: at.1, holds: is_agreed, refrain: none, ending: none }
   if stanza.is_for_repeats(other.mark) { return tie }
-  found = rhyme.compare(other.line.words, line.words)
+  found = rhyme.compare(other.line, line)
   Tie { ..tie, refrain: found.spelled_refrain(), ending: meter.spell(found.ending) }
 }
 
@@ -123,7 +123,7 @@ spec fn is_spelled(tie: Tie, mark: u8, a: Line, b: Line) -> Bool {
   if mark is '1'..='9' { return tie.refrain is none and tie.ending is none }
   tie.refrain is some(refrain)
     and tie.ending is some(ending)
-    and rhyme.is_spelled(refrain, ending, a.words, b.words)
+    and rhyme.is_spelled(refrain, ending, a, b)
 }
 
 // No line before `end` fails, and `first` is the tie with the first of them, if there is one.

@@ -35,6 +35,13 @@ test "a line that repeats the first of its digit still has to repeat the rest" {
   expect named(earlier + [later], '1', "güller") == (2, 1, false)
 }
 
+test "a tie fails if either line can't be sounded out, even against its own copy" {
+  odd = "gül 1"
+  (ours, theirs) = each((odd, odd), (odd, "gül"), ("gül", odd), (odd, "tül"), ("tül", odd))
+  earlier = [Kept { pattern: "B1xx", lines: [theirs, theirs, "su", "su"] }]
+  expect named(earlier, 'B', ours) == (1, 1, false) and named(earlier, '1', ours) == (1, 2, false)
+}
+
 test "a tie is the one that a plain model finds" (
   stanzas: [(Scheme, [Draft; 4]?)],
   draft: Draft,
