@@ -421,6 +421,20 @@ test "a variant needs a line to go in, and one line of text" with scenarios {
   })
 }
 
+test "a new line that shows nothing is refused as a blank one is, and takes no number"
+    with scenarios {
+  with_server(() => {
+    Gathering { bo, stanza, .. } = gather()
+    blank = write_line(bo, stanza, 1, " ")
+    for text in ["\u{200b}", "\u{feff} \u{ad}"] {
+      refusal = write_line(bo, stanza, 1, text)
+      expect refusal.status() == 400 and refusal.body == blank.body
+    }
+
+    expect write_line(bo, stanza, 1, "gül").int_at("number") == 1
+  })
+}
+
 test "rewrites made at the same time all become variants, beside the original" with scenarios {
   with_server(() => {
     Gathering { ann, bo, stanza, .. } = gather()
@@ -693,6 +707,39 @@ test "a line that can't be sounded out has no rhyme, and isn't even its own repe
     couplet = write_couplet(ann, [4, 3], ["Bahçelerde gül dalı\u{307}"], "Dallarında bal malı")
     expect ann.get("{couplet}/trial?variants=1,1,1,1").json_at("rhymes")
       == `[{"lines":[1,2],"refrain":"","ending":"","rhymes":false}]`
+  })
+}
+
+test "a pasted line is shown as it was sent, and judged as it looks" with scenarios {
+  with_server(() => {
+    ann = sign_up("ann")
+    pasted = [
+      "Bahçelerde gül olsun\u{200b}",
+      "\u{feff}Bahçelerde gül olsun",
+      "Bahçelerde gül ol\u{200b}sun",
+      "„Bahçelerde gül olsun“",
+    ]
+
+    stanza = write_couplet(ann, [4, 3], pasted, "Dallarında tül olsun")
+    lines = ann.get("{stanza}/lines")
+    for i, text in pasted {
+      expect lines.text_at("lines.0.variants.{i}.text") == text
+      expect lines.text_at("lines.0.variants.{i}.unknown_characters") == ""
+      expect try_couplet(ann, stanza, i + 1) == ("olsun", "ül", true)
+    }
+
+    run_together = write_line(ann, stanza, 1, "Bahçelerde\u{200b}gül olsun")
+    expect run_together.json_at("missed_pauses") == "[4]"
+    expect fits_of(ann, stanza) == "[[1,1,1,1],[2,1,1,1],[3,1,1,1],[4,1,1,1]]"
+  })
+}
+
+test "ô counts and rhymes as o" with scenarios {
+  with_server(() => {
+    ann = sign_up("ann")
+    stanza = write_couplet(ann, [4, 3], ["Bahçelerde gezer dôst"], "Dallarında kuru post")
+    expect ann.get("{stanza}/lines").int_at("lines.0.variants.0.syllables") == 7
+    expect try_couplet(ann, stanza) == ("", "ost", true)
   })
 }
 
