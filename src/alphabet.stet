@@ -48,18 +48,23 @@ const upper_case = "ABCÇDEFGĞHIİJKLMNOÖPRSŞTUÜVYZQWX".char_list()
 const apostrophes = "'’‘ʼ`´".char_list()
 const hyphens = "-‐‑".char_list()
 const soft_hyphen: Char = '\u{ad}'
-const punctuation = `.,;:!?…‒–—―/"“”«»()[]`.char_list()
+const punctuation = ".,;:!?…‒–—―/\"“”„\u{201f}‚«»‹›()[]".char_list()
 
 // `c` is a way of writing `letter`.
 spec fn is_written(letter: Char, c: Char) -> Bool {
   (any i in 0..lower_case.size {
     letter == lower_case[i] and (c == letter or c == upper_case[i])
-  }) or (letter, c) is ('a', 'â' | 'Â') | ('i', 'î' | 'Î') | ('u', 'û' | 'Û')
+  }) or (letter, c) is ('a', 'â' | 'Â') | ('i', 'î' | 'Î') | ('o', 'ô' | 'Ô') | ('u', 'û' | 'Û')
 }
 
 // A space of any width that can be seen.
 spec fn is_space(c: Char) -> Bool {
   Int(c) is 0x20 | 0xa0 | 0x1680 | 0x2000..=0x200a | 0x202f | 0x205f | 0x3000
+}
+
+// The line's characters, but for zero-width ones and marks of direction.
+pub spec fn visible_in(line: Str) -> [Char] {
+  line.char_list().filter(c => Int(c) is not (0x200b..=0x200f | 0x2060 | 0xfeff))
 }
 
 pub fn is_vowel(letter: Char) -> Bool { letter is 'a' | 'e' | 'ı' | 'i' | 'o' | 'ö' | 'u' | 'ü' }

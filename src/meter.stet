@@ -38,6 +38,12 @@ pub fn scan(text: Str) -> Line {
   scan_chars(alphabet.characters(text))
 }
 
+// The meter, rhymes, repeats and ties all go by a line's scan, so none of them can change either.
+pub proof fn invisible_characters_change_nothing(a: Str, b: Str) {
+  require alphabet.visible_in(a) == alphabet.visible_in(b)
+  claim scan(a) == scan(b)
+}
+
 fn scan_chars(chars: [Char]) -> Line {
   claim is_heard_as(chars, result)
 
@@ -111,8 +117,8 @@ spec fn times_heard(words: [Word], letter: Char) -> Int {
 }
 
 spec fn is_vowel_char(c: Char) -> Bool {
-  c is 'a' | 'e' | 'ı' | 'i' | 'o' | 'ö' | 'u' | 'ü' | 'â' | 'î' | 'û'
-    or c is 'A' | 'E' | 'I' | 'İ' | 'O' | 'Ö' | 'U' | 'Ü' | 'Â' | 'Î' | 'Û'
+  c is 'a' | 'e' | 'ı' | 'i' | 'o' | 'ö' | 'u' | 'ü' | 'â' | 'î' | 'ô' | 'û'
+    or c is 'A' | 'E' | 'I' | 'İ' | 'O' | 'Ö' | 'U' | 'Ü' | 'Â' | 'Î' | 'Ô' | 'Û'
 }
 
 spec fn vowels_of(word: [Char]) -> Int { word.count(letter => alphabet.is_vowel(letter)) }

@@ -54,6 +54,8 @@ const keystrokes = [
   ("I\u{302}", "i"),
   ("i\u{302}", "i"),
   ("A\u{302}", "a"),
+  ("o\u{302}", "o"),
+  ("Ô", "o"),
   ("u\u{302}", "u"),
   ("U\u{308}", "ü"),
   ("o\u{308}", "ö"),
@@ -63,7 +65,7 @@ const keystrokes = [
   ("’K", "k"),
 ]
 
-const gaps = [" ", ", ", "\u{a0}", " - ", "…", "\u{2003}"]
+const gaps = [" ", ", ", "\u{a0}", " - ", "…", "\u{2003}", "„", "\u{201f}", "‚", "‹", "›"]
 type Keystroke = Int where 0 <= it < keystrokes.size
 type Gap = Int where 0 <= it < gaps.size
 
@@ -83,6 +85,16 @@ test "a line's words are the same however they were typed" (
   }
 
   expect spelled(text) == expected and scan(text).unknown.is_empty()
+}
+
+test "an invisible character changes nothing, even inside an accented letter or a dash" {
+  hidden = each("\u{200b}\u{200c}\u{200d}\u{200e}\u{200f}\u{2060}\u{feff}".char_list())
+  for text in keystrokes.map(key => "k{key.0}r") + ["su--olsun", "bâd-ı sabâ", "kı\u{307}r 7", ""] {
+    chars = text.char_list()
+    for at in 0..=chars.size {
+      expect scan("{spell(chars[..at])}{hidden}{spell(chars[at..])}") == scan(text)
+    }
+  }
 }
 
 // Returns the characters that Unicode puts in a category, so that none depends on a list of ours.
