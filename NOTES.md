@@ -32,14 +32,17 @@
     the first reply to a write that's repeated with its idempotency key.
 18. Lines with the same letters, in order, never rhyme.
 19. No rhyme, repeat or tie holds with a line that can't be sounded out.
+20. The invisible characters U+200B to U+200F, U+2060 and U+FEFF never change how a line is judged.
 
 ## Other rules
 - A line that misses the meter is still kept. It never appears in a fit.
 - A digit, a symbol, or a letter outside the Turkish alphabet (other than q, w and x) can't be sounded
   out, so its line meets no meter. The variant lists those as `unknown_characters`.
 - An apostrophe or a single hyphen stays inside its word, so no pause falls there. Spaces, dashes (also
-  typed as `--`) and other common punctuation end a word.
-- â, î and û count and rhyme as a, i and u.
+  typed as `--`), quotation marks and other common punctuation end a word. ‘ and ’ are apostrophes.
+- â, î, ô and û count and rhyme as a, i, o and u.
+- A new line of nothing but spaces, soft hyphens and those invisible characters gets 400. One that's
+  already saved stays. They all count toward a line's 200 characters.
 - A word that's set aside whole is shown in `refrain` without its hyphens.
 - Soundness and ties aren't stored, so lines are always judged by today's rules and readings. A kept
   reading keeps its variants, though its mark may change when a rule or an earlier reading does.

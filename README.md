@@ -129,6 +129,9 @@ until the host keeps a reading without it.
   host may keep and change readings in any order. Later stanzas keep their variants, and are judged
   again at once.
 - **Letters.** Case is ignored the Turkish way, so I is ı and İ is i.
+- **Pasted lines.** A line is judged as if the invisible characters U+200B to U+200F, U+2060 and U+FEFF
+  weren't there, even inside a word. So a zero-width space makes no pause. The line is still stored and
+  shown as it was sent.
 - **Unknown characters.** A line that has `unknown_characters`, such as a digit or é, can't be sounded
   out. It's accepted and may be kept, but it meets no meter, rhymes with no line, and is the same as no
   line, even its own copy. Any `refrain` and `ending` with it are "".
@@ -143,6 +146,7 @@ A letter or dash that was typed as two characters, such as `--`, is first made i
 is only tested.
 - A line's words are the letters between its spaces and punctuation, in order, and a word's parts are
   those between its hyphens. Every character that can't be sounded out is reported.
+- Two lines that differ only in those invisible characters are read alike, so they're judged alike.
 - I and ı are one letter, and İ and i (or Î and î) are another.
 - A line has as many syllables as vowels, and meets the meter exactly when its count is right, each
   pause is between words, and it has no character that can't be sounded out.
@@ -180,8 +184,8 @@ These are about the function that each route calls, from its inputs to the value
 don't cover a write that's repeated with its idempotency key. That gets its first reply again, which
 may have old ties, an old `sound` mark, or words that have since been withdrawn.
 - A member's line for a stanza that exists is accepted, unless it rewrites a variant that doesn't. It's
-  stored as it was sent, under the number that its poet is told, and nothing else changes. A quota
-  can still refuse it afterward.
+  stored as it was sent, under the number that its poet is told, and nothing else changes. One that's
+  blank or too long is refused before that, and a quota can still refuse it afterward.
 - A withdrawal is accepted exactly when a member asks it of their own variant, and that isn't in the
   kept reading. It marks that variant and changes no other, nor any reading. A refused one changes
   nothing.
@@ -213,7 +217,7 @@ may have old ties, an old `sound` mark, or words that have since been withdrawn.
 ### Only tested
 - Reading JOIN_CODE and a request's `code`, and passing those to the check. That the code stays out of
   replies, the log and the saved data.
-- Composing letters and dashes that were typed as two characters.
+- Composing letters and dashes that were typed as two characters, and refusing a line that shows nothing.
 - That account names keep the two I's apart, and that the name a poet is shown by leads back to their
   own account.
 - Reading a request's path, query and body, passing those to the proved functions, and writing the

@@ -25,6 +25,7 @@ pub fn role_of(c: Char) -> Role {
     'İ' | 'î' | 'Î' => :letter('i')
     'a'..='z' | 'A'..='Z' => :letter(c.lower_ascii())
     'â' | 'Â' => :letter('a')
+    'ô' | 'Ô' => :letter('o')
     'û' | 'Û' => :letter('u')
     'ç' | 'Ç' => :letter('ç')
     'ğ' | 'Ğ' => :letter('ğ')
@@ -36,7 +37,8 @@ pub fn role_of(c: Char) -> Role {
     ' ' | '\u{a0}' | '\u{1680}' | '\u{2000}'..='\u{200a}' => :separator
     '\u{202f}' | '\u{205f}' | '\u{3000}' => :separator
     '.' | ',' | ';' | ':' | '!' | '?' | '…' | '‒' | '–' | '—' | '―' | '/' => :separator
-    '"' | '“' | '”' | '«' | '»' | '(' | ')' | '[' | ']' => :separator
+    '"' | '“' | '”' | '„' | '\u{201f}' | '‚' | '«' | '»' | '‹' | '›' => :separator
+    '(' | ')' | '[' | ']' => :separator
     else => :unknown
   }
 }
@@ -73,10 +75,37 @@ pub fn is_vowel(letter: Char) -> Bool { letter is 'a' | 'e' | 'ı' | 'i' | 'o' |
 // know Turkish turns İ into an i with a second dot, which Unicode's composition leaves alone.
 fn composed(text: Str) -> Text { unicode.nfc(text).replace("i\u{307}", "i") }
 
-// Returns the characters of a line, with a dash that was typed as two hyphens as one of them.
+// These come along unseen when a line is pasted.
+fn is_invisible(c: Char) -> Bool { c is '\u{200b}'..='\u{200f}' | '\u{2060}' | '\u{feff}' }
+
+pub fn shows_nothing(line: Str) -> Bool {
+  line.chars.all(c => c.is_space() or is_invisible(c) or c == '\u{ad}')
+}
+
+fn without_invisible(line: Str) -> Text {
+  claim result.char_list() == visible_in(line)
+
+  var visible = ""
+  for c in line.chars {
+    if not is_invisible(c) { visible.push_char(c) }
+  }
+
+  visible
+}
+
+// Returns the characters of a line, with a dash that was typed as two hyphens as one of them. The
+// invisible ones go first, since they may come between those two, or a letter and its accent.
 pub fn characters(line: Str) -> List<Char> {
-  with_plain_hyphens = composed(line).replace("\u{2010}", "-").replace("\u{2011}", "-")
+  with_plain_hyphens =
+    composed(without_invisible(line)).replace("\u{2010}", "-").replace("\u{2011}", "-")
   with_plain_hyphens.replace("--", "—").char_list()
+}
+
+pub proof fn only_visible_characters_count(a: Str, b: Str) {
+  require visible_in(a) == visible_in(b)
+  claim characters(a) == characters(b)
+
+  utf8_back(without_invisible(a), without_invisible(b))
 }
 
 pub fn lower(text: Str) -> Text {

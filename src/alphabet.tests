@@ -9,10 +9,12 @@ test "each of the 29 letters is read as itself, in either case" {
 }
 
 expect small_letters.char_list().filter(c => is_vowel(c)) == "aeıioöuü".char_list()
-expect "âÂîÎûÛ".char_list().map(c => role_of(c)) == "aaiiuu".char_list().map(c => Role.letter(c))
 
-// The third is Cyrillic, and the last is a space that can't be seen.
-expect role_of(each('7', 'é', '\u{430}', '%', '\u{200b}')) == :unknown
+expect "âÂîÎôÔûÛ".char_list().map(c => role_of(c))
+  == "aaiioouu".char_list().map(c => Role.letter(c))
+
+// The third is Cyrillic, and the last can't be seen, but turns the text around.
+expect role_of(each('7', 'é', '\u{430}', '%', '\u{202e}')) == :unknown
 
 test "a letter is the same however it was typed" {
   expect lower(each("İZ", "I\u{307}Z", "i\u{307}z", "iz")) == "iz"

@@ -42,6 +42,8 @@ pub fn scan(text: Str) -> Line {
 pub proof fn invisible_characters_change_nothing(a: Str, b: Str) {
   require alphabet.visible_in(a) == alphabet.visible_in(b)
   claim scan(a) == scan(b)
+
+  alphabet.only_visible_characters_count(a, b)
 }
 
 fn scan_chars(chars: [Char]) -> Line {

@@ -7,6 +7,7 @@ import server/private_rows { Private }
 import server/saved_state { Tx }
 import server/verbs { Verbs }
 import ./access
+import ./alphabet
 import ./meter
 import ./stanza { Form, Place }
 import ./state {
@@ -93,7 +94,11 @@ pub fn view(
   }
 }
 
-data NewVariant is Json { text: LineText, rewrites: VariantNumber? = none }
+// LineText can't say this itself, since saved data may have a line that shows nothing.
+type NewLineText = LineText
+  where not alphabet.shows_nothing(it), "must be one line of 1 to 200 characters"
+
+data NewVariant is Json { text: NewLineText, rewrites: VariantNumber? = none }
 
 // A line only ever gains variants, so two poets who rewrite it at once can't conflict. One that
 // misses the meter is kept too, since someone may mend it.
