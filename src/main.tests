@@ -7,7 +7,7 @@ import server/request_search
 import server/scenarios {
   Reply, TestClient, anonymous, as_user, becomes_true, checkpoint, count_files_containing,
   count_writes_containing, fill_in_path, kill, power_loss, run_command, send_sigterm, served_routes,
-  start, start_command, stored_rows,
+  start, start_command, stored_rows, wait,
 }
 import server/two_worlds
 import ./meter
@@ -136,6 +136,21 @@ test "a stranger who races a poet for a name never gets it" with scenarios {
     )
 
     expect is_bad_code(stranger) and poet.status() == 201
+  })
+}
+
+test "an address is held off after 20 wrong codes, and right ones don't count" with scenarios {
+  with_join_code(() => {
+    for i in 0..25 { expect join_with("ozan{i}", join_code).status() == 201 }
+    for i in 0..20 { expect is_bad_code(join_with("bora", "guess {i}")) }
+    expect join_with("bora", "guess 20").status() == 429
+
+    expect join_with("bora", join_code).status() == 429
+    expect anonymous().post("/login", login("bora")).status() == 401
+    expect anonymous().post("/login", login("ozan0")).status() == 200
+
+    wait(30s)
+    expect join_with("bora", join_code).status() == 201
   })
 }
 
