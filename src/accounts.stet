@@ -5,6 +5,7 @@ import unicode
 import server/account
 import server/http { Anyone, NoLimit, Request, Response, SignedIn }
 import server/members
+import server/rate
 import server/verbs { Verbs }
 import ./alphabet
 import ./joining { JoinCode }
@@ -30,6 +31,9 @@ fn login_in(request: Request) -> members.Login {
 // server/members limits the rate of these two itself.
 fn join(_: Anyone<NoLimit>, request: Request) -> Response {
   claim before members.sign_up_and_log_in(_, _, _, _) { JoinCode.check returned _ }
+
+  // Nobody learns whether a code is right without a try to pay for it.
+  claim before JoinCode.check(held, _) { not held.is_set() or rate.try_charge returned some(_) }
 
   // This comes first, so that a stranger can't learn which names are taken. A code that can't be
   // read as text is no code.

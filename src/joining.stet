@@ -15,6 +15,8 @@ pub fn read_code() -> JoinCode {
   JoinCode { secret: settings.Secret.of(code) }
 }
 
+pub spec fn JoinCode.is_set(self) -> Bool { @secret is not none }
+
 pub fn JoinCode.check(self, sent: Text?) {
   claim succeeds
     == if @secret is some(code) { sent is some(text) and text.bytes == code.expose().bytes }

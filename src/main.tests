@@ -154,6 +154,59 @@ test "an address is held off after 20 wrong codes, and right ones don't count" w
   })
 }
 
+type SignUp = right | wrong | no_code | unreadable | bad_name
+type Address = home | away
+type Burst = Int where 1 <= it <= 25
+type Pause = Int where 0 <= it <= 25  // in half minutes
+type Bursts = List<(Pause, Address, SignUp, Burst)> where it.size <= 6
+
+fn SignUp.body(self, name: Str) -> Text {
+  match self {
+    :right => with_code(login(name), json.quote(join_code))
+    :wrong => with_code(login(name), json.quote(name))
+    :no_code => login(name)
+    :unreadable => "\{"
+    :bad_name => with_code(login("a@b"), json.quote(join_code))
+  }
+}
+
+// The requests take too little time to earn a try between them.
+test "each address has the tries that a plain count gives it" (bursts: Bursts) with scenarios {
+  set_time_limit(120s)
+  settings = ["JOIN_CODE={join_code}", "STET_BEHIND_PROXY=http", "HOSTS=127.0.0.1"]
+  scenarios.run(main, settings: settings, () => {
+    var tries = [20, 20]
+    for at, (pause, address, attempt, count) in bursts {
+      wait(30s * pause)
+      for edit left in tries { left = min(left + pause, 20) }
+
+      caller = anonymous().with_header("x-forwarded-for", "192.0.2.{Int(address) + 1}")
+      for i in 0..count {
+        reply = caller.post("/join", attempt.body("ozan{at}-{i}"))
+        if tries[Int(address)] == 0 {
+          expect reply.status() == 429
+        } else if attempt is :right | :bad_name {
+          expect reply.status() == if attempt is :right { 201 } else { 400 }
+        } else {
+          expect is_bad_code(reply)
+          tries[Int(address)] -= 1
+        }
+      }
+    }
+  })
+}
+
+test "guesses that come at once get no more tries, whatever address they claim" with scenarios {
+  with_join_code(() => {
+    for i in 0..18 { _ = join_with("bora", "guess {i}") }
+    replies = simulate(only: [], () => tasks.map_index(4, i => {
+      anonymous().with_header("x-forwarded-for", "192.0.2.{i}").post("/join", login("bora"))
+    }))
+
+    expect replies.map(reply => reply.status()).sorted() == [403, 403, 429, 429]
+  })
+}
+
 // `start` can't unset a variable, so a server that has a code is run as a command here.
 fn while_code_is(code: Str, steps: fn()) {
   server = start_command("PORT=8090 DATA=data JOIN_CODE={code}")
@@ -186,6 +239,12 @@ test "without the setting, even a code that can't be read is ignored" with scena
     for i, code in [`5`, `null`, `{}`, `"\u0000"`] {
       expect anonymous().post("/join", with_code(login("ece{i}"), code)).status() == 201
     }
+  })
+}
+
+test "without the setting, no count of codes holds anyone off" with scenarios {
+  with_server(() => {
+    for i in 0..25 { expect join_with("ozan{i}", "guess {i}").status() == 201 }
   })
 }
 
