@@ -33,6 +33,7 @@
 18. Lines with the same letters, in order, never rhyme.
 19. No rhyme, repeat or tie holds with a line that can't be sounded out.
 20. The invisible characters U+200B to U+200F, U+2060 and U+FEFF never change how a line is judged.
+21. An address that has used up its tries gets no account, and can't learn whether a code is right.
 
 ## Other rules
 - A line that misses the meter is still kept. It never appears in a fit.
@@ -64,7 +65,9 @@
 - A poem's title, meter and strength, and a stanza's pattern, are fixed once they're set.
 - While a join code is set, it's checked before the name and password, so a sign-up whose `code` isn't
   text, or whose body can't be read, also gets 403 `bad_code`. Case, spaces and the way that an accent
-  was typed all count. Wrong codes can be tried without limit.
+  was typed all count.
+- Every `bad_code` uses a try, even with no `code`. A right code uses none, even if the name or password
+  is then refused, and nor does a 429. An IPv6 /48 counts as one address.
 - Account names are kept and shown in Turkish lower case, so "Ilgın" is "ılgın" and not "ilgın".
   A name can't have an @, or an extra dot on an i that would make it read back as another name.
 - A host adds a poet by name without asking them, and names may look alike, as with a Cyrillic "а".

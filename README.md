@@ -15,6 +15,11 @@ and otherwise gets 403 `bad_code`. Whoever has the code can still fill the memor
 can't be guessed, and give it only to poets you trust. The server won't start with a code of fewer
 than 16 characters, even an empty one. Changing it leaves accounts, sessions and logging in alone.
 
+An address has 20 tries at the code, and gets one back every 30 seconds. Each `bad_code` uses one, and a
+right code uses none. With none left, `POST /join` gets 429 `too_many`, even with the right code. A
+restart resets the count. Behind a proxy, set STET_BEHIND_PROXY to `https` or `http`, or every caller
+shares the proxy's tries.
+
 While it runs without a code:
 
 ```sh
@@ -213,10 +218,14 @@ may have old ties, an old `sound` mark, or words that have since been withdrawn.
 ### Proved of joining
 - The check of a code passes exactly when none is set, or the one that was sent is the same, byte for
   byte. Only `POST /join` calls the sign-up in the library, and only after that check has passed.
+- While a code is set, `POST /join` only checks one after the library has granted a try, and only gives
+  that back if the check passed.
 
 ### Only tested
 - Reading JOIN_CODE and a request's `code`, and passing those to the check. That the code stays out of
   replies, the log and the saved data.
+- That the tries are counted by address, how many there are and when they come back, and that a right
+  code uses none.
 - Composing letters and dashes that were typed as two characters, and refusing a line that shows nothing.
 - That account names keep the two I's apart, and that the name a poet is shown by leads back to their
   own account.

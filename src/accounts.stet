@@ -28,7 +28,7 @@ fn login_in(request: Request) -> members.Login {
   members.Login(alphabet.lower(typed.name), typed.password)
 }
 
-// server/members limits the rate of these two itself.
+// server/members limits the rate of these two itself, and joining.stet that of wrong codes.
 fn join(_: Anyone<NoLimit>, request: Request) -> Response {
   claim before members.sign_up_and_log_in(_, _, _, _) { JoinCode.check returned _ }
 
@@ -38,7 +38,7 @@ fn join(_: Anyone<NoLimit>, request: Request) -> Response {
   // This comes first, so that a stranger can't learn which names are taken. A code that can't be
   // read as text is no code.
   code = account.text_if_sent(request, "code") catch error.Error { status: 400, .. } { none }
-  settings.Given<JoinCode>.get().check(code)
+  settings.Given<JoinCode>.get().check_with_try("{request.source()}", code)
 
   login = login_in(request)
 

@@ -2,6 +2,7 @@
 import error
 import settings
 import sha256
+import server/rate
 
 pub type JoinCode { secret: settings.Secret? }
 
@@ -16,6 +17,23 @@ pub fn read_code() -> JoinCode {
 }
 
 pub spec fn JoinCode.is_set(self) -> Bool { @secret is not none }
+
+// An address has 20 tries, and gets one back every 30 seconds.
+const tries = rate.Rate { name: "join_code_tries", n: 1, per: 30s, burst: 20 }
+
+// The try is taken before the code is checked, so that guesses that come at once can't share one.
+pub fn JoinCode.check_with_try(self, address: Str, sent: Text?) {
+  claim before rate.refund(_, _) { JoinCode.check returned _ }
+
+  if @secret is none { return @check(sent) }
+  receipt = rate.try_charge(tries, address, 1) else fail rate.over_limit_error(tries, address)
+  @check(sent) catch e {
+    rate.commit(take receipt)
+    fail e
+  }
+
+  rate.refund(tries, take receipt)
+}
 
 pub fn JoinCode.check(self, sent: Text?) {
   claim succeeds

@@ -111,6 +111,7 @@ test "no request without the exact code makes an account" with scenarios {
     bodies = near_misses().map(code => with_code(login("bora"), code))
     for body in bodies + [login("bora"), login("ayşe"), login("a@b"), "", "\{"] {
       expect is_bad_code(anonymous().post("/join", body))
+      wait(30s)  // for the try to come back
     }
 
     for (method, pattern) in served_routes() {
