@@ -1,9 +1,7 @@
 # Notes
 
 ## Open questions about the spec
-1. **May a poet withdraw a variant that's in the kept reading?** The ticket doesn't say. Its words
-   couldn't be hidden without changing the reading, which rule 6 leaves to the host alone. So that
-   withdrawal gets 409 `in_reading`, until the host keeps a reading without the variant.
+None.
 
 ## Rules that must always hold
 1. A line that I wrote is never lost or altered, whoever writes after me or at the same moment.
@@ -14,7 +12,8 @@
    every sound combination of the others is still listed.
 4. A word or a part that ends both lines never passes for their rhyme. Setting a part aside never
    makes a rhyme.
-5. Dotted and dotless I are never taken for each other.
+5. Dotted and dotless I are never taken for each other, but for the two limits on passwords that README.md
+   gives.
 6. Only our host chooses the reading that we keep, and no later line changes it.
 7. Nobody outside our circle reads or writes our poems, or learns of them from a count or a refusal.
 8. A variant belongs to a stanza that exists, and its number means the same in every route. A line's

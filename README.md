@@ -143,6 +143,12 @@ until the host keeps a reading without it.
 
 NOTES.md has the finer points and any open question.
 
+## Other limits
+- The wait after wrong passwords, and the check that a password isn't the name, may take ı for i. So
+  wrong passwords for "Ilgın" can delay "İlgin" at the same address, and "Yıldırım" can't have the
+  password "yildirim". The accounts themselves stay apart.
+- Data that's cut short after a crash may open with lines missing, so copy it only after a clean stop.
+
 ## What's proved and what's tested
 The proofs trust the library's store and sign-in, and say nothing of a call that panics.
 
