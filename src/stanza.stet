@@ -75,6 +75,7 @@ pub fn judge(form: Form, lines: [Line; 4]) -> Verdict {
     Repeat { first, second, is_same: rhyme.repeats(lines[first], lines[second]) }
   })
 
+  proof soundness_goes_by_pairs(form, lines)
   are_in_meter = lines.all(line => meter.meets(form.meter, line))
   are_linked = links.all(link => link.rhymes) and repeats.all(repeat => repeat.is_same)
   Verdict { is_sound: are_in_meter and are_linked, links, repeats }
@@ -129,6 +130,13 @@ pub spec fn is_sound(form: Form, a: Line, b: Line, c: Line, d: Line) -> Bool {
     and go_together(form, 1, b, 2, c)
     and go_together(form, 1, b, 3, d)
     and go_together(form, 2, c, 3, d)
+}
+
+proof fn soundness_goes_by_pairs(form: Form, lines: [Line; 4]) {
+  claim is_sound(form, lines[0], lines[1], lines[2], lines[3])
+    == (lines.all(line => meter.is_in_meter(form.meter, line))
+      and rhyming_places(form).all(((a, b)) => rhyme.is_rhyme(form.strength, lines[a], lines[b]))
+      and repeating_places(form).all(((a, b)) => rhyme.is_repeat(lines[a], lines[b])))
 }
 
 spec fn go_together(form: Form, first: Place, a: Line, second: Place, b: Line) -> Bool {
