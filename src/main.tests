@@ -208,6 +208,14 @@ test "guesses that come at once get no more tries, whatever address they claim" 
   })
 }
 
+test "poets who come at once with the right code all get in on the last try" with scenarios {
+  with_join_code(() => {
+    for i in 0..19 { _ = join_with("bora", "guess {i}") }
+    replies = simulate(only: [], () => tasks.map_index(3, i => join_with("ozan{i}", join_code)))
+    expect replies.map(reply => reply.status()) == [201, 201, 201]
+  })
+}
+
 // `start` can't unset a variable, so a server that has a code is run as a command here.
 fn while_code_is(code: Str, steps: fn()) {
   server = start_command("PORT=8090 DATA=data JOIN_CODE={code}")
