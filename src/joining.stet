@@ -1,7 +1,9 @@
 // The code that a poet needs to sign up, if the server was started with one.
 import error
+import semaphore
 import settings
 import sha256
+import tasks
 import server/rate
 
 pub type JoinCode { secret: settings.Secret? }
@@ -21,18 +23,25 @@ pub spec fn JoinCode.is_set(self) -> Bool { @secret is not none }
 // An address has 20 tries, and gets one back every 30 seconds.
 const tries = rate.Rate { name: "join_code_tries", n: 1, per: 30s, burst: 20 }
 
-// The try is taken before the code is checked, so that guesses that come at once can't share one.
+// Codes are checked one at a time, or a right one could hold the last try while another needs it.
+pub locked port Turns = semaphore.Semaphore
+
+// The try is taken first, so that an address with none left learns nothing of its guess.
 pub fn JoinCode.check_with_try(self, address: Str, sent: Text?) {
   claim before rate.refund(_, _) { JoinCode.check returned _ }
 
   if @secret is none { return @check(sent) }
-  receipt = rate.try_charge(tries, address, 1) else fail rate.over_limit_error(tries, address)
-  @check(sent) catch e {
-    rate.commit(take receipt)
-    fail e
-  }
+  semaphore.with_permit(Turns, () => {
+    receipt = rate.try_charge(tries, address, 1) else fail rate.over_limit_error(tries, address)
+    @check(sent) catch e {
+      rate.commit(take receipt)
+      fail e
+    }
 
-  rate.refund(tries, take receipt)
+    rate.refund(tries, take receipt)
+  }) catch tasks.CancelReason(_) {
+    fail error.unavailable()
+  }
 }
 
 pub fn JoinCode.check(self, sent: Text?) {

@@ -2,6 +2,7 @@
 // that must always hold, and README.md says what checks each of them.
 
 import cores
+import semaphore
 import settings
 import system
 import server/auth
@@ -58,7 +59,9 @@ fn main() {
   // Check the settings first, since opening the data may upgrade it, and that can't be undone.
   http_config.validate(host)
   code = joining.read_code()
-  with saved_state.Store = database.open(), settings.Given = settings.give(code) {
+  with saved_state.Store = database.open(),
+      settings.Given = settings.give(code),
+      joining.Turns = semaphore.Semaphore.new(1) {
     cores.each(config.core_count(port), _ => {
       http.serve(
         host,
