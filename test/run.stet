@@ -215,6 +215,11 @@ fn main() {
     "{rhyming_word(i)} {"ş{if i % 2 == 0 { "-" } else { " " }}".repeat(95)}gül"
   })
 
+  // One line in many spellings, each of 200 characters with its invisible ones.
+  check_tied_poem(host, poets, circle, "1111", [1, 1], forever, i => {
+    "dağ {"ş{["-", " ", "\u{200b}"][i % 3]}".repeat(96)}gül\u{feff}"
+  })
+
   // On Windows, :term is a kill.
   stopped = exec.stop(server, :term, 10s)
   if stopped is not :exited(0) and Process.system() is not :windows {
