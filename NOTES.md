@@ -67,6 +67,8 @@ None.
   was typed all count.
 - Every `bad_code` uses a try, even with no `code`. A right code uses none, even if the name or password
   is then refused, and nor does a 429. An IPv6 /48 counts as one address.
+- A sign-up whose body is too large, or of a type that the server doesn't take, gets 413 or 415 and uses
+  no try, whether or not any are left.
 - Account names are kept and shown in Turkish lower case, so "Ilgın" is "ılgın" and not "ilgın".
   A name can't have an @, or an extra dot on an i that would make it read back as another name.
 - A host adds a poet by name without asking them, and names may look alike, as with a Cyrillic "а".

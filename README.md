@@ -248,4 +248,5 @@ may have old ties, an old `sound` mark, or words that have since been withdrawn.
 - Which marks a pattern may have.
 - How long the search for fits takes. With 200 variants of each line it's under 0.1 s, or about 0.5 s
   if every variant has a hundred words or parts. In the last of 100 tied stanzas it's about 0.1 s, or
-  about 0.6 s with such lines, and no other reply takes as long.
+  about 0.6 s with such lines. Showing a whole poem of 100 tied stanzas can take about 1.3 s, if its
+  lines are of symbols that are costly to compose.
