@@ -309,7 +309,6 @@ pub proof fn a_respelling_repeats_and_never_rhymes(strength: Strength, a: Line, 
   claim if a.unknown.is_empty() and b.unknown.is_empty() { is_repeat(a, b) }
 
   parts_have_the_letters(a.words)
-  parts_have_the_letters(b.words)
   same_letters_leave_nothing(in_parts(a.words), in_parts(b.words))
 }
 
@@ -320,7 +319,6 @@ pub proof fn a_repeat_has_the_same_letters(a: Line, b: Line) {
   }
 
   parts_have_the_letters(a.words)
-  parts_have_the_letters(b.words)
   no_letter_is_lost(in_parts(a.words), in_parts(b.words))
 }
 

@@ -12,10 +12,6 @@ proof fn same_letters_leave_nothing(a: [[[Char]]], b: [[[Char]]]) {
   claim repeat_in(a, b) == (letters_of(a) == letters_of(b))
 
   no_letter_is_lost(a, b)
-  spec lines = divided(a, b)
-  prove if letters_of(a) == letters_of(b) {
-    lines.1 == letters_of(a)[..lines.1.size] and lines.2 == letters_of(b)[..lines.2.size]
-  }
 }
 
 proof fn no_letter_is_lost(a: [[[Char]]], b: [[[Char]]]) {
