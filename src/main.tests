@@ -46,7 +46,7 @@ test "dotted and dotless I tell two accounts apart, and case doesn't" with scena
 test "an email address isn't a name, since no host could add it" with scenarios {
   with_server(() => {
     refusal = anonymous().post("/join", login("ann@example.com"))
-    expect refusal.status() == 400 and refusal.text_at("error") == "bad_name"
+    expect refusal_of(refusal) == (400, "bad_name")
   })
 }
 
@@ -63,16 +63,14 @@ fn join_with(name: Str, code: Str) -> Reply {
   anonymous().post("/join", with_code(login(name), json.quote(code)))
 }
 
-fn is_bad_code(reply: Reply) -> Bool {
-  reply.status() == 403 and reply.text_at("error") == "bad_code"
-}
+const bad_code: (Int, Text) = (403, "bad_code")
 
 test "while a code is set, only a poet who has it can join" with scenarios {
   with_join_code(() => {
     expect join_with("ayşe", join_code).status() == 201
 
     refusal = anonymous().post("/join", login("bora"))
-    expect is_bad_code(refusal)
+    expect refusal_of(refusal) == bad_code
     for name in ["bora", "ayşe"] {
       for code in ["", "sazli-sözlü-meclis-1"] {
         reply = join_with(name, code)
@@ -82,7 +80,7 @@ test "while a code is set, only a poet who has it can join" with scenarios {
 
     expect anonymous().post("/login", login("bora")).status() == 401
     taken = join_with("ayşe", join_code)
-    expect taken.status() == 409 and taken.text_at("error") == "taken"
+    expect refusal_of(taken) == (409, "taken")
   })
 }
 
@@ -110,7 +108,7 @@ test "no request without the exact code makes an account" with scenarios {
     saved = stored_rows()
     bodies = near_misses().map(code => with_code(login("bora"), code))
     for body in bodies + [login("bora"), login("ayşe"), login("a@b"), "", "\{"] {
-      expect is_bad_code(anonymous().post("/join", body))
+      expect refusal_of(anonymous().post("/join", body)) == bad_code
       wait(30s)  // for the try to come back
     }
 
@@ -120,7 +118,7 @@ test "no request without the exact code makes an account" with scenarios {
 
     form = "name=bora&password=a+long+password"
     for body in [form, "{form}&code=x"] {
-      expect is_bad_code(anonymous().post("/join", body, :form))
+      expect refusal_of(anonymous().post("/join", body, :form)) == bad_code
     }
 
     expect stored_rows() == saved
@@ -136,14 +134,17 @@ test "a stranger who races a poet for a name never gets it" with scenarios {
       () => tasks.all(() => join_with("ayşe", "x"), () => join_with("ayşe", join_code)),
     )
 
-    expect is_bad_code(stranger) and poet.status() == 201
+    expect refusal_of(stranger) == bad_code and poet.status() == 201
   })
 }
 
 test "an address is held off after 20 wrong codes, and right ones don't count" with scenarios {
   with_join_code(() => {
     for i in 0..25 { expect join_with("ozan{i}", join_code).status() == 201 }
-    for i in 0..20 { expect is_bad_code(join_with("bora", "guess {i}")) }
+    for i in 0..20 {
+      expect refusal_of(join_with("bora", "guess {i}")) == bad_code
+    }
+
     expect join_with("bora", "guess 20").status() == 429
 
     expect join_with("bora", join_code).status() == 429
@@ -189,7 +190,7 @@ test "each address has the tries that a plain count gives it" (bursts: Bursts) w
         } else if attempt is :right | :bad_name {
           expect reply.status() == if attempt is :right { 201 } else { 400 }
         } else {
-          expect is_bad_code(reply)
+          expect refusal_of(reply) == bad_code
           tries[Int(address)] -= 1
         }
       }
@@ -232,7 +233,7 @@ test "changing or dropping the code leaves accounts and sessions alone" with sce
     while_code_is("başka-bir-meclis-22", () => {
       expect ayse.get("/circles").status() == 200
       expect log_in("ayşe").get("/circles").status() == 200
-      expect is_bad_code(join_with("bora", join_code))
+      expect refusal_of(join_with("bora", join_code)) == bad_code
       expect join_with("bora", "başka-bir-meclis-22").status() == 201
     })
 
@@ -352,7 +353,7 @@ test "nobody can sign up with a name that would admit someone else" with scenari
 
     // Its lower case has a second dot, which is dropped when a host types that.
     refusal = anonymous().post("/join", login("İ\u{307}lker"))
-    expect refusal.status() == 400 and refusal.text_at("error") == "bad_name"
+    expect refusal_of(refusal) == (400, "bad_name")
   })
 }
 
@@ -403,9 +404,19 @@ test "circles are listed a page at a time" with scenarios {
   })
 }
 
-// Returns the path of a new poem of one stanza, in 4+3 and aaxa.
-fn start_mani(host: TestClient, circle: Str, title: Str = "Mani") -> Text {
-  body = json.object().put("title", title).put("meter", [4, 3]).put("patterns", ["aaxa"]).finish()
+data NewPoem is json.Json { title: Text, meter: List<Int>, patterns: List<Text>, strength: Text? }
+
+// Returns the path of a new poem. Unless it's given another form, it's a mani of one stanza, and
+// the strength is left to the server.
+fn start_poem(
+  host: TestClient,
+  circle: Str,
+  parts: [Int] = [4, 3],
+  patterns: List<Text> = ["aaxa"],
+  strength: Text? = none,
+  title: Str = "Mani",
+) -> Text {
+  body = json.encode(NewPoem { title, meter: parts, patterns, strength })
   "{circle}/poems/{host.post("{circle}/poems", body).text_at("id")}"
 }
 
@@ -414,7 +425,7 @@ test "an unreadable cursor gives the first page of circles or poems" with scenar
     ann = sign_up("ann")
     circle = found_circle(ann)
     _ = found_circle(ann)
-    for title in ["a", "b"] { _ = start_mani(ann, circle, title) }
+    for title in ["a", "b"] { _ = start_poem(ann, circle, title: title) }
     for list in ["/circles", "{circle}/poems"] {
       expect ann.get("{list}?limit=1&from=zzz!").body == ann.get("{list}?limit=1").body
     }
@@ -457,15 +468,22 @@ test "a poem needs a form that makes sense" with scenarios {
   })
 }
 
-// Ann hosts a circle, which Bo is in, and has started a mani. `stanza` is the path of its stanza.
-data Gathering { ann: TestClient, bo: TestClient, bo_seat: Text, poem: Text, stanza: Text }
+// Ann hosts a circle, which Bo is in, and has started a mani of one stanza. Each Text is a path.
+data Gathering {
+  ann: TestClient,
+  bo: TestClient,
+  circle: Text,
+  bo_seat: Text,
+  poem: Text,
+  stanza: Text,
+}
 
 fn gather() -> Gathering {
   ann = sign_up("ann")
   circle = found_circle(ann)
   (bo, bo_seat) = admit(ann, circle, "bo")
-  poem = start_mani(ann, circle)
-  Gathering { ann, bo, bo_seat, poem, stanza: "{poem}/stanzas/1" }
+  poem = start_poem(ann, circle)
+  Gathering { ann, bo, circle, bo_seat, poem, stanza: "{poem}/stanzas/1" }
 }
 
 data Draft is json.Json { text: Text, rewrites: Int? }
@@ -621,21 +639,10 @@ fn page_through(
   }
 }
 
-// Returns the path of a new poem in the model's meter, with a stanza for each scheme.
-fn start_model_poem(host: TestClient, circle: Str, schemes: [Scheme], strength: Str) -> Text {
-  body = json.object()
-    .put("title", "Model")
-    .put("meter", [1, 1])
-    .put("patterns", schemes.map(scheme => "{scheme.pattern}"))
-    .put("strength", strength)
-    .finish()
-  "{circle}/poems/{host.post("{circle}/poems", body).text_at("id")}"
-}
-
 test "many fits come once each and in order, whatever the page size" with scenarios {
   with_server(() => {
     ann = sign_up("ann")
-    stanza = "{start_model_poem(ann, found_circle(ann), [:xaxa], "full")}/stanzas/1"
+    stanza = "{start_poem(ann, found_circle(ann), [1, 1], ["xaxa"])}/stanzas/1"
 
     // Each line has a different count of variants, and the first has more than nine. Some of them
     // miss the meter, and some the rhyme.
@@ -693,8 +700,8 @@ test "a trial is sound just if it's among the fits, and says why" with scenarios
   })
 }
 
-// Starts a stanza that has these variants of line 1, and `second` for each other line. Returns its
-// path.
+// Starts a stanza in a new circle, with these variants of line 1, and `second` for each other line.
+// Returns its path.
 fn write_couplet(
   host: TestClient,
   parts: [Int],
@@ -703,7 +710,7 @@ fn write_couplet(
   strength: Str = "full",
   pattern: Str = "aaxx",
 ) -> Text {
-  stanza = "{start_poem(host, parts, [pattern], strength)}/stanzas/1"
+  stanza = "{start_poem(host, found_circle(host), parts, [pattern], strength)}/stanzas/1"
   for text in firsts { _ = write_line(host, stanza, 1, text) }
   for line in 2..=4 { _ = write_line(host, stanza, line, second) }
   stanza
@@ -721,14 +728,14 @@ test "a word that's repeated after a hyphen is a refrain, and not a rhyme" with 
     ann = sign_up("ann")
     slowly = write_couplet(ann, [4, 4], ["Bahar geldi yavaş-yavaş"], "Kuşlar uçar yavaş yavaş")
     expect try_couplet(ann, slowly) == ("yavaş yavaş", "", false)
-    expect ann.get("{slowly}/fits").json_at("fits") == "[]"
+    expect fits_of(ann, slowly) == "[]"
 
     firsts = ["Bahçelerde su-olsun", "Bahçelerde gül-olsun", "Bahçelerde-gül olsun"]
     garden = write_couplet(ann, [4, 3], firsts, "Dallarında tül olsun")
     expect [1, 2, 3].map(variant => try_couplet(ann, garden, variant))
       == [("olsun", "", false), ("olsun", "ül", true), ("olsun", "ül", false)]
     expect ann.get("{garden}/lines").json_at("lines.0.variants.2.missed_pauses") == "[4]"
-    expect ann.get("{garden}/fits").json_at("fits") == "[[2,1,1,1]]"
+    expect fits_of(ann, garden) == "[[2,1,1,1]]"
   })
 }
 
@@ -874,7 +881,7 @@ test "a kept reading outlasts a rewrite made at the same time, and a power loss"
 test "a kept reading is as the host chose it, whenever her own rewrites land" with scenarios {
   with_server(() => {
     ann = sign_up("ann")
-    poem = start_mani(ann, found_circle(ann))
+    poem = start_poem(ann, found_circle(ann))
     stanza = "{poem}/stanzas/1"
     originals = [1, 2, 3, 4].map(line => write_line(ann, stanza, line, "gül").body)
     replies = simulate(only: [], () => tasks.map_index(3, line => {
@@ -887,22 +894,6 @@ test "a kept reading is as the host chose it, whenever her own rewrites land" wi
   })
 }
 
-// Returns the path of a new poem, in a new circle.
-fn start_poem(
-  host: TestClient,
-  parts: [Int],
-  patterns: List<Text>,
-  strength: Str = "full",
-) -> Text {
-  circle = found_circle(host)
-  body = json.object()
-    .put("title", "Koşma")
-    .put("meter", copy parts)
-    .put("patterns", patterns)
-    .put("strength", strength)
-  "{circle}/poems/{host.post("{circle}/poems", body.finish()).text_at("id")}"
-}
-
 // Adds these as variants of lines 1, 2 and so on.
 fn write_lines(poet: TestClient, stanza: Str, texts: [Str]) {
   for place, text in texts {
@@ -912,9 +903,10 @@ fn write_lines(poet: TestClient, stanza: Str, texts: [Str]) {
 
 fn fits_of(poet: TestClient, stanza: Str) -> Text { poet.get("{stanza}/fits").json_at("fits") }
 
-// Returns the path of a poem of one stanza. Only the first variant of line 4 repeats line 2.
+// Returns the path of a poem of one stanza, in a new circle. Only the first variant of line 4
+// repeats line 2.
 fn write_veysel(host: TestClient) -> Text {
-  poem = start_poem(host, [8], ["a1a1"], "half")
+  poem = start_poem(host, found_circle(host), [8], ["a1a1"], "half")
   write_lines(host, "{poem}/stanzas/1", [
     "Uzun ince bir yoldayım",
     "Gidiyorum gündüz gece",
@@ -947,7 +939,7 @@ test "a pattern with any other mark is refused, in a poem or an added stanza" wi
   with_server(() => {
     ann = sign_up("ann")
     circle = found_circle(ann)
-    poem = start_mani(ann, circle)
+    poem = start_poem(ann, circle)
     for (pattern, status) in [
       ("abaX", 400),
       ("aba0", 400),
@@ -965,10 +957,10 @@ test "a pattern with any other mark is refused, in a poem or an added stanza" wi
 
 const free_line = "Sen gelince sevdiğim"
 
-// Starts a poem in 4+3 with these patterns, and returns its path. Stanza 1 rhymes on "ül", and only
-// the first of stanza 2's three last lines rhymes with both of those.
+// Starts a poem in 4+3 in a new circle, and returns its path. Stanza 1 rhymes on "ül", and only the
+// first of stanza 2's three last lines rhymes with both of those.
 fn write_kosma(host: TestClient, patterns: List<Text>) -> Text {
-  poem = start_poem(host, [4, 3], patterns)
+  poem = start_poem(host, found_circle(host), [4, 3], patterns)
   first = [free_line, "Bahçelerde gül olsun", free_line, "Dallarında tül olsun"]
   write_lines(host, "{poem}/stanzas/1", first)
   write_lines(host, "{poem}/stanzas/2", [free_line, free_line, free_line])
@@ -1017,26 +1009,36 @@ fn is_sound(poet: TestClient, poem: Str) -> Bool {
   json.decode<Bool>(poet.get(poem).json_at("sound"))
 }
 
+test "a stanza answers only to the earlier ones that have a kept reading" with scenarios {
+  with_server(() => {
+    ann = sign_up("ann")
+    poem = write_kosma(ann, ["xBxB", "xxxB", "xxxB"])
+    (first, second, third) = ("{poem}/stanzas/1", "{poem}/stanzas/2", "{poem}/stanzas/3")
+    expect fits_of(ann, second) == "[[1,1,1,1],[1,1,1,2],[1,1,1,3]]" and not is_sound(ann, poem)
+
+    kept = keep(ann, first, "1,1,1,1")
+    expect kept.json_at("sound") == "true" and kept.json_at("repeats") == "[]"
+    expect kept.json_at("rhymes")
+      == `[{"lines":[2,4],"refrain":"olsun","ending":"ül","rhymes":true}]`
+    expect fits_of(ann, second) == "[[1,1,1,1]]"
+
+    write_lines(ann, third, [free_line, free_line, free_line])
+    for (text, ending) in [("Ocağımız kül olsun", "ül"), ("Sevdiğini tez bulsun", "lsun")] {
+      written = write_line(ann, third, 4, text)
+      expect written.json_at("tie.holds") == "true" and written.text_at("tie.ending") == ending
+    }
+
+    expect fits_of(ann, third) == "[[1,1,1,1],[1,1,1,2]]"
+  })
+}
+
 // Keeps a reading in the first two stanzas of a koşma of three, and writes two last lines for the
 // third. Returns the poem's path.
 fn write_three_stanzas(host: TestClient) -> Text {
   poem = write_kosma(host, ["xBxB", "xxxB", "xxxB"])
-  [first, second, third] = [1, 2, 3].map(n => "{poem}/stanzas/{n}") else panic("there are three")
-  expect fits_of(host, second) == "[[1,1,1,1],[1,1,1,2],[1,1,1,3]]" and not is_sound(host, poem)
-
-  kept = keep(host, first, "1,1,1,1")
-  expect kept.json_at("sound") == "true" and kept.json_at("repeats") == "[]"
-  expect kept.json_at("rhymes") == `[{"lines":[2,4],"refrain":"olsun","ending":"ül","rhymes":true}]`
-  expect fits_of(host, second) == "[[1,1,1,1]]"
-
-  write_lines(host, third, [free_line, free_line, free_line])
-  for (text, ending) in [("Ocağımız kül olsun", "ül"), ("Sevdiğini tez bulsun", "lsun")] {
-    written = write_line(host, third, 4, text)
-    expect written.json_at("tie.holds") == "true" and written.text_at("tie.ending") == ending
-  }
-
-  expect fits_of(host, third) == "[[1,1,1,1],[1,1,1,2]]"
-  _ = keep(host, second, "1,1,1,1")
+  write_lines(host, "{poem}/stanzas/3", [free_line, free_line, free_line, "Ocağımız kül olsun"])
+  _ = write_line(host, "{poem}/stanzas/3", 4, "Sevdiğini tez bulsun")
+  for stanza in 1..=2 { _ = keep(host, "{poem}/stanzas/{stanza}", "1,1,1,1") }
   poem
 }
 
@@ -1090,7 +1092,7 @@ test "later stanzas keep their variants when the host changes her mind, and are 
 test "no tie holds with a kept line that can't be sounded out" with scenarios {
   with_server(() => {
     ann = sign_up("ann")
-    poem = start_poem(ann, [4, 3], ["xxxB", "xxxB"])
+    poem = start_poem(ann, found_circle(ann), [4, 3], ["xxxB", "xxxB"])
     (first, second) = ("{poem}/stanzas/1", "{poem}/stanzas/2")
     write_lines(ann, first, [free_line, free_line, free_line, "Bahçelerde su_olsun"])
     write_lines(ann, second, [free_line, free_line, free_line, "Dallarında tül olsun"])
@@ -1153,7 +1155,7 @@ test "a poem isn't sound until every stanza is kept, in any order" with scenario
 test "two readings that clash never make a sound poem, though they're kept at once" with scenarios {
   with_server(() => {
     ann = sign_up("ann")
-    poem = start_poem(ann, [1], ["xxxB", "xxxB"])
+    poem = start_poem(ann, found_circle(ann), [1], ["xxxB", "xxxB"])
     write_lines(ann, "{poem}/stanzas/1", ["su", "su", "su", "gül"])
     write_lines(ann, "{poem}/stanzas/2", ["su", "su", "su", "dağ"])
     replies = simulate(only: [], () => tasks.map_index(3, i => {
@@ -1194,8 +1196,8 @@ test "a line doesn't answer to another poem" with scenarios {
   with_server(() => {
     ann = sign_up("ann")
     circle = found_circle(ann)
-    [ours, theirs] = [0, 1].map(_ => start_model_poem(ann, circle, [:opening, :closing], "full"))
-      else panic("there are two")
+    [ours, theirs] =
+      [0, 1].map(_ => start_poem(ann, circle, [1, 1], ["xBxB", "xxxB"])) else panic("there are two")
     for poem in [ours, theirs] {
       write_lines(ann, "{poem}/stanzas/1", ["bir su", "bir kır", "bir su", "bir sır"])
     }
@@ -1238,14 +1240,10 @@ fn gather_with_slip() -> Gathering {
   gathering
 }
 
-fn admit_cem(host: TestClient, poem: Str) -> TestClient {
-  admit(host, poem.cut_text("/poems/").0, "cem").0
-}
-
 test "only its poet withdraws a variant, and a refusal changes nothing" with scenarios {
   with_server(() => {
-    Gathering { ann, bo, poem, stanza, .. } = gather_with_slip()
-    (cem, outsider) = (admit_cem(ann, poem), sign_up("duru"))
+    Gathering { ann, bo, circle, poem, stanza, .. } = gather_with_slip()
+    (cem, outsider) = (admit(ann, circle, "cem").0, sign_up("duru"))
     expect fits_of(bo, stanza) == "[[1,1,1,1],[1,1,2,1]]"
     saved = stored_rows()
     for member in [ann, cem] {
@@ -1286,14 +1284,15 @@ test "a withdrawn variant keeps its place, and its words are no longer shown" wi
 
 test "the fits leave out a withdrawn variant, whose number is never used again" with scenarios {
   with_server(() => {
-    Gathering { ann, bo, poem, stanza, .. } = gather_with_slip()
+    Gathering { ann, bo, circle, poem, stanza, .. } = gather_with_slip()
     cursor = bo.get("{stanza}/fits?limit=1").text_at("next")
     _ = withdraw(bo, stanza, 3, 1)
     for query in ["", "?from=1,1,1,1", "?limit=1"] {
       expect bo.get("{stanza}/fits{query}").body == `{"fits":[[1,1,2,1]],"next":null}`
     }
 
-    rewrite = write_line(admit_cem(ann, poem), stanza, 3, "Sen gelince a canım", rewrites: 1)
+    (cem, _) = admit(ann, circle, "cem")
+    rewrite = write_line(cem, stanza, 3, "Sen gelince a canım", rewrites: 1)
     expect rewrite.status() == 201 and rewrite.int_at("number") == 3
     expect fits_of(bo, stanza) == "[[1,1,2,1],[1,1,3,1]]"
 
@@ -1335,10 +1334,10 @@ test "a poet at their quota may withdraw a variant, which still counts" with sce
 
 test "a poet who has left can't withdraw a variant until they're back" with scenarios {
   with_server(() => {
-    Gathering { ann, bo, bo_seat, poem, stanza } = gather_with_slip()
+    Gathering { ann, bo, circle, bo_seat, stanza, .. } = gather_with_slip()
     _ = bo.delete(bo_seat)
     expect withdraw(bo, stanza, 3, 1).status() == 404
-    _ = ann.post("{poem.cut_text("/poems/").0}/members", named("bo"))
+    _ = ann.post("{circle}/members", named("bo"))
     expect withdraw(bo, stanza, 3, 1).status() == 204
   })
 }
@@ -1493,7 +1492,8 @@ fn compare_with_model(
     ann = sign_up("ann")
     circle = found_circle(ann)
     poets = [ann, admit(ann, circle, "bo").0]
-    poem = start_model_poem(ann, circle, schemes, strength.name)
+    patterns = schemes.map(scheme => "{scheme.pattern}")
+    poem = start_poem(ann, circle, [1, 1], patterns, strength.name)
     stanzas = schemes.map(scheme => ModelStanza { scheme })
     var expected = ModelPoem { stanzas, letters: Int(strength) + 1 }, steps = List<Action>()
     for at, lines in first_drafts {
@@ -1571,7 +1571,7 @@ fn compare_with_model(
 test "stanzas that are added at the same time are numbered with no hole" with scenarios {
   with_server(() => {
     ann = sign_up("ann")
-    poem = start_mani(ann, found_circle(ann))
+    poem = start_poem(ann, found_circle(ann))
     patterns = ["abab", "abba", "aabb"]
     replies = simulate(only: [], () => tasks.map_index(3, i => {
       ann.post("{poem}/stanzas", json.object().put("pattern", patterns[i]).finish())
@@ -1588,7 +1588,7 @@ test "stanzas that are added at the same time are numbered with no hole" with sc
 test "a choice that races the variant it names is kept whole or refused" with scenarios {
   with_server(() => {
     ann = sign_up("ann")
-    poem = start_mani(ann, found_circle(ann))
+    poem = start_poem(ann, found_circle(ann))
     stanza = "{poem}/stanzas/1"
     for line in 1..=3 { _ = write_line(ann, stanza, line, "gül") }
     (kept, written) = simulate(
@@ -1609,7 +1609,7 @@ test "a choice that races the variant it names is kept whole or refused" with sc
 test "a variant that's kept and withdrawn at once ends up as just one of those" with scenarios {
   with_server(() => {
     ann = sign_up("ann")
-    poem = start_mani(ann, found_circle(ann))
+    poem = start_poem(ann, found_circle(ann))
     stanza = "{poem}/stanzas/1"
     write_lines(ann, stanza, ["su", "su", "su", "gül"])
     (kept, withdrawn) = simulate(
@@ -1633,7 +1633,7 @@ test "whatever fails, an acknowledged withdrawal stays, and spares a rewrite tha
   set_time_limit(120s)
   with_server(() => {
     ann = sign_up("ann")
-    stanza = "{start_mani(ann, found_circle(ann))}/stanzas/1"
+    stanza = "{start_poem(ann, found_circle(ann))}/stanzas/1"
     slip = write_line(ann, stanza, 1, "gül").body
     keyed = ann.with_header("idempotency-key", "k")
     (withdrawn, written) = simulate(
@@ -1690,7 +1690,7 @@ fn set_up_customer(name: Str) -> Customer {
   circle = found_circle(host, "{name} circle")
   (poet, _) = admit(host, circle, "{name}-poet")
   (spare, spare_seat) = admit(host, circle, "{name}-spare")
-  poem = start_mani(host, circle, "{name} poem")
+  poem = start_poem(host, circle, title: "{name} poem")
   (stanza, drafts) = ("{poem}/stanzas/1", "{poem}/stanzas/2")
   _ = host.post("{poem}/stanzas", `{"pattern":"abab"}`)
 
@@ -1755,20 +1755,20 @@ test "a poet who has left can't tell what we wrote afterward" with scenarios {
     ann = sign_up("ann")
     circle = found_circle(ann, "gül")
     (bo, bo_seat) = admit(ann, circle, "bo")
-    poem = start_mani(ann, circle, "gül")
+    poem = start_poem(ann, circle, title: "gül")
     _ = ann.delete(bo_seat)
     secret = worlds.secretly(owner: ann, outsiders: [bo], () => {
       for line in 1..=4 { _ = write_line(ann, "{poem}/stanzas/1", line, "gül") }
       _ = write_line(ann, "{poem}/stanzas/1", 1, "gül")
       _ = withdraw(ann, "{poem}/stanzas/1", 1, 2)
       _ = ann.post("{poem}/stanzas", `{"pattern":"aaxa"}`)
-      _ = start_mani(ann, circle, "gül")
+      _ = start_poem(ann, circle, title: "gül")
       keep(ann, "{poem}/stanzas/1", "1,1,1,1")
     })
 
     // He tries her poem, her poem in a circle of his, and then a poem of his own.
     his_circle = found_circle(bo, "gül")
-    his_poem = start_mani(bo, his_circle, "gül")
+    his_poem = start_poem(bo, his_circle, title: "gül")
     for path in [poem, poem.replace(circle, his_circle), his_poem] {
       for stanza in ["{path}/stanzas/1", "{path}/stanzas/2"] {
         _ = write_line(bo, stanza, 1, "gül", rewrites: 1)
