@@ -1,35 +1,33 @@
-// These tests run the real server on a simulated network, disk and clock.
+// A scene is a test that runs the real server on a simulated network, disk and clock. This file
+// starts the server for them, and the files in scenes/ have them by subject.
 import json
 import tasks
 import unicode
 import server/access_test { Customer }
 import server/request_search
 import server/scenarios {
-  Reply, TestClient, anonymous, as_user, becomes_true, checkpoint, count_files_containing,
-  count_writes_containing, fill_in_path, kill, power_loss, run_command, send_sigterm, served_routes,
-  start, start_command, stored_rows, wait,
+  anonymous, as_user, becomes_true, checkpoint, count_files_containing, count_writes_containing,
+  fill_in_path, kill, power_loss, Reply, run_command, send_sigterm, served_routes, start,
+  start_command, stored_rows, TestClient, wait,
 }
 import server/two_worlds
 import ./meter
 import ./model { Scheme }
 import ./rhyme { Strength }
 import ./ties { Tie }
-
-fn with_server(scenario: fn()) { scenarios.run(main, scenario) }
-
-fn login(name: Str) -> Text {
-  json.object().put("name", name).put("password", "a long password").finish()
+import ./scenes/helpers {
+  admit, Fits, fits_of, found_circle, gather, Gathering, is_sound, keep, log_in, login, named,
+  page_through, refusal_of, sign_up, start_poem, withdraw, write_line, write_lines, write_rivals,
 }
 
-fn sign_up(name: Str) -> TestClient {
-  as_user(name).with_login(anonymous().post("/join", login(name)))
+pub fn with_server(scene: fn()) { scenarios.run(main, scene) }
+
+pub fn with_settings(settings: [Str], scene: fn()) {
+  scenarios.run(main, settings: settings, scene)
 }
 
-fn log_in(name: Str) -> TestClient {
-  as_user(name).with_login(anonymous().post("/login", login(name)))
-}
-
-fn named(name: Str) -> Text { json.object().put("name", name).finish() }
+// The scene starts the server itself.
+pub fn with_stopped_server(scene: fn()) { scenarios.run(main, autostart: false, scene) }
 
 test "dotted and dotless I tell two accounts apart, and case doesn't" with scenarios {
   with_server(() => {
@@ -52,9 +50,7 @@ test "an email address isn't a name, since no host could add it" with scenarios 
 
 const join_code = "sazlı-sözlü-meclis-1"
 
-fn with_join_code(scenario: fn()) {
-  scenarios.run(main, settings: ["JOIN_CODE={join_code}"], scenario)
-}
+fn with_join_code(scene: fn()) { with_settings(["JOIN_CODE={join_code}"], scene) }
 
 // Adds `code`, which is any JSON value, to a login.
 fn with_code(body: Str, code: Str) -> Text { "{body.trim_suffix("}")},\"code\":{code}}" }
@@ -176,7 +172,7 @@ fn SignUp.body(self, name: Str) -> Text {
 test "each address has the tries that a plain count gives it" (bursts: Bursts) with scenarios {
   set_time_limit(120s)
   settings = ["JOIN_CODE={join_code}", "STET_BEHIND_PROXY=http", "HOSTS=127.0.0.1"]
-  scenarios.run(main, settings: settings, () => {
+  with_settings(settings, () => {
     var tries = [20, 20]
     for at, (pause, address, attempt, count) in bursts {
       wait(30s * pause)
@@ -227,7 +223,7 @@ fn while_code_is(code: Str, steps: fn()) {
 }
 
 test "changing or dropping the code leaves accounts and sessions alone" with scenarios {
-  scenarios.run(main, autostart: false, () => {
+  with_stopped_server(() => {
     var ayse = as_user("ayşe")
     while_code_is(join_code, () => { ayse = ayse.with_login(join_with("ayşe", join_code)) })
     while_code_is("başka-bir-meclis-22", () => {
@@ -259,7 +255,7 @@ test "without the setting, no count of codes holds anyone off" with scenarios {
 }
 
 test "a code of under 16 characters stops the server before it opens its data" with scenarios {
-  scenarios.run(main, autostart: false, () => {
+  with_stopped_server(() => {
     for code in ["", "x".repeat(15), "ş".repeat(15)] {
       stopped = run_command("PORT=8090 JOIN_CODE={code}")
       expect stopped.exit_code == 2
@@ -273,7 +269,7 @@ test "a code of under 16 characters stops the server before it opens its data" w
 }
 
 test "the code is never in a reply, the log or the saved data" with scenarios {
-  scenarios.run(main, autostart: false, () => {
+  with_stopped_server(() => {
     since = checkpoint()
     start(["JOIN_CODE={join_code}"])
     keyed = anonymous().with_header("idempotency-key", "k")
@@ -318,17 +314,6 @@ test "a circle needs a signed-in founder, and a name of one line" with scenarios
 
     expect ann.post("/circles", named("ş".repeat(200))).status() == 201
   })
-}
-
-// Returns the path of a new circle.
-fn found_circle(host: TestClient, name: Str = "Âşıklar") -> Text {
-  "/circles/{host.post("/circles", named(name)).text_at("id")}"
-}
-
-// Signs someone up and adds them to the circle. Returns them, and the path of their membership.
-fn admit(host: TestClient, circle: Str, name: Str) -> (TestClient, Text) {
-  poet = sign_up(name)
-  (poet, "{circle}/members/{host.post("{circle}/members", named(name)).text_at("id")}")
 }
 
 test "the host admits members by name, and they can then see the circle" with scenarios {
@@ -404,22 +389,6 @@ test "circles are listed a page at a time" with scenarios {
   })
 }
 
-data NewPoem is json.Json { title: Text, meter: List<Int>, patterns: List<Text>, strength: Text? }
-
-// Returns the path of a new poem. Unless it's given another form, it's a mani of one stanza, and
-// the strength is left to the server.
-fn start_poem(
-  host: TestClient,
-  circle: Str,
-  parts: [Int] = [4, 3],
-  patterns: List<Text> = ["aaxa"],
-  strength: Text? = none,
-  title: Str = "Mani",
-) -> Text {
-  body = json.encode(NewPoem { title, meter: parts, patterns, strength })
-  "{circle}/poems/{host.post("{circle}/poems", body).text_at("id")}"
-}
-
 test "an unreadable cursor gives the first page of circles or poems" with scenarios {
   with_server(() => {
     ann = sign_up("ann")
@@ -466,30 +435,6 @@ test "a poem needs a form that makes sense" with scenarios {
       expect refusal.status() == 400 and refusal.text_at("field") == field
     }
   })
-}
-
-// Ann hosts a circle, which Bo is in, and has started a mani of one stanza. Each Text is a path.
-data Gathering {
-  ann: TestClient,
-  bo: TestClient,
-  circle: Text,
-  bo_seat: Text,
-  poem: Text,
-  stanza: Text,
-}
-
-fn gather() -> Gathering {
-  ann = sign_up("ann")
-  circle = found_circle(ann)
-  (bo, bo_seat) = admit(ann, circle, "bo")
-  poem = start_poem(ann, circle)
-  Gathering { ann, bo, circle, bo_seat, poem, stanza: "{poem}/stanzas/1" }
-}
-
-data Draft is json.Json { text: Text, rewrites: Int? }
-
-fn write_line(poet: TestClient, stanza: Str, line: Int, text: Str, rewrites: Int? = none) -> Reply {
-  poet.post("{stanza}/lines/{line}/variants", json.encode(Draft { text, rewrites }))
 }
 
 test "a line is kept as it was sent, and its poet is told how it scans" with scenarios {
@@ -588,22 +533,6 @@ test "a poet's lines stay when they leave, and are closed to them" with scenario
   })
 }
 
-// Lines 1, 2 and 4 rhyme on "ül" in their first variants, and on "aş" in their second ones.
-fn write_rivals(poet: TestClient, stanza: Str) {
-  for (line, text) in [
-    (1, "Bahçelerde gül olsun"),
-    (1, "Gözlerimde yaş olsun"),
-    (2, "Dallarında tül olsun"),
-    (2, "Yüreğimde taş olsun"),
-    (3, "Sen gelince ey sevdiğim"),
-    (3, "Sen gelince sevdiğim"),
-    (4, "Dertlerimiz kül olsun"),
-    (4, "Soframızda aş olsun"),
-  ] {
-    expect write_line(poet, stanza, line, text).status() == 201
-  }
-}
-
 test "the fits of a stanza are listed a page at a time" with scenarios {
   with_server(() => {
     Gathering { bo, stanza, .. } = gather()
@@ -619,24 +548,6 @@ test "the fits of a stanza are listed a page at a time" with scenarios {
       expect bo.get("{stanza}/fits?from={from}").status() == 400
     }
   })
-}
-
-data Fits is json.Json { fits: List<[Int; 4]>, next: Text? }
-
-// Follows the cursors to the last page, and returns the fits of all the pages.
-fn page_through(
-  poet: TestClient,
-  stanza: Str,
-  limit: Int,
-  first_cursor: Str = "",
-) -> List<[Int; 4]> {
-  var found = List<[Int; 4]>(), from = copy first_cursor
-  loop {
-    page = json.decode<Fits>(poet.get("{stanza}/fits?limit={limit}&from={from}").body)
-    found.extend(page.fits)
-    expect if page.next is none { page.fits.size <= limit } else { page.fits.size == limit }
-    from = page.next else return found
-  }
 }
 
 test "many fits come once each and in order, whatever the page size" with scenarios {
@@ -833,10 +744,6 @@ test "ô counts and rhymes as o" with scenarios {
   })
 }
 
-fn keep(host: TestClient, stanza: Str, variants: Str) -> Reply {
-  host.put("{stanza}/reading", "\{\"variants\":[{variants}]}")
-}
-
 test "only the host chooses a reading, which is marked sound only if it is" with scenarios {
   with_server(() => {
     Gathering { ann, bo, poem, stanza, .. } = gather()
@@ -893,15 +800,6 @@ test "a kept reading is as the host chose it, whenever her own rewrites land" wi
     expect ann.get(poem).json_at("stanzas.0.reading") == replies[0].body
   })
 }
-
-// Adds these as variants of lines 1, 2 and so on.
-fn write_lines(poet: TestClient, stanza: Str, texts: [Str]) {
-  for place, text in texts {
-    expect write_line(poet, stanza, place + 1, text).status() == 201
-  }
-}
-
-fn fits_of(poet: TestClient, stanza: Str) -> Text { poet.get("{stanza}/fits").json_at("fits") }
 
 // Returns the path of a poem of one stanza, in a new circle. Only the first variant of line 4
 // repeats line 2.
@@ -1003,10 +901,6 @@ test "a variant is shown with its tie, once an earlier stanza has a reading" wit
     for line in 1..=3 { expect ties_of(ann, second, line) == ["null"] }
     for line in 1..=4 { expect ties_of(ann, first, line) == ["null"] }
   })
-}
-
-fn is_sound(poet: TestClient, poem: Str) -> Bool {
-  json.decode<Bool>(poet.get(poem).json_at("sound"))
 }
 
 test "a stanza answers only to the earlier ones that have a kept reading" with scenarios {
@@ -1219,12 +1113,6 @@ test "a repeated write gets its first reply, though the tie has changed since" w
     expect first.json_at("tie") == "null" and ties_of(ann, "{poem}/stanzas/2", 4)[3] != "null"
   })
 }
-
-fn withdraw(poet: TestClient, stanza: Str, line: Int, number: Int) -> Reply {
-  poet.delete("{stanza}/lines/{line}/variants/{number}")
-}
-
-fn refusal_of(reply: Reply) -> (Int, Text) { (reply.status(), reply.text_at("error")) }
 
 // Bo has written a mani. Line 3's first variant is a slip, which its second rewrites.
 fn gather_with_slip() -> Gathering {
