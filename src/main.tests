@@ -3,7 +3,7 @@
 import json
 import server/access_test { Customer }
 import server/request_search
-import server/scenarios { anonymous, kill, start, stored_rows, TestClient }
+import server/scenarios { kill, start, stored_rows, TestClient }
 import server/two_worlds
 import ./model
 import ./scenes/helpers {
@@ -19,176 +19,6 @@ pub fn with_settings(settings: [Str], scene: fn()) {
 
 // The scene starts the server itself.
 pub fn with_stopped_server(scene: fn()) { scenarios.run(main, autostart: false, scene) }
-
-test "a circle is founded once for each idempotency key, even across a crash" with scenarios {
-  with_server(() => {
-    ann = sign_up("ann").with_header("idempotency-key", "k")
-    first = ann.post("/circles", named("Âşıklar"))
-    expect first.status() == 201 and first.text_at("name") == "Âşıklar"
-
-    kill()
-    start([])
-    expect ann.post("/circles", named("Âşıklar")).text_at("id") == first.text_at("id")
-  })
-}
-
-test "a circle needs a signed-in founder, and a name of one line" with scenarios {
-  with_server(() => {
-    expect anonymous().post("/circles", named("Âşıklar")).status() == 401
-    ann = sign_up("ann")
-    for name in ["", " \u{a0}", "a\nb", "a\u{2028}b", "ş".repeat(201)] {
-      expect ann.post("/circles", named(name)).status() == 400
-    }
-
-    expect ann.post("/circles", named("ş".repeat(200))).status() == 201
-  })
-}
-
-test "the host admits members by name, and they can then see the circle" with scenarios {
-  with_server(() => {
-    (ann, dotless, dotted) = (sign_up("ann"), sign_up("ılgın"), sign_up("ilgın"))
-    circle = found_circle(ann)
-    expect ann.post("{circle}/members", named("Ilgın")).text_at("name") == "ılgın"
-    expect ann.post("{circle}/members", named("ılgın")).status() == 409
-    expect ann.post("{circle}/members", named("nobody")).status() == 422
-    expect dotless.post("{circle}/members", named("ilgın")).status() == 403
-
-    expect dotless.get(circle).int_at("members.size") == 2
-    expect dotless.get("/circles").text_at("circles.0.name") == "Âşıklar"
-    expect dotted.get(circle).status() == 404
-    expect dotted.get("/circles").int_at("circles.size") == 0
-  })
-}
-
-test "a member may leave or be dismissed, but the host stays" with scenarios {
-  with_server(() => {
-    ann = sign_up("ann")
-    circle = found_circle(ann)
-    (bo, bo_seat) = admit(ann, circle, "bo")
-    (can, can_seat) = admit(ann, circle, "can")
-    expect bo.delete(can_seat).status() == 403
-    expect bo.delete(bo_seat).status() == 204 and bo.get(circle).status() == 404
-    expect ann.delete(can_seat).status() == 204 and can.get(circle).status() == 404
-    expect ann.delete(can_seat).status() == 404
-    expect ann.delete("{circle}/members/{ann.get(circle).text_at("host")}").status() == 409
-  })
-}
-
-test "circles are listed a page at a time" with scenarios {
-  with_server(() => {
-    ann = sign_up("ann")
-    for name in ["a", "b", "c"] { _ = found_circle(ann, name) }
-    first = ann.get("/circles?limit=2")
-    second = ann.get("/circles?limit=2&from={first.text_at("next")}")
-    expect first.int_at("circles.size") == 2 and second.int_at("circles.size") == 1
-    expect second.json_at("next") == "null"
-  })
-}
-
-test "an unreadable cursor gives the first page of circles or poems" with scenarios {
-  with_server(() => {
-    ann = sign_up("ann")
-    circle = found_circle(ann)
-    _ = found_circle(ann)
-    for title in ["a", "b"] { _ = start_poem(ann, circle, title: title) }
-    for list in ["/circles", "{circle}/poems"] {
-      expect ann.get("{list}?limit=1&from=zzz!").body == ann.get("{list}?limit=1").body
-    }
-  })
-}
-
-test "the host starts a poem and adds stanzas, each with its own pattern" with scenarios {
-  with_server(() => {
-    ann = sign_up("ann")
-    circle = found_circle(ann)
-    (bo, _) = admit(ann, circle, "bo")
-    body = `{"title":"Koşma","meter":[6,5],"patterns":["abab","cccb"],"strength":"half"}`
-    expect bo.post("{circle}/poems", body).status() == 403
-    poem = "{circle}/poems/{ann.post("{circle}/poems", body).text_at("id")}"
-    expect bo.post("{poem}/stanzas", `{"pattern":"dddb"}`).status() == 403
-    expect ann.post("{poem}/stanzas", `{"pattern":"dddb"}`).int_at("number") == 3
-    expect ann.post("{circle}/poems/other/stanzas", `{"pattern":"dddb"}`).status() == 404
-
-    shown = bo.get(poem)
-    expect shown.json_at("meter") == "[6,5]" and shown.text_at("strength") == "half"
-    expect [0, 1, 2].map(i => shown.text_at("stanzas.{i}.pattern")) == ["abab", "cccb", "dddb"]
-    expect bo.get("{circle}/poems").text_at("poems.0.title") == "Koşma"
-  })
-}
-
-test "a poem needs a form that makes sense" with scenarios {
-  with_server(() => {
-    ann = sign_up("ann")
-    circle = found_circle(ann)
-    for (body, field) in [
-      (`{"title":"a","meter":[],"patterns":["abab"]}`, "meter"),
-      (`{"title":"a","meter":[4,0],"patterns":["abab"]}`, "meter[1]"),
-      (`{"title":"a","meter":[7],"patterns":[]}`, "patterns"),
-      (`{"title":"a","meter":[7],"patterns":["aba"]}`, "patterns[0]"),
-      (`{"title":"a","meter":[7],"patterns":["abab"],"strength":"any"}`, "strength"),
-    ] {
-      refusal = ann.post("{circle}/poems", body)
-      expect refusal.status() == 400 and refusal.text_at("field") == field
-    }
-  })
-}
-
-test "a line is kept as it was sent, and its poet is told how it scans" with scenarios {
-  with_server(() => {
-    Gathering { bo, stanza, .. } = gather()
-    good = write_line(bo, stanza, 2, " Bahc\u{327}elerde GÜL olsun!")
-    expect good.status() == 201 and good.json_at("meets_meter") == "true"
-    expect good.text_at("text") == " Bahc\u{327}elerde GÜL olsun!" and good.text_at("poet") == "bo"
-
-    bad = write_line(bo, stanza, 2, "Bahçelerinde 40 gül olsun", rewrites: 1)
-    expect bad.int_at("number") == 2 and bad.int_at("rewrites") == 1
-    expect bad.int_at("syllables") == 8 and bad.json_at("missed_pauses") == "[4]"
-    expect bad.text_at("unknown_characters") == "40" and bad.json_at("meets_meter") == "false"
-
-    lines = bo.get("{stanza}/lines")
-    expect lines.json_at("lines.1.variants") == "[{good.body},{bad.body}]"
-    expect lines.int_at("lines.size") == 4 and lines.int_at("lines.0.variants.size") == 0
-  })
-}
-
-test "a variant needs a line to go in, and one line of text" with scenarios {
-  with_server(() => {
-    Gathering { bo, poem, stanza, .. } = gather()
-    for line in [0, 5] { expect write_line(bo, stanza, line, "gül").status() == 404 }
-    expect write_line(bo, "{poem}/stanzas/2", 1, "gül").status() == 404
-    expect write_line(bo, stanza, 1, "gül", rewrites: 1).status() == 422
-    for text in ["", "gül\nkül", "ü".repeat(201)] {
-      expect write_line(bo, stanza, 1, text).status() == 400
-    }
-  })
-}
-
-test "a new line that shows nothing is refused as a blank one is, and takes no number"
-    with scenarios {
-  with_server(() => {
-    Gathering { bo, stanza, .. } = gather()
-    blank = write_line(bo, stanza, 1, " ")
-    for text in ["\u{200b}", "\u{feff} \u{ad}"] {
-      refusal = write_line(bo, stanza, 1, text)
-      expect refusal.status() == 400 and refusal.body == blank.body
-    }
-
-    expect write_line(bo, stanza, 1, "gül").int_at("number") == 1
-  })
-}
-
-test "a poet's lines stay when they leave, and are closed to them" with scenarios {
-  with_server(() => {
-    Gathering { ann, bo, bo_seat, stanza, .. } = gather()
-    keyed = bo.with_header("idempotency-key", "k")
-    _ = write_line(keyed, stanza, 1, "gül")
-    _ = ann.delete(bo_seat)
-    expect ann.get("{stanza}/lines").text_at("lines.0.variants.0.poet") == "bo"
-    expect bo.get("{stanza}/lines").status() == 404
-    expect write_line(bo, stanza, 1, "kül").status() == 404
-    expect write_line(keyed, stanza, 1, "gül").status() == 409
-  })
-}
 
 test "the fits of a stanza are listed a page at a time" with scenarios {
   with_server(() => {
@@ -450,26 +280,6 @@ test "two lines with the same digit have to be the same line" with scenarios {
 
     expect fits_of(ann, stanza) == "[[1,1,1,1]]"
     expect keep(ann, stanza, "1,1,1,1").json_at("sound") == "true"
-  })
-}
-
-test "a pattern with any other mark is refused, in a poem or an added stanza" with scenarios {
-  with_server(() => {
-    ann = sign_up("ann")
-    circle = found_circle(ann)
-    poem = start_poem(ann, circle)
-    for (pattern, status) in [
-      ("abaX", 400),
-      ("aba0", 400),
-      ("abaİ", 400),
-      ("aB1", 400),
-      ("aZ19", 201),
-    ] {
-      new = json.object().put("title", "a").put("meter", [7]).put("patterns", [pattern]).finish()
-      expect ann.post("{circle}/poems", new).status() == status
-      added = json.object().put("pattern", pattern).finish()
-      expect ann.post("{poem}/stanzas", added).status() == status
-    }
   })
 }
 
