@@ -1,14 +1,12 @@
 // A scene is a test that runs the real server on a simulated network, disk and clock. This file
 // starts the server for them, and the files in scenes/ have them by subject.
-import json
 import server/access_test { Customer }
 import server/request_search
 import server/scenarios { kill, start, stored_rows, TestClient }
 import server/two_worlds
-import ./model
 import ./scenes/helpers {
-  admit, Fits, fits_of, found_circle, gather, Gathering, is_sound, keep, log_in, named,
-  page_through, refusal_of, sign_up, start_poem, withdraw, write_line, write_lines, write_rivals,
+  admit, fits_of, found_circle, gather, Gathering, is_sound, keep, log_in, named, page_through,
+  refusal_of, sign_up, start_poem, withdraw, write_line, write_lines, write_rivals,
 }
 
 pub fn with_server(scene: fn()) { scenarios.run(main, scene) }
@@ -19,237 +17,6 @@ pub fn with_settings(settings: [Str], scene: fn()) {
 
 // The scene starts the server itself.
 pub fn with_stopped_server(scene: fn()) { scenarios.run(main, autostart: false, scene) }
-
-test "the fits of a stanza are listed a page at a time" with scenarios {
-  with_server(() => {
-    Gathering { bo, stanza, .. } = gather()
-    expect bo.get("{stanza}/fits").body == `{"fits":[],"next":null}`
-    write_rivals(bo, stanza)
-    for query in ["", "?from=", "?limit=2"] {
-      expect bo.get("{stanza}/fits{query}").body == `{"fits":[[1,1,2,1],[2,2,2,2]],"next":null}`
-    }
-
-    expect bo.get("{stanza}/fits?limit=1").body == `{"fits":[[1,1,2,1]],"next":"2,2,2,2"}`
-    expect bo.get("{stanza}/fits?limit=1&from=2,2,2,2").body == `{"fits":[[2,2,2,2]],"next":null}`
-    for from in ["1,1,1", "1,1,1,1,1", "0,1,1,1", "a,b,c,d"] {
-      expect bo.get("{stanza}/fits?from={from}").status() == 400
-    }
-  })
-}
-
-test "many fits come once each and in order, whatever the page size" with scenarios {
-  with_server(() => {
-    ann = sign_up("ann")
-    stanza = "{start_poem(ann, found_circle(ann), [1, 1], ["xaxa"])}/stanzas/1"
-
-    // Each line has a different count of variants, and the first has more than nine. Some of them
-    // miss the meter, and some the rhyme.
-    var texts: [List<Text>; 4] = [
-      List.filled_by(12, i => if i % 5 == 0 { "ara kır" } else { "bir kır" }),
-      ["bir sır", "kır bir", "bir ır"],
-      ["yara bir", "sır bir", "ır ır", "kır kır"],
-      ["sır kır", "bir kır"],
-    ]
-
-    for place, line in texts {
-      for text in line { _ = write_line(ann, stanza, place + 1, text) }
-    }
-
-    expected = model.fits(texts, :xaxa, 2)
-    expect expected.size == 108
-    for limit in [1, 7, 54, 107, 108, 200] { expect page_through(ann, stanza, limit) == expected }
-
-    // A page has 50 unless it's asked for more, and its cursor outlasts a new variant.
-    first = json.decode<Fits>(ann.get("{stanza}/fits").body)
-    expect first.fits == expected[..50]
-    _ = write_line(ann, stanza, 4, "bir kır")
-    texts[3].push("bir kır")
-    later = model.fits(texts, :xaxa, 2).filter(fit => fit >= expected[50])
-    expect page_through(ann, stanza, 50, first.next else panic("there are more")) == later
-
-    for from in ["13,1,1,1", "{Int.max_value()},1,1,1"] {
-      expect page_through(ann, stanza, 1, from).is_empty()
-    }
-
-    for limit in [0, 201] {
-      expect ann.get("{stanza}/fits?limit={limit}").status() == 400
-    }
-  })
-}
-
-test "a trial is sound just if it's among the fits, and says why" with scenarios {
-  with_server(() => {
-    Gathering { bo, stanza, .. } = gather()
-    write_rivals(bo, stanza)
-    for bits in 0..16 {
-      numbers = [0, 1, 2, 3].map(line => "{((bits >> line) & 1) + 1}").join(",")
-      is_fit = numbers == "1,1,2,1" or numbers == "2,2,2,2"
-      expect bo.get("{stanza}/trial?variants={numbers}").json_at("sound") == "{is_fit}"
-    }
-
-    clash = bo.get("{stanza}/trial?variants=1,1,1,2")
-    expect clash.json_at("rhymes.0")
-      == `{"lines":[1,2],"refrain":"olsun","ending":"ül","rhymes":true}`
-    expect clash.json_at("rhymes.1")
-      == `{"lines":[1,4],"refrain":"olsun","ending":"","rhymes":false}`
-    expect clash.json_at("lines.2.meets_meter") == "false"
-    expect clash.text_at("lines.3.text") == "Soframızda aş olsun"
-    expect bo.get("{stanza}/trial?variants=1,1,1,3").status() == 422
-  })
-}
-
-// Starts a stanza in a new circle, with these variants of line 1, and `second` for each other line.
-// Returns its path.
-fn write_couplet(
-  host: TestClient,
-  parts: [Int],
-  firsts: [Str],
-  second: Str,
-  strength: Str = "full",
-  pattern: Str = "aaxx",
-) -> Text {
-  stanza = "{start_poem(host, found_circle(host), parts, [pattern], strength)}/stanzas/1"
-  for text in firsts { _ = write_line(host, stanza, 1, text) }
-  for line in 2..=4 { _ = write_line(host, stanza, line, second) }
-  stanza
-}
-
-// Returns the refrain and the ending with this variant of line 1, and whether that's sound.
-fn try_couplet(poet: TestClient, stanza: Str, variant: Int = 1) -> (Text, Text, Bool) {
-  trial = poet.get("{stanza}/trial?variants={variant},1,1,1")
-  is_sound = trial.json_at("sound") == "true"
-  (trial.text_at("rhymes.0.refrain"), trial.text_at("rhymes.0.ending"), is_sound)
-}
-
-test "a word that's repeated after a hyphen is a refrain, and not a rhyme" with scenarios {
-  with_server(() => {
-    ann = sign_up("ann")
-    slowly = write_couplet(ann, [4, 4], ["Bahar geldi yavaş-yavaş"], "Kuşlar uçar yavaş yavaş")
-    expect try_couplet(ann, slowly) == ("yavaş yavaş", "", false)
-    expect fits_of(ann, slowly) == "[]"
-
-    firsts = ["Bahçelerde su-olsun", "Bahçelerde gül-olsun", "Bahçelerde-gül olsun"]
-    garden = write_couplet(ann, [4, 3], firsts, "Dallarında tül olsun")
-    expect [1, 2, 3].map(variant => try_couplet(ann, garden, variant))
-      == [("olsun", "", false), ("olsun", "ül", true), ("olsun", "ül", false)]
-    expect ann.get("{garden}/lines").json_at("lines.0.variants.2.missed_pauses") == "[4]"
-    expect fits_of(ann, garden) == "[[2,1,1,1]]"
-  })
-}
-
-test "a whole word is set aside before a part, and a soft hyphen makes no part" with scenarios {
-  with_server(() => {
-    ann = sign_up("ann")
-    for (first, second, strength, expected) in [
-      ("Eser gelir bâd-ı yâr", "Gönüllerde yâd-ı yâr", "full", ("ı yar", "ad", true)),
-      ("Eser gelir bâd-ı yâr", "Gönüllerde yâd-ı yâr", "rich", ("ı yar", "ad", false)),
-      ("Duyulmuyor feryâd-ı", "Göğe çıkar feryadı", "full", ("feryadı", "r", false)),
-      ("Bahçelerde gül ol\u{ad}sun", "Dallarında kuş bul\u{ad}sun", "full", ("", "lsun", true)),
-    ] {
-      (refrain, ending, is_sound) = expected
-      stanza = write_couplet(ann, [4, 3], [first], second, strength)
-      expect try_couplet(ann, stanza) == (refrain, ending, is_sound)
-    }
-  })
-}
-
-// Says whether this variant of line 1 is the same as line 2, in a stanza in 11xx.
-fn is_repeated(poet: TestClient, stanza: Str, variant: Int = 1) -> Bool {
-  json.decode<Bool>(poet.get("{stanza}/trial?variants={variant},1,1,1").json_at("repeats.0.same"))
-}
-
-test "a line repeats its own respelling, and doesn't rhyme with it" with scenarios {
-  with_server(() => {
-    ann = sign_up("ann")
-    (spaced, slip) = ("Bahçelerde her şey var", "Bahçelerde herşey var")
-    couplet = write_couplet(ann, [4, 3], [spaced], slip)
-    expect ann.get("{couplet}/trial?variants=1,1,1,1").json_at("rhymes")
-      == `[{"lines":[1,2],"refrain":"bahçelerdeherşey var","ending":"","rhymes":false}]`
-    expect fits_of(ann, couplet) == "[]"
-
-    chorus = write_couplet(ann, [4, 3], [spaced], slip, pattern: "11xx")
-    expect is_repeated(ann, chorus) and fits_of(ann, chorus) == "[[1,1,1,1]]"
-
-    dotless = "Bahçelerde her sır var"
-    dotted = write_couplet(ann, [4, 3], [dotless], "Bahçelerde hersir var", pattern: "11xx")
-    expect not is_repeated(ann, dotted)
-  })
-}
-
-test "a pun still rhymes, since the rest of its lines differ" with scenarios {
-  with_server(() => {
-    ann = sign_up("ann")
-    pun = write_couplet(ann, [4, 3], ["Bülbül eder güle naz"], "Ağlayan çok gülen az")
-    expect try_couplet(ann, pun) == ("", "gülenaz", true)
-  })
-}
-
-test "a line that can't be sounded out has no rhyme, and isn't even its own repeat" with scenarios {
-  with_server(() => {
-    ann = sign_up("ann")
-    odd = "Bahçelerde gül o kafé"
-    for second in ["Bahçelerde gül o kaf", odd] {
-      expect not is_repeated(ann, write_couplet(ann, [4, 3], [odd], second, pattern: "11xx"))
-    }
-
-    couplet = write_couplet(ann, [4, 3], ["Bahçelerde gül dalı\u{307}"], "Dallarında bal malı")
-    expect ann.get("{couplet}/trial?variants=1,1,1,1").json_at("rhymes")
-      == `[{"lines":[1,2],"refrain":"","ending":"","rhymes":false}]`
-  })
-}
-
-test "a pasted line is shown as it was sent, and judged as it looks" with scenarios {
-  with_server(() => {
-    ann = sign_up("ann")
-    pasted = [
-      "Bahçelerde gül olsun\u{200b}",
-      "\u{feff}Bahçelerde gül olsun",
-      "Bahçelerde gül ol\u{200b}sun",
-      "„Bahçelerde gül olsun“",
-    ]
-
-    stanza = write_couplet(ann, [4, 3], pasted, "Dallarında tül olsun")
-    lines = ann.get("{stanza}/lines")
-    for i, text in pasted {
-      expect lines.text_at("lines.0.variants.{i}.text") == text
-      expect lines.text_at("lines.0.variants.{i}.unknown_characters") == ""
-      expect try_couplet(ann, stanza, i + 1) == ("olsun", "ül", true)
-    }
-
-    run_together = write_line(ann, stanza, 1, "Bahçelerde\u{200b}gül olsun")
-    expect run_together.json_at("missed_pauses") == "[4]"
-    expect fits_of(ann, stanza) == "[[1,1,1,1],[2,1,1,1],[3,1,1,1],[4,1,1,1]]"
-  })
-}
-
-test "ô counts and rhymes as o" with scenarios {
-  with_server(() => {
-    ann = sign_up("ann")
-    stanza = write_couplet(ann, [4, 3], ["Bahçelerde gezer dôst"], "Dallarında kuru post")
-    expect ann.get("{stanza}/lines").int_at("lines.0.variants.0.syllables") == 7
-    expect try_couplet(ann, stanza) == ("", "ost", true)
-  })
-}
-
-test "only the host chooses a reading, which is marked sound only if it is" with scenarios {
-  with_server(() => {
-    Gathering { ann, bo, poem, stanza, .. } = gather()
-    write_rivals(bo, stanza)
-    expect keep(bo, stanza, "1,1,2,1").status() == 403
-    expect keep(ann, stanza, "1,1,2,3").status() == 422
-    expect keep(ann, stanza, "1,1,2").status() == 400
-    expect keep(ann, "{poem}/stanzas/2", "1,1,2,1").status() == 404
-    expect bo.get(poem).json_at("stanzas.0.reading") == "null"
-
-    for (variants, is_sound) in [("1,1,2,1", true), ("1,2,2,1", false), ("2,2,2,2", true)] {
-      kept = keep(ann, stanza, variants)
-      expect kept.status() == 200 and kept.json_at("sound") == "{is_sound}"
-      expect bo.get(poem).json_at("stanzas.0.reading") == kept.body
-    }
-
-    expect bo.get("{stanza}/fits").int_at("fits.size") == 2
-  })
-}
 
 // Returns the path of a poem of one stanza, in a new circle. Only the first variant of line 4
 // repeats line 2.
@@ -676,18 +443,6 @@ test "a kept variant can't be withdrawn until the host keeps another" with scena
     expect withdraw(bo, stanza, 3, 1).status() == 204
     expect refusal_of(keep(ann, stanza, "1,1,1,1")) == (422, "withdrawn_variant")
     expect bo.get(poem).json_at("stanzas.0.reading") == kept.body
-  })
-}
-
-test "another circle's host can't choose our reading" with scenarios {
-  with_server(() => {
-    Gathering { bo, poem, stanza, .. } = gather()
-    write_rivals(bo, stanza)
-    can = sign_up("can")
-    our_poem_in_theirs = "{found_circle(can)}/poems/{bo.get(poem).text_at("id")}"
-    expect keep(can, stanza, "1,1,2,1").status() == 404
-    expect keep(can, "{our_poem_in_theirs}/stanzas/1", "1,1,2,1").status() == 404
-    expect bo.get(poem).json_at("stanzas.0.reading") == "null"
   })
 }
 
