@@ -1,7 +1,8 @@
 // Signing up, logging in and the names of accounts.
+import json
 import server/scenarios { anonymous }
 import ../main { with_server }
-import ./helpers { found_circle, login, named, refusal_of, sign_up }
+import ./helpers { found_circle, log_in, login, named, refusal_of, sign_up }
 
 test "dotted and dotless I tell two accounts apart, and case doesn't" with scenarios {
   with_server(() => {
@@ -51,5 +52,23 @@ test "the name that a poet is shown by leads back to their own account" with sce
         expect ann.post("{circle}/members", named(shown)).text_at("id") == id
       }
     }
+  })
+}
+
+test "a password needs 8 characters" with scenarios {
+  with_server(() => {
+    for (password, status) in [("şğüçöıâ", 400), ("şğüçöıâî", 201)] {
+      body = json.object().put("name", "bo").put("password", password).finish()
+      expect anonymous().post("/join", body).status() == status
+    }
+  })
+}
+
+test "logging out ends just that session, and the health check needs none" with scenarios {
+  with_server(() => {
+    (first, second) = (sign_up("bo"), log_in("bo"))
+    expect second.post("/logout", "").status() == 204
+    expect second.get("/circles").status() == 401 and first.get("/circles").status() == 200
+    expect anonymous().get("/healthz").status() == 200
   })
 }

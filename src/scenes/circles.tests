@@ -1,7 +1,7 @@
 // Founding circles, listing them, and admitting and dismissing their members.
-import server/scenarios { anonymous, kill, start }
+import server/scenarios { anonymous, kill, Reply, start, TestClient }
 import ../main { with_server }
-import ./helpers { admit, found_circle, named, sign_up }
+import ./helpers { admit, found_circle, gather, Gathering, named, refusal_of, sign_up, write_line }
 
 test "a circle is founded once for each idempotency key, even across a crash" with scenarios {
   with_server(() => {
@@ -65,5 +65,52 @@ test "a member may leave or be dismissed, but the host stays" with scenarios {
     expect ann.delete(can_seat).status() == 204 and can.get(circle).status() == 404
     expect ann.delete(can_seat).status() == 404
     expect ann.delete("{circle}/members/{ann.get(circle).text_at("host")}").status() == 409
+  })
+}
+
+test "each refusal of a change to a circle has its own code" with scenarios {
+  with_server(() => {
+    Gathering { ann, bo, circle, .. } = gather()
+    new_poem = `{"title":"a","meter":[4,3],"patterns":["aaxx"]}`
+    expect refusal_of(bo.post("{circle}/poems", new_poem)) == (403, "not_host")
+    expect refusal_of(ann.post("{circle}/members", named("bo"))) == (409, "already_member")
+    expect refusal_of(ann.post("{circle}/members", named("yok"))) == (422, "unknown_name")
+    own_seat = "{circle}/members/{ann.get(circle).text_at("host")}"
+    expect refusal_of(ann.delete(own_seat)) == (409, "is_host")
+  })
+}
+
+test "a member is looked up by any name of one line" with scenarios {
+  with_server(() => {
+    Gathering { ann, circle, .. } = gather()
+    for (name, status) in [
+      (" ", 400),
+      ("a\nb", 400),
+      ("ş".repeat(201), 400),
+      ("ş".repeat(200), 422),
+    ] {
+      expect ann.post("{circle}/members", named(name)).status() == status
+    }
+  })
+}
+
+fn read_and_write(poet: TestClient, stanza: Str) -> List<Reply> {
+  [
+    poet.get("{stanza}/fits"),
+    poet.get("{stanza}/fits?from=x"),
+    poet.get("{stanza}/trial?variants=1"),
+    write_line(poet, stanza, 1, ""),
+  ]
+}
+
+test "an outsider gets the same replies as for a circle that doesn't exist" with scenarios {
+  with_server(() => {
+    Gathering { circle, stanza, .. } = gather()
+    duru = sign_up("duru")
+    replies = read_and_write(duru, stanza)
+    expect replies.map(reply => reply.status()) == [404, 400, 400, 400]
+    for i, reply in read_and_write(duru, stanza.replace(circle, "/circles/yok")) {
+      expect reply.status() == replies[i].status() and reply.body == replies[i].body
+    }
   })
 }

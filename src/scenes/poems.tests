@@ -2,7 +2,7 @@
 import json
 import server/scenarios
 import ../main { with_server }
-import ./helpers { admit, found_circle, sign_up, start_poem }
+import ./helpers { admit, found_circle, gather, Gathering, sign_up, start_poem }
 
 test "the host starts a poem and adds stanzas, each with its own pattern" with scenarios {
   with_server(() => {
@@ -57,6 +57,51 @@ test "a pattern with any other mark is refused, in a poem or an added stanza" wi
       added = json.object().put("pattern", pattern).finish()
       expect ann.post("{poem}/stanzas", added).status() == status
     }
+  })
+}
+
+test "a poem has at most 100 patterns, and its meter 16 parts of 32" with scenarios {
+  with_server(() => {
+    Gathering { ann, circle, .. } = gather()
+    cases: List<(List<Int>, Size, Text?)> = [
+      (List.filled(16, 32), 100, none),
+      (List.filled(17, 1), 1, "meter"),
+      ([33], 1, "meter[0]"),
+      ([4, 3], 101, "patterns"),
+    ]
+
+    for (parts, stanzas, bad_field) in cases {
+      patterns = List.filled<Text>(stanzas, "aaxx")
+      body = json.object().put("title", "a").put("meter", parts).put("patterns", patterns)
+      reply = ann.post("{circle}/poems", body.finish())
+      match bad_field {
+        some(field) => expect reply.status() == 400 and reply.text_at("field") == field
+        none => expect reply.status() == 201
+      }
+    }
+  })
+}
+
+test "a title or a circle's name may be just a zero-width space" with scenarios {
+  with_server(() => {
+    ann = sign_up("ann")
+    circle = found_circle(ann, "\u{200b}")
+    poem = start_poem(ann, circle, title: "\u{200b}")
+    expect ann.get(circle).text_at("name") == "\u{200b}"
+    expect ann.get(poem).text_at("title") == "\u{200b}"
+  })
+}
+
+test "poems are listed a page at a time" with scenarios {
+  with_server(() => {
+    ann = sign_up("ann")
+    circle = found_circle(ann)
+    for title in ["a", "b", "c"] { _ = start_poem(ann, circle, title: title) }
+    first = ann.get("{circle}/poems?limit=2")
+    second = ann.get("{circle}/poems?limit=2&from={first.text_at("next")}")
+    expect first.int_at("poems.size") == 2 and second.int_at("poems.size") == 1
+    titles = [0, 1].map(i => first.text_at("poems.{i}.title")) + [second.text_at("poems.0.title")]
+    expect titles.sorted() == ["a", "b", "c"] and second.json_at("next") == "null"
   })
 }
 

@@ -1,7 +1,7 @@
 // Writing variants of a line.
-import server/scenarios
+import server/scenarios { wait }
 import ../main { with_server }
-import ./helpers { gather, Gathering, write_line }
+import ./helpers { gather, Gathering, refusal_of, write_line }
 
 test "a line is kept as it was sent, and its poet is told how it scans" with scenarios {
   with_server(() => {
@@ -44,6 +44,31 @@ test "a new line that shows nothing is refused as a blank one is, and takes no n
     }
 
     expect write_line(bo, stanza, 1, "gül").int_at("number") == 1
+  })
+}
+
+test "invisible characters count toward a line's 200" with scenarios {
+  with_server(() => {
+    Gathering { bo, stanza, .. } = gather()
+    longest = "Bahçelerde gül olsun{"\u{200b}".repeat(180)}"
+    written = write_line(bo, stanza, 1, longest)
+    expect written.status() == 201 and written.json_at("meets_meter") == "true"
+    expect write_line(bo, stanza, 1, "{longest}\u{200b}").status() == 400
+  })
+}
+
+test "an idempotency key stands for one request, and lasts a day" with scenarios {
+  with_server(() => {
+    Gathering { bo, stanza, .. } = gather()
+    keyed = bo.with_header("idempotency-key", "k")
+    expect write_line(keyed, stanza, 1, "gül").int_at("number") == 1
+    expect refusal_of(write_line(keyed, stanza, 1, "kül")) == (409, "key_reused")
+    expect write_line(bo, stanza, 1, "gül").int_at("number") == 2
+
+    wait(23h + 59m)
+    expect write_line(keyed, stanza, 1, "gül").int_at("number") == 1
+    wait(2m)
+    expect write_line(keyed, stanza, 1, "gül").int_at("number") == 3
   })
 }
 

@@ -136,3 +136,16 @@ test "ô counts and rhymes as o" with scenarios {
     expect try_couplet(ann, stanza) == ("", "ost", true)
   })
 }
+
+test "x and w are sounded out, though Turkish has neither" with scenarios {
+  with_server(() => {
+    ann = sign_up("ann")
+    stanza = write_couplet(ann, [4, 3], ["Bahçelerde gezer fax"], "Dallarında kuru wax")
+    lines = ann.get("{stanza}/lines")
+    for i in 0..4 {
+      expect lines.text_at("lines.{i}.variants.0.unknown_characters") == ""
+    }
+
+    expect try_couplet(ann, stanza) == ("", "ax", true) and fits_of(ann, stanza) == "[[1,1,1,1]]"
+  })
+}
