@@ -31,37 +31,16 @@ pub fn compare(a: Line, b: Line) -> Comparison {
     (result.ending.size >= strength.letters) == is_rhyme(strength, a, b)
   }
 
-  if not are_comparable(a, b) { return Comparison { refrain: [], ending: [] } }
-  var left = Rest(a.words), right = Rest(b.words), refrain = List<List<Char>>()
-  while set_aside(edit left, edit right) is some(repeated) {
-    invariant divided(in_parts(a.words), in_parts(b.words))
-      == followed_by(divided(left.words(), right.words()), refrain)
-
-    refrain.insert(0, repeated)
-  }
-
-  (rest_a, rest_b) = (left.letters(), right.letters())
-  if rest_a == rest_b and not rest_a.is_empty() {
-    refrain.insert(0, rest_a)
-    return Comparison { refrain, ending: [] }
-  }
-
-  shared = common_ending(rest_a, rest_b)
-  Comparison { refrain, ending: rest_a[rest_a.size - shared..] }
+  Division { refrain, left, right } = divide(a, b, keeps_refrain: true)
+  Comparison { refrain, ending: left[left.size - common_ending(left, right)..] }
 }
 
 // The search for fits calls this for every two variants, so it doesn't collect their refrain.
 pub fn rhymes(strength: Strength, a: Line, b: Line) -> Bool {
   claim result == is_rhyme(strength, a, b)
 
-  if not are_comparable(a, b) { return false }
-  var left = Rest(a.words), right = Rest(b.words)
-  while set_aside(edit left, edit right) is not none {
-    invariant is_rhyme(strength, a, b) == rhyme_in(strength, left.words(), right.words())
-  }
-
-  (rest_a, rest_b) = (left.letters(), right.letters())
-  rest_a != rest_b and common_ending(rest_a, rest_b) >= strength.letters
+  Division { left, right, .. } = divide(a, b, keeps_refrain: false)
+  common_ending(left, right) >= strength.letters
 }
 
 // Two lines are the same if setting their refrain aside leaves nothing of either, which is when
@@ -71,6 +50,38 @@ pub fn repeats(a: Line, b: Line) -> Bool {
 
   proof same_letters_leave_nothing(in_parts(a.words), in_parts(b.words))
   are_comparable(a, b) and Rest(a.words).letters() == Rest(b.words).letters()
+}
+
+// The refrain of two lines, and the letters that each has before it.
+data Division { refrain: List<List<Char>>, left: List<Char>, right: List<Char> }
+
+// Sets aside the refrain of two lines, which is left empty unless `keeps_refrain`. Lines that can't
+// be compared have no refrain, and no letters to rhyme on.
+inline fn divide(a: Line, b: Line, keeps_refrain: Bool) -> Division {
+  spec whole = if has_unknown(a) or has_unknown(b) {
+    divided([], [])
+  } else {
+    divided(in_parts(a.words), in_parts(b.words))
+  }
+
+  claim result.left == whole.1 and result.right == whole.2
+  claim if keeps_refrain { result.refrain == whole.0 }
+
+  if not are_comparable(a, b) { return Division { refrain: [], left: [], right: [] } }
+  var ours = Rest(a.words), theirs = Rest(b.words), refrain = List<List<Char>>()
+  while set_aside(edit ours, edit theirs) is some(repeated) {
+    invariant whole.1 == divided(ours.words(), theirs.words()).1
+    invariant whole.2 == divided(ours.words(), theirs.words()).2
+    invariant if keeps_refrain { whole.0 == divided(ours.words(), theirs.words()).0 + refrain }
+
+    if keeps_refrain { refrain.insert(0, repeated) }
+  }
+
+  // If the rest has the same letters in both lines, it's set aside too, as one run.
+  (left, right) = (ours.letters(), theirs.letters())
+  if left != right or left.is_empty() { return Division { refrain, left, right } }
+  if keeps_refrain { refrain.insert(0, left) }
+  Division { refrain, left: [], right: [] }
 }
 
 // If both lines end in the same word, or failing that the same part, takes it off and returns it.
@@ -132,8 +143,11 @@ fn Rest.letters(self) -> List<Char> {
   letters
 }
 
-// Returns how many items at the end of `a` and `b` are the same.
-fn common_ending<T: Equal>(a: [T], b: [T]) -> Size {
+// Returns how many letters at the end of `a` and `b` are the same.
+fn common_ending(a: [Char], b: [Char]) -> Size {
+  claim result <= a.size and is_longest_ending(a[a.size - result..], a, b)
+  claim every wanted: Size { (result >= wanted) == end_alike(a, b, wanted) }
+
   var count = 0
   while count < min(a.size, b.size) and a[a.size - 1 - count] == b[b.size - 1 - count] {
     count += 1
