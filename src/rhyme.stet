@@ -64,15 +64,17 @@ inline fn divide(a: Line, b: Line, keeps_refrain: Bool) -> Division {
     divided(in_parts(a.words), in_parts(b.words))
   }
 
-  claim result.left == whole.1 and result.right == whole.2
-  claim if keeps_refrain { result.refrain == whole.0 }
+  claim result.left == whole.left and result.right == whole.right
+  claim if keeps_refrain { result.refrain == whole.refrain }
 
   if not are_comparable(a, b) { return Division { refrain: [], left: [], right: [] } }
   var ours = Rest(a.words), theirs = Rest(b.words), refrain = List<List<Char>>()
   while set_aside(edit ours, edit theirs) is some(repeated) {
-    invariant whole.1 == divided(ours.words(), theirs.words()).1
-    invariant whole.2 == divided(ours.words(), theirs.words()).2
-    invariant if keeps_refrain { whole.0 == divided(ours.words(), theirs.words()).0 + refrain }
+    invariant whole.left == divided(ours.words(), theirs.words()).left
+    invariant whole.right == divided(ours.words(), theirs.words()).right
+    invariant if keeps_refrain {
+      whole.refrain == divided(ours.words(), theirs.words()).refrain + refrain
+    }
 
     if keeps_refrain { refrain.insert(0, repeated) }
   }
@@ -109,7 +111,7 @@ fn set_aside(edit left: Rest, edit right: Rest) -> [Char]? {
 type Rest { earlier: [Word], parts: [WordPart], word: [Char] }
   claim @word == joined(@parts) and (@parts.size > 0 or @earlier.size == 0)
 
-spec fn Rest.words(self) -> [[[Char]]] {
+spec fn Rest.words(self) -> LineInParts {
   in_parts(@earlier) + if @parts.size > 0 { [@parts] } else { [] }
 }
 
