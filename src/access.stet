@@ -4,6 +4,7 @@ import error
 import server/http
 import server/private_rows { Private, Reader }
 import server/saved_state { Tx }
+import ./marks
 import ./meter
 import ./stanza { by_place, Form, Pattern }
 import ./state { Circle, Poem, Reading, State, Variant }
@@ -132,7 +133,10 @@ pub fn Viewer.kept_reading(self, state: State, poem: Str, stanza: Int) -> Readin
 pub fn Viewer.tied_before(self, state: State, poem: Str, stanza: Int) -> List<TiedLines> {
   claim result == state.tied_before((@circle_id(), poem, stanza))
 
-  if not @pattern(state, poem, stanza).bytes.any(mark => ties.is_carried(mark)) { return [] }
+  if not @pattern(state, poem, stanza).bytes.any(mark => marks.kind_of(mark).is_carried) {
+    return []
+  }
+
   List.filled_by(stanza - 1, index => @tied_lines(state, poem, index + 1))
 }
 
@@ -144,7 +148,7 @@ fn Viewer.tied_lines(self, state: State, poem: Str, stanza: Int) -> TiedLines {
   reading = @kept_reading(state, poem, stanza) else return [none, none, none, none]
   pattern = @pattern(state, poem, stanza)
   by_place<TiedLine?>(place => {
-    if not ties.is_carried(pattern[place]) { return none }
+    if not marks.kind_of(pattern[place]).is_carried { return none }
     kept = state.variants.get((@reader.owner, poem, stanza, place + 1, reading[place]))
       else panic("a reading is made of its own stanza's variants")
     TiedLine { mark: pattern[place], line: meter.scan(@open(kept).text) }

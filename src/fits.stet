@@ -147,7 +147,7 @@ fn pairings(
     }
   }
 
-  is_linked = form.links(first, second)
+  must_agree = form.demand(first, second) is not :nothing
   (ours, others) = (variants[first], variants[second])
   List.filled_by(ours.size, i => {
     indexes_of_true(List.filled_by(others.size, j => {
@@ -155,7 +155,7 @@ fn pairings(
         and usable[second][j]
         and ours[i] is some(a)
         and others[j] is some(b)
-        and (not is_linked or stanza.agree(form.pattern[first], form.strength, a, b))
+        and (not must_agree or stanza.agree(form.pattern[first], form.strength, a, b))
     }))
   })
 }

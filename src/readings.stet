@@ -10,7 +10,7 @@ import ./fits
 import ./meter { Line }
 import ./paging { PageSize }
 import ./rhyme { Strength }
-import ./stanza { by_place, Form, judge, Link, Repeat }
+import ./stanza { by_place, Form, judge, RepeatPair, RhymePair }
 import ./state { database, KeptReading, Reading, StanzaKey, State, Variant, VariantNumber }
 import ./ties { TiedLines }
 import ./variants { VariantView }
@@ -229,26 +229,26 @@ fn judged(form: Form, earlier: [TiedLines], reading: Reading, chosen: [Variant; 
   ReadingView {
     sound: verdict.is_sound and lines.all(line => line.tie?.holds != false),
     lines,
-    rhymes: verdict.links.map(link => rhyme_view(link)),
-    repeats: verdict.repeats.map(repeat => repeat_view(repeat)),
+    rhymes: verdict.rhymes.map(pair => rhyme_view(pair)),
+    repeats: verdict.repeats.map(pair => repeat_view(pair)),
   }
 }
 
-fn rhyme_view(link: Link) -> RhymeView {
-  claim result.lines == [link.first + 1, link.second + 1] and result.rhymes == link.rhymes
-  claim result.refrain == link.comparison.refrain.map(word => meter.spell(word)).join(" ")
-  claim result.ending.char_list() == link.comparison.ending
+fn rhyme_view(pair: RhymePair) -> RhymeView {
+  claim result.lines == [pair.first + 1, pair.second + 1] and result.rhymes == pair.rhymes
+  claim result.refrain == pair.comparison.refrain.map(word => meter.spell(word)).join(" ")
+  claim result.ending.char_list() == pair.comparison.ending
 
   RhymeView {
-    lines: [link.first + 1, link.second + 1],
-    refrain: link.comparison.spelled_refrain(),
-    ending: meter.spell(link.comparison.ending),
-    rhymes: link.rhymes,
+    lines: [pair.first + 1, pair.second + 1],
+    refrain: pair.comparison.spelled_refrain(),
+    ending: meter.spell(pair.comparison.ending),
+    rhymes: pair.rhymes,
   }
 }
 
-fn repeat_view(repeat: Repeat) -> RepeatView {
-  RepeatView { lines: [repeat.first + 1, repeat.second + 1], same: repeat.is_same }
+fn repeat_view(pair: RepeatPair) -> RepeatView {
+  RepeatView { lines: [pair.first + 1, pair.second + 1], same: pair.is_same }
 }
 
 // `shown` has these four variants, under these numbers, and all that it says of them is true.

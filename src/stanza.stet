@@ -1,5 +1,6 @@
 // Judges four lines by themselves, against a meter and a rhyme pattern. What they owe to earlier
 // stanzas is in ties.stet.
+import ./marks { Demand }
 import ./meter { Line, Meter }
 import ./rhyme { Comparison, Strength }
 
@@ -16,27 +17,27 @@ pub type Place = Int where 0 <= it < 4
 
 pub fn by_place<T: Owned>(f: fn(Place) -> T) -> [T; 4] { [f(0), f(1), f(2), f(3)] }
 
-pub fn Form.links(self, first: Place, second: Place) -> Bool {
-  @pattern[first] == @pattern[second] and @pattern[first] != 'x'
+// What the pattern asks of the lines in these two places.
+pub fn Form.demand(self, first: Place, second: Place) -> Demand {
+  if @pattern[first] != @pattern[second] { return :nothing }
+  marks.kind_of(@pattern[first]).demand
 }
-
-pub fn is_for_repeats(mark: u8) -> Bool { mark is '1'..='9' }
 
 // Says whether two lines that both have this mark are as it asks.
 pub fn agree(mark: u8, strength: Strength, a: Line, b: Line) -> Bool {
   claim result == are_agreed(mark, strength, a, b)
 
-  if is_for_repeats(mark) { return rhyme.repeats(a, b) }
+  if marks.kind_of(mark).demand is :repeat { return rhyme.repeats(a, b) }
   rhyme.rhymes(strength, a, b)
 }
 
 // How two lines compare that have to rhyme.
-pub data Link { first: Place, second: Place, comparison: Comparison, rhymes: Bool }
+pub data RhymePair { first: Place, second: Place, comparison: Comparison, rhymes: Bool }
 
 // Whether two lines are the same that have to be.
-pub data Repeat { first: Place, second: Place, is_same: Bool }
+pub data RepeatPair { first: Place, second: Place, is_same: Bool }
 
-pub data Verdict { is_sound: Bool, links: List<Link>, repeats: List<Repeat> }
+pub data Verdict { is_sound: Bool, rhymes: List<RhymePair>, repeats: List<RepeatPair> }
 
 // Each two lines are compared by themselves. If a whole group shared one refrain, then a third line
 // that lacks it could let two others pass on nothing but a repeated word.
@@ -45,66 +46,54 @@ pub fn judge(form: Form, lines: [Line; 4]) -> Verdict {
 
   claim result.is_sound
     == (lines.all(line => meter.is_in_meter(form.meter, line))
-      and result.links.all(link => link.rhymes)
-      and result.repeats.all(repeat => repeat.is_same))
+      and result.rhymes.all(pair => pair.rhymes)
+      and result.repeats.all(pair => pair.is_same))
 
   // Every two lines that have to rhyme are compared, and no others.
-  claim result.links.size == rhyming_places(form).size
-  claim every i, link in result.links {
+  claim result.rhymes.size == rhyming_places(form).size
+  claim every i, pair in result.rhymes {
     (first, second) = rhyming_places(form)[i]
-    link.first == first
-      and link.second == second
-      and is_true_of(link, form.strength, lines[first], lines[second])
+    pair.first == first
+      and pair.second == second
+      and is_true_of(pair, form.strength, lines[first], lines[second])
   }
 
   // So are every two that have to be the same.
   claim result.repeats.size == repeating_places(form).size
-  claim every i, repeat in result.repeats {
+  claim every i, pair in result.repeats {
     (first, second) = repeating_places(form)[i]
-    repeat.first == first
-      and repeat.second == second
-      and repeat.is_same == rhyme.is_repeat(lines[first], lines[second])
+    pair.first == first
+      and pair.second == second
+      and pair.is_same == rhyme.is_repeat(lines[first], lines[second])
   }
 
-  links = form.rhyming_pairs().map(((first, second)) => {
+  rhymes = form.pairs(:rhyme).map(((first, second)) => {
     comparison = rhyme.compare(lines[first], lines[second])
-    Link { first, second, comparison, rhymes: comparison.ending.size >= form.strength.letters }
+    RhymePair { first, second, comparison, rhymes: comparison.ending.size >= form.strength.letters }
   })
 
-  repeats = form.repeating_pairs().map(((first, second)) => {
-    Repeat { first, second, is_same: rhyme.repeats(lines[first], lines[second]) }
+  repeats = form.pairs(:repeat).map(((first, second)) => {
+    RepeatPair { first, second, is_same: rhyme.repeats(lines[first], lines[second]) }
   })
 
   proof soundness_goes_by_pairs(form, lines)
   are_in_meter = lines.all(line => meter.meets(form.meter, line))
-  are_linked = links.all(link => link.rhymes) and repeats.all(repeat => repeat.is_same)
-  Verdict { is_sound: are_in_meter and are_linked, links, repeats }
+  do_pairs_agree = rhymes.all(pair => pair.rhymes) and repeats.all(pair => pair.is_same)
+  Verdict { is_sound: are_in_meter and do_pairs_agree, rhymes, repeats }
 }
 
-const pairs: [(Place, Place); 6] = [(0, 1), (0, 2), (0, 3), (1, 2), (1, 3), (2, 3)]
+const all_pairs: [(Place, Place); 6] = [(0, 1), (0, 2), (0, 3), (1, 2), (1, 3), (2, 3)]
 
-fn Form.rhyming_pairs(self) -> List<(Place, Place)> {
-  claim result == rhyming_places(self)
+fn Form.pairs(self, asked: Demand) -> List<(Place, Place)> {
+  claim if asked is :rhyme { result == rhyming_places(self) }
+  claim if asked is :repeat { result == repeating_places(self) }
   claim every first in 0..4 {
     every second in 0..4 {
-      result.has((first, second))
-        == (first < second and @links(first, second) and not is_for_repeats(@pattern[first]))
+      result.has((first, second)) == (first < second and @demand(first, second) == asked)
     }
   }
 
-  pairs.filter(((first, second)) => @links(first, second) and not is_for_repeats(@pattern[first]))
-}
-
-fn Form.repeating_pairs(self) -> List<(Place, Place)> {
-  claim result == repeating_places(self)
-  claim every first in 0..4 {
-    every second in 0..4 {
-      result.has((first, second))
-        == (first < second and @links(first, second) and is_for_repeats(@pattern[first]))
-    }
-  }
-
-  pairs.filter(((first, second)) => @links(first, second) and is_for_repeats(@pattern[first]))
+  all_pairs.filter(((first, second)) => @demand(first, second) == asked)
 }
 
 pub spec fn rhyming_places(form: Form) -> [(Int, Int)] {
@@ -119,8 +108,8 @@ pub spec fn repeating_places(form: Form) -> [(Int, Int)] {
   all.filter(((a, b)) => form.pattern[a] == form.pattern[b] and form.pattern[a] is '1'..='9')
 }
 
-pub spec fn is_true_of(link: Link, strength: Strength, a: Line, b: Line) -> Bool {
-  rhyme.is_comparison(link.comparison, a, b) and link.rhymes == rhyme.is_rhyme(strength, a, b)
+pub spec fn is_true_of(pair: RhymePair, strength: Strength, a: Line, b: Line) -> Bool {
+  rhyme.is_comparison(pair.comparison, a, b) and pair.rhymes == rhyme.is_rhyme(strength, a, b)
 }
 
 pub spec fn is_sound(form: Form, a: Line, b: Line, c: Line, d: Line) -> Bool {

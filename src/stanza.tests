@@ -36,7 +36,7 @@ test "a dash that's typed as two hyphens can't turn a repeated word into a rhyme
 test "a verdict says which lines were compared, and which of them clash" {
   lines = by_place(i => meter.scan(mani[i]))
   verdict = judge(Form { meter: [4, 3], pattern: "abab", strength: :full }, lines)
-  expect verdict.links.map(link => (link.first, link.second, link.rhymes))
+  expect verdict.rhymes.map(pair => (pair.first, pair.second, pair.rhymes))
     == [(0, 2, false), (1, 3, true)]
 }
 

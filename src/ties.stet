@@ -1,11 +1,9 @@
 // Holds a line to the lines of earlier stanzas that have its capital or its digit.
 import json { Json }
+import ./marks
 import ./meter { Line }
 import ./rhyme { Strength }
 import ./stanza { Form }
-
-// Says whether a mark means something outside its own stanza.
-pub fn is_carried(mark: u8) -> Bool { mark is 'A'..='Z' | '1'..='9' }
 
 // A line of a kept reading, whose mark is carried.
 pub data TiedLine { mark: u8, line: Line }
@@ -23,7 +21,7 @@ pub fn find(earlier: [TiedLines], mark: u8, strength: Strength, line: Line) -> T
   claim is_tie(result, earlier, mark, strength, line)
   claim (result?.holds != false) == holds(earlier, mark, strength, line)
 
-  if not is_carried(mark) { return none }
+  if not marks.kind_of(mark).is_carried { return none }
   var first: Tie? = none
   for at, lines in earlier {
     for place in 0..4 {
@@ -47,7 +45,7 @@ fn compare(at: Position, other: TiedLine, line: Line, is_agreed: Bool) -> Tie {
   claim is_spelled(result, other.mark, other.line, line)
 
   tie = Tie { stanza: at.0, line: at.1, holds: is_agreed, refrain: none, ending: none }
-  if stanza.is_for_repeats(other.mark) { return tie }
+  if marks.kind_of(other.mark).demand is :repeat { return tie }
   found = rhyme.compare(other.line, line)
   Tie { ..tie, refrain: found.spelled_refrain(), ending: meter.spell(found.ending) }
 }
