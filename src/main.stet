@@ -14,6 +14,7 @@ import server/saved_state
 import ./access
 import ./accounts
 import ./circles
+import ./fit_pages
 import ./joining
 import ./poems
 import ./privacy
@@ -37,6 +38,7 @@ fn add_routes(edit router: http.Router<Text>) {
   circles.add_routes(edit router)
   poems.add_routes(edit router)
   variants.add_routes(edit router)
+  fit_pages.add_routes(edit router)
   readings.add_routes(edit router)
   router.health("/healthz", () => true)
 }

@@ -6,6 +6,7 @@ import error
 import server/http { SignedIn }
 import server/private_rows { Private }
 import ./access { Viewer }
+import ./fit_pages
 import ./paging { PageSize }
 import ./poems
 import ./readings
@@ -92,10 +93,10 @@ pub fn fits_keep_secret(
   claim result
 
   if secret.may_matter(state, caller, key) { return proof_only(true) }
-  before = outcome(() => readings.fit_page(state, caller, key.0, key.1, key.2, from, limit))
+  before = outcome(() => fit_pages.fit_page(state, caller, key.0, key.1, key.2, from, limit))
   spec original = state
   secret.save(edit state)
-  after = outcome(() => readings.fit_page(state, caller, key.0, key.1, key.2, from, limit))
+  after = outcome(() => fit_pages.fit_page(state, caller, key.0, key.1, key.2, from, limit))
   viewer = access.viewer_for(state, caller, key.0) catch _ {
     return proof_only(identical(before, after))
   }

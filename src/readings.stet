@@ -1,4 +1,5 @@
-// The routes for readings. A reading is one variant of each of a stanza's lines.
+// The routes for trying a reading and keeping one. A reading is one variant of each of a stanza's
+// lines.
 import error
 import json { Json }
 import server/http { Request, Response, SignedIn }
@@ -6,9 +7,7 @@ import server/private_rows { Private }
 import server/saved_state { Tx }
 import server/verbs { Verbs }
 import ./access { Viewer }
-import ./fits
 import ./meter { Line }
-import ./paging { PageSize }
 import ./rhyme { Strength }
 import ./stanza { by_place, Form, judge, RepeatPair, RhymePair }
 import ./state { database, KeptReading, Reading, StanzaKey, State, Variant, VariantNumber }
@@ -16,43 +15,19 @@ import ./ties { TiedLines }
 import ./variants { VariantView }
 
 pub fn add_routes(edit router: http.Router<Text>) {
-  router.read("GET /circles/:circle/poems/:poem/stanzas/:stanza/fits", list_fits)
   router.read("GET /circles/:circle/poems/:poem/stanzas/:stanza/trial", try_out)
   router.write("PUT /circles/:circle/poems/:poem/stanzas/:stanza/reading", keep)
 }
 
 // Reads four variant numbers, as in "2,1,1,3".
-fn parse(text: Str) -> Reading? {
+pub fn parse(text: Str) -> Reading? {
   [a, b, c, d] = text.split(',').list() else return none
   [try parse_number(a), try parse_number(b), try parse_number(c), try parse_number(d)]
 }
 
 fn parse_number(text: Str) -> VariantNumber? { VariantNumber.of(try text.to_int()) }
 
-fn cursor(reading: Reading) -> Text {
-  claim parse(result) == reading
-
-  [a, b, c, d] = reading
-  "{a},{b},{c},{d}"
-}
-
-const parse_message: Literal = "must be four variant numbers, as in 2,1,1,3"
-
-data WantedFits is http.Query { from: Text? = none, limit: PageSize = 50 }
-pub data FitPage { fits: List<Reading>, next: Text? }
-pub FitPage is Json { writes_null = true }
-
-fn list_fits(
-  caller: SignedIn<Text>,
-  request: Request,
-  circle: Str,
-  poem: Str,
-  stanza: Int,
-  wanted: WantedFits,
-) -> FitPage {
-  from = error.check_field("from", parse(wanted.from else "1,1,1,1"), parse_message)
-  database.read(request, state => fit_page(state, caller, circle, poem, stanza, from, wanted.limit))
-}
+pub const parse_message: Literal = "must be four variant numbers, as in 2,1,1,3"
 
 // The variants that are stored under these four numbers make a sound stanza, and none is withdrawn.
 pub spec fn is_fit(state: State, key: StanzaKey, reading: Reading) -> Bool {
@@ -71,125 +46,6 @@ pub spec fn is_fit(state: State, key: StanzaKey, reading: Reading) -> Bool {
       meter.scan(c.text),
       meter.scan(d.text),
     )
-}
-
-spec fn comes_before(a: Reading, b: Reading) -> Bool {
-  (a[0], a[1], a[2], a[3]) < (b[0], b[1], b[2], b[3])
-}
-
-pub fn fit_page(
-  state: State,
-  caller: SignedIn<Text>,
-  circle: Str,
-  poem: Str,
-  stanza: Int,
-  from: Reading,
-  limit: PageSize,
-) -> FitPage {
-  spec key = (circle, poem, stanza)
-  claim succeeds == (state.seats.has((circle, caller.id)) and state.form_at(key) is not none)
-  claim if succeeds { result.fits.size <= limit }
-  claim if succeeds {
-    every reading in result.fits {
-      is_fit(state, key, reading) and not comes_before(reading, from)
-    }
-  }
-
-  claim if succeeds {
-    every i in 1..result.fits.size { comes_before(result.fits[i - 1], result.fits[i]) }
-  }
-
-  // Only a full page has a cursor, which reads back as a fit that comes after the page.
-  claim if succeeds and result.next is some(text) {
-    result.fits.size == limit
-      and parse(text) is some(next)
-      and is_fit(state, key, next)
-      and comes_before(result.fits[limit - 1], next)
-  }
-
-  // A fit is only left out if it's for a later page.
-  claim if succeeds and state.has_no_holes() {
-    every reading: Reading {
-      if is_fit(state, key, reading) and not comes_before(reading, from) {
-        result.fits.has(reading)
-          or (result.next is some(text)
-            and parse(text) is some(next)
-            and not comes_before(reading, next))
-      }
-    }
-  }
-
-  viewer = access.viewer_for(state, caller, circle)
-
-  // The one extra fit is where the next page begins.
-  found = stored_fits(state, viewer, poem, stanza, from, limit + 1)
-  FitPage { fits: found.first_items(limit), next: found.get(limit).map(reading => cursor(reading)) }
-}
-
-fn stored_fits(
-  state: State,
-  viewer: Viewer,
-  poem: Str,
-  stanza: Int,
-  from: Reading,
-  limit: Int,
-) -> List<Reading> {
-  require limit >= 1
-  spec key = (viewer.circle_id(), poem, stanza)
-  claim succeeds == (state.form_at(key) is not none)
-  claim if succeeds { result.size <= limit }
-  claim if succeeds {
-    every reading in result {
-      is_fit(state, key, reading) and not comes_before(reading, from)
-    }
-  }
-
-  claim if succeeds {
-    every i in 1..result.size { comes_before(result[i - 1], result[i]) }
-  }
-
-  claim if succeeds and state.has_no_holes() {
-    every reading: Reading {
-      if is_fit(state, key, reading) and not comes_before(reading, from) {
-        result.has(reading) or (result.size == limit and comes_before(result[limit - 1], reading))
-      }
-    }
-  }
-
-  form = viewer.form(state, poem, stanza)
-  lines = scanned(viewer.variants(state, poem, stanza))
-  earlier = viewer.tied_before(state, poem, stanza)
-  found =
-    fits.find(form, earlier, lines, (from[0] - 1, from[1] - 1, from[2] - 1, from[3] - 1), limit)
-  prove if state.has_no_holes() {
-    every reading: Reading {
-      if is_fit(state, key, reading) {
-        fits.is_fit(
-          form,
-          earlier,
-          lines,
-          (reading[0] - 1, reading[1] - 1, reading[2] - 1, reading[3] - 1),
-        )
-      }
-    }
-  }
-
-  found.map<Reading>(((a, b, c, d)) => [a + 1, b + 1, c + 1, d + 1])
-}
-
-fn scanned(rivals: [List<Variant>; 4]) -> fits.Variants {
-  claim every place in 0..4 {
-    result[place].size == rivals[place].size and every i, variant in rivals[place] {
-      match result[place][i] {
-        some(line) => not variant.is_withdrawn and line == meter.scan(variant.text)
-        none => variant.is_withdrawn
-      }
-    }
-  }
-
-  by_place(place => rivals[place].map<Line?>(variant => {
-    if variant.is_withdrawn { none } else { meter.scan(variant.text) }
-  }))
 }
 
 pub data RhymeView { lines: [Int; 2], refrain: Text, ending: Text, rhymes: Bool }
