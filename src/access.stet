@@ -6,8 +6,8 @@ import server/private_rows { Private, Reader }
 import server/saved_state { Tx }
 import ./marks
 import ./meter
-import ./stanza { by_place, Form, Pattern }
-import ./state { Circle, Poem, Reading, State, Variant }
+import ./stanza { by_place, Form, Pattern, Reading }
+import ./state { Circle, Poem, State, Variant }
 import ./ties { TiedLine, TiedLines }
 
 // A member of one circle. The fields are private, so that a handler can't read as anyone else.

@@ -4,12 +4,12 @@ import json { Json }
 import server/http { Request, SignedIn }
 import server/verbs { Verbs }
 import ./access { Viewer }
-import ./fits
+import ./fits { comes_before }
 import ./meter { Line }
 import ./paging { PageSize, Wanted }
 import ./readings { is_fit, parse, parse_message }
-import ./stanza { by_place }
-import ./state { database, Reading, State, Variant }
+import ./stanza { by_place, Reading }
+import ./state { database, State, Variant }
 
 pub fn add_routes(edit router: http.Router<Text>) {
   router.read("GET /circles/:circle/poems/:poem/stanzas/:stanza/fits", list)
@@ -36,10 +36,6 @@ fn cursor(reading: Reading) -> Text {
 
   [a, b, c, d] = reading
   "{a},{b},{c},{d}"
-}
-
-spec fn comes_before(a: Reading, b: Reading) -> Bool {
-  (a[0], a[1], a[2], a[3]) < (b[0], b[1], b[2], b[3])
 }
 
 pub fn fit_page(
@@ -124,22 +120,13 @@ fn stored_fits(
   form = viewer.form(state, poem, stanza)
   lines = scanned(viewer.variants(state, poem, stanza))
   earlier = viewer.tied_before(state, poem, stanza)
-  found =
-    fits.find(form, earlier, lines, (from[0] - 1, from[1] - 1, from[2] - 1, from[3] - 1), limit)
   prove if state.has_no_holes() {
     every reading: Reading {
-      if is_fit(state, key, reading) {
-        fits.is_fit(
-          form,
-          earlier,
-          lines,
-          (reading[0] - 1, reading[1] - 1, reading[2] - 1, reading[3] - 1),
-        )
-      }
+      if is_fit(state, key, reading) { fits.is_fit(form, earlier, lines, reading) }
     }
   }
 
-  found.map<Reading>(((a, b, c, d)) => [a + 1, b + 1, c + 1, d + 1])
+  fits.find(form, earlier, lines, from, limit)
 }
 
 fn scanned(rivals: [List<Variant>; 4]) -> fits.Variants {

@@ -18,13 +18,17 @@ fn sample() -> Variants {
 }
 
 test "variants fit only with their own partners" {
-  expect find(form, [], sample(), (0, 0, 0, 0), 9) == [(0, 0, 1, 1), (2, 0, 0, 1)]
+  expect find(form, [], sample(), [1, 1, 1, 1], 9) == [[1, 1, 2, 2], [3, 1, 1, 2]]
 }
 
 test "a page begins at its cursor, which needn't be a fit" {
-  expect find(form, [], sample(), (0, 0, 1, 1), 1) == [(0, 0, 1, 1)]
-  expect find(form, [], sample(), (0, 0, 1, 2), 1) == [(2, 0, 0, 1)]
-  expect find(form, [], sample(), (9, 9, 9, 9), 1).is_empty()
+  expect find(form, [], sample(), [1, 1, 2, 2], 1) == [[1, 1, 2, 2]]
+  expect find(form, [], sample(), [1, 1, 2, 3], 1) == [[3, 1, 1, 2]]
+  expect find(form, [], sample(), [10, 10, 10, 10], 1).is_empty()
+}
+
+fn second_variant_at(place: Place) -> Reading {
+  stanza.by_place<stanza.VariantNumber>(i => if i == place { 2 } else { 1 })
 }
 
 test "a variant whose tie fails is in no fit, whichever its place" {
@@ -35,8 +39,7 @@ test "a variant whose tie fails is in no fit, whichever its place" {
     if i == place { ["yüce bir dağ", "açan bir gül"] } else { ["akan dere"] }
   })
 
-  expect find(tied, earlier, scanned(texts), (0, 0, 0, 0), 9)
-    == [[(1, 0, 0, 0), (0, 1, 0, 0), (0, 0, 1, 0), (0, 0, 0, 1)][place]]
+  expect find(tied, earlier, scanned(texts), [1, 1, 1, 1], 9) == [second_variant_at(place)]
 }
 
 test "a withdrawn variant is in no fit, whichever its place, and the others keep their numbers" {
@@ -46,14 +49,14 @@ test "a withdrawn variant is in no fit, whichever its place, and the others keep
   }))
 
   variants[place][0] = none
-  expect find(Form { ..form, pattern: each("xxxx", "1111") }, [], variants, (0, 0, 0, 0), 9)
-    == [[(1, 0, 0, 0), (0, 1, 0, 0), (0, 0, 1, 0), (0, 0, 0, 1)][place]]
+  expect find(Form { ..form, pattern: each("xxxx", "1111") }, [], variants, [1, 1, 1, 1], 9)
+    == [second_variant_at(place)]
 }
 
 test "nothing fits while a line is unwritten" {
   var variants = sample()
   variants[each(0..4)] = []
-  expect find(form, [], variants, (0, 0, 0, 0), 9).is_empty()
+  expect find(form, [], variants, [1, 1, 1, 1], 9).is_empty()
 }
 
 test "the fits are those that a plain model finds" (
@@ -62,10 +65,10 @@ test "the fits are those that a plain model finds" (
   strength: Strength,
 ) {
   texts = stanza.by_place(i => drafts[i].map(draft => model.line(draft)))
-  expected =
-    model.fits(texts, scheme, Int(strength) + 1).map(n => (n[0] - 1, n[1] - 1, n[2] - 1, n[3] - 1))
+  expected = model.fits(texts, scheme, Int(strength) + 1)
   drawn = Form { meter: [1, 1], pattern: scheme.pattern, strength }
-  expect find(drawn, [], scanned(texts), (0, 0, 0, 0), 256) == expected
+  found = find(drawn, [], scanned(texts), [1, 1, 1, 1], 256)
+  expect found.map<[Int; 4]>(([a, b, c, d]) => [a, b, c, d]) == expected
 }
 
 // Fails if the search takes a second of CPU time, which a test counts in steps on any machine. Each
@@ -74,13 +77,13 @@ fn find_in_full_stanza(
   held_to: Form,
   texts: [List<Text>; 4],
   earlier: [TiedLines] = [],
-) -> List<Choice> {
+) -> List<Reading> {
   variants = scanned(stanza.by_place(place => {
     List.filled_by(200, i => copy texts[place][i % texts[place].size])
   }))
 
   tasks.isolated(limits: tasks.Limits { cpu: :total(1s) }, () => {
-    find(held_to, earlier, variants, (0, 0, 0, 0), 201)
+    find(held_to, earlier, variants, [1, 1, 1, 1], 201)
   })
 }
 

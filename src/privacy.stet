@@ -10,7 +10,8 @@ import ./fit_pages
 import ./paging { PageSize }
 import ./poems
 import ./readings
-import ./state { KeptReading, Reading, StanzaKey, State, Variant, VariantKey }
+import ./stanza { Reading }
+import ./state { KeptReading, StanzaKey, State, Variant, VariantKey }
 import ./variants
 
 type Outcome<T> = replied(T) | refused(error.Error)

@@ -9,8 +9,8 @@ import server/verbs { Verbs }
 import ./access { Viewer }
 import ./meter { Line }
 import ./rhyme { Strength }
-import ./stanza { by_place, Form, judge, RepeatPair, RhymePair }
-import ./state { database, KeptReading, Reading, StanzaKey, State, Variant, VariantNumber }
+import ./stanza { by_place, Form, judge, Reading, RepeatPair, RhymePair, VariantNumber }
+import ./state { database, KeptReading, StanzaKey, State, Variant }
 import ./ties { TiedLines }
 import ./variants { VariantView }
 

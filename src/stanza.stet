@@ -17,6 +17,11 @@ pub type Place = Int where 0 <= it < 4
 
 pub fn by_place<T: Owned>(f: fn(Place) -> T) -> [T; 4] { [f(0), f(1), f(2), f(3)] }
 
+pub type VariantNumber = Int where it >= 1
+
+// The number of one variant of each line.
+pub type Reading = [VariantNumber; 4]
+
 // What the pattern asks of the lines in these two places.
 pub fn Form.demand(self, first: Place, second: Place) -> Demand {
   if @pattern[first] != @pattern[second] { return :nothing }

@@ -6,7 +6,7 @@ import server/saved_state { Tx }
 import server/store
 import ./meter { Meter }
 import ./rhyme { Strength }
-import ./stanza { Form, Pattern, Place }
+import ./stanza { Form, Pattern, Place, Reading, VariantNumber }
 import ./ties { TiedLine, TiedLines }
 
 pub const max_stanzas = 100
@@ -31,7 +31,6 @@ pub data Stanza { pattern: Pattern }
 
 // Stanzas, lines and a line's variants are each numbered from 1.
 pub type LineNumber = Int where 1 <= it <= 4
-pub type VariantNumber = Int where it >= 1
 
 // One wording of a line, exactly as it was sent. `rewrites` is the variant that its poet worked
 // from. A withdrawn variant keeps its row, so its number stays taken and the quotas count it.
@@ -43,9 +42,6 @@ pub data Variant {
   written_at: Moment,
   is_withdrawn: Bool = false,
 }
-
-// The number of one variant of each line.
-pub type Reading = [VariantNumber; 4]
 
 pub data KeptReading { variants: Reading }
 

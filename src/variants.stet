@@ -9,10 +9,9 @@ import server/verbs { Verbs }
 import ./access
 import ./alphabet
 import ./meter
-import ./stanza { Form, Place }
+import ./stanza { Form, Place, VariantNumber }
 import ./state {
   database, LineNumber, LineText, next_number_leaves_no_hole, StanzaKey, State, Variant,
-  VariantNumber,
 }
 import ./ties { Tie, TiedLines }
 
