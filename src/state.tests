@@ -146,11 +146,15 @@ test "a kept reading has no withdrawn variant, whichever comes first" {
   expect refusal_from(before, "ann", state => put_reading(edit state, reading)) == rule
 }
 
-test "a variant is signed by the member who wrote it" {
-  rule = "a variant is signed by the member who wrote it"
+test "whoever writes or withdraws a variant is its poet, and a member" {
+  rule = "whoever writes or withdraws a variant is its poet, and a member"
   expect is_allowed("can", state => put_variant(edit state, ("c", "p", 1, 1, 2), "can"))
   expect refusal("can", state => put_variant(edit state, ("c", "p", 1, 1, 2), "bo")) == rule
   expect refusal("dan", state => put_variant(edit state, ("c", "p", 1, 1, 2), "dan")) == rule
+
+  var without_bo = sample()
+  without_bo.seats.remove(("c", "bo"))
+  expect refusal_from(without_bo, "bo", state => mark(edit state, spare, true)) == rule
 }
 
 test "a stanza is in a poem, and is numbered with no hole" {
