@@ -76,11 +76,7 @@ pub fn is_vowel(letter: Char) -> Bool { letter is 'a' | 'e' | 'ı' | 'i' | 'o' |
 fn composed(text: Str) -> Text { unicode.nfc(text).replace("i\u{307}", "i") }
 
 // These come along unseen when a line is pasted.
-fn is_invisible(c: Char) -> Bool { c is '\u{200b}'..='\u{200f}' | '\u{2060}' | '\u{feff}' }
-
-pub fn shows_nothing(line: Str) -> Bool {
-  line.chars.all(c => c.is_space() or is_invisible(c) or c == '\u{ad}')
-}
+pub fn is_invisible(c: Char) -> Bool { c is '\u{200b}'..='\u{200f}' | '\u{2060}' | '\u{feff}' }
 
 fn without_invisible(line: Str) -> Text {
   claim result.char_list() == visible_in(line)

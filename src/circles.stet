@@ -7,7 +7,8 @@ import server/verbs { Verbs }
 import ./access
 import ./alphabet
 import ./paging { Wanted }
-import ./state { Circle, database, Seat, Title }
+import ./state { Circle, database, Seat }
+import ./texts { AccountName, Title }
 
 pub fn add_routes(edit router: http.Router<Text>) {
   router.write("POST /circles", create)
@@ -58,7 +59,7 @@ fn show(caller: SignedIn<Text>, request: Request, circle: Str) -> CircleView {
   })
 }
 
-data NewMember is Json { name: Title }
+data NewMember is Json { name: AccountName }
 
 fn add_member(caller: SignedIn<Text>, request: Request, circle: Str, new: NewMember) -> Response {
   database.write(request, caller, (state, tx) => {

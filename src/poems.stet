@@ -11,7 +11,8 @@ import ./paging { Wanted }
 import ./readings { ReadingView }
 import ./rhyme { Strength }
 import ./stanza { Pattern, Place }
-import ./state { database, max_stanzas, Poem, Stanza, StanzaKey, State, Title }
+import ./state { database, max_stanzas, Poem, Stanza, StanzaKey, State }
+import ./texts { Title }
 import ./ties
 
 pub fn add_routes(edit router: http.Router<Text>) {

@@ -2,26 +2,16 @@
 // response is sent. The rules that every change has to follow are in state_rules.stet.
 part state_rules, specs/state, proofs/state
 
-import unicode
 import server/private_rows { Private }
 import server/saved_state { Tx }
 import server/store
 import ./meter { Meter }
 import ./rhyme { Strength }
 import ./stanza { Form, Pattern, Place, Reading, VariantNumber }
+import ./texts { LineText, Title }
 import ./ties { TiedLine, TiedLines }
 
 pub const max_stanzas = 100
-
-// Says whether `text` shows something, on a single line of at most `max_chars` characters.
-fn is_one_line(text: Str, max_chars: Int) -> Bool {
-  text.char_count() <= max_chars
-    and not unicode.trim(text).is_empty()
-    and not text.chars.any(c => Int(c) < 0x20 or Int(c) is 0x7f..=0x9f | 0x2028 | 0x2029)
-}
-
-pub type Title = Text where is_one_line(it, 200), "must be one line of 1 to 200 characters"
-pub type LineText = Text where is_one_line(it, 200), "must be one line of 1 to 200 characters"
 
 pub data Circle { name: Title, host: Text }
 

@@ -7,12 +7,10 @@ import server/private_rows { Private }
 import server/saved_state { Tx }
 import server/verbs { Verbs }
 import ./access
-import ./alphabet
 import ./meter
 import ./stanza { Form, Place, VariantNumber }
-import ./state {
-  database, LineNumber, LineText, next_number_leaves_no_hole, StanzaKey, State, Variant,
-}
+import ./state { database, LineNumber, next_number_leaves_no_hole, StanzaKey, State, Variant }
+import ./texts { NewLineText }
 import ./ties { Tie, TiedLines }
 
 pub fn add_routes(edit router: http.Router<Text>) {
@@ -92,10 +90,6 @@ pub fn view(
     tie: ties.find(earlier, form.pattern[place], form.strength, line),
   }
 }
-
-// LineText can't say this itself, since saved data may have a line that shows nothing.
-type NewLineText = LineText
-  where not alphabet.shows_nothing(it), "must be one line of 1 to 200 characters"
 
 data NewVariant is Json { text: NewLineText, rewrites: VariantNumber? = none }
 
