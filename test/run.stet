@@ -48,13 +48,37 @@ fn longest_line(first: Str, last: Str, gap: Str) -> Text {
 const hardest = [("dağ", "gül"), ("dağ", "tül"), ("dağ", "kül"), ("yol", "kül")]
 const sound = [("dağ", "gül"), ("dağ", "tül"), ("dağ", "kül"), ("dağ", "mül")]
 
-data Target { circle: Text, poem: Text }
+// The members of a circle, and its path.
+data Circle { host: web.Client, poets: List<web.Client>, path: Url }
+
+fn found_circle() -> Circle {
+  host = join("ann")
+  id = host.post_json<Made>("/circles", json.encode(Named { name: "Âşıklar" })).id
+  path: Url = "/circles/{id}"
+  poets = ["bo", "can", "dan", "ece"].map(name => {
+    poet = join(name)
+    _ = host.post_json<Made>("{path}/members", json.encode(Named { name }))
+    poet
+  })
+
+  Circle { host, poets, path }
+}
+
+// A poem on the server. Its methods are the only code that knows the paths inside one.
+data Target { path: Url }
+
+// Starts a poem of 100 stanzas that all have this pattern.
+fn Circle.start_poem(self, title: Str, meter: List<Int>, pattern: Str) -> Target {
+  new = NewPoem { title, meter, patterns: List.filled(100, copy pattern) }
+  id = @host.post_json<Made>("{@path}/poems", json.encode(new)).id
+  Target { path: "{@path}/poems/{id}" }
+}
+
+fn Target.stanza_path(self, stanza: Int) -> Url { "{@path}/stanzas/{stanza}" }
 
 fn Target.write_line(self, poet: web.Client, stanza: Int, line: Int, text: Str) {
-  _ = poet.post_json<Draft>(
-    "/circles/{@circle}/poems/{@poem}/stanzas/{stanza}/lines/{line}/variants",
-    json.encode(Draft { text }),
-  )
+  draft = json.encode(Draft { text })
+  _ = poet.post_json<Draft>("{@stanza_path(stanza)}/lines/{line}/variants", draft)
 }
 
 fn Target.write(self, poet: web.Client, stanza: Int, words: [(Str, Str)], gap: Str = " ") {
@@ -65,21 +89,71 @@ fn Target.write(self, poet: web.Client, stanza: Int, words: [(Str, Str)], gap: S
 
 fn Target.keep(self, host: web.Client, stanza: Int) {
   choice = web.Request { method: "PUT", body: :json(`{"variants":[1,1,1,1]}`) }
-  _ = host.request("/circles/{@circle}/poems/{@poem}/stanzas/{stanza}/reading", choice)
+  _ = host.request("{@stanza_path(stanza)}/reading", choice)
 }
 
 fn Target.withdraw(self, poet: web.Client, stanza: Int, line: Int, number: Int) {
-  _ = poet.request(
-    "/circles/{@circle}/poems/{@poem}/stanzas/{stanza}/lines/{line}/variants/{number}",
-    web.Request { method: "DELETE" },
-  )
+  variant: Url = "{@stanza_path(stanza)}/lines/{line}/variants/{number}"
+  _ = poet.request(variant, web.Request { method: "DELETE" })
+}
+
+fn Target.show(self, poet: web.Client) -> Poem { poet.get_json<Poem>(@path) }
+
+fn Target.lines(self, poet: web.Client, stanza: Int) -> List<Line> {
+  poet.get_json<Lines>("{@stanza_path(stanza)}/lines").lines
+}
+
+fn Target.trial(self, poet: web.Client, stanza: Int, variants: Str) -> Reading {
+  poet.get_json<Reading>("{@stanza_path(stanza)}/trial?variants={variants}")
+}
+
+fn Target.fits(self, poet: web.Client, stanza: Int) -> Fits {
+  poet.get_json<Fits>("{@stanza_path(stanza)}/fits?limit=200")
 }
 
 fn Target.count_fits(self, poet: web.Client, stanza: Int) -> Int {
   began = Clock.monotonic()
-  page = poet.get_json<Fits>("/circles/{@circle}/poems/{@poem}/stanzas/{stanza}/fits?limit=200")
+  page = @fits(poet, stanza)
   Console.print("stanza {stanza}: {page.fits.size} fits in {Clock.monotonic() - began}")
   page.fits.size
+}
+
+// Four poets fill the first three stanzas of a poem, and half of the third's lines have hyphens for
+// spaces. The host keeps a reading of every stanza, and one variant is withdrawn.
+fn write_largest_stanzas(circle: Circle) -> Target {
+  Circle { host, poets, .. } = circle
+  target = circle.start_poem("Uzun", [1, 1], "aaaa")
+  for poet in poets {
+    for i in 0..50 {
+      target.write(poet, 1, hardest)
+      target.write(poet, 2, sound)
+      target.write(poet, 3, hardest, if i % 2 == 0 { "-" } else { " " })
+    }
+  }
+
+  for stanza in 1..=100 {
+    if stanza > 3 { target.write(host, stanza, sound) }
+    target.keep(host, stanza)
+  }
+
+  target.withdraw(poets[3], 1, 4, 200)
+  target
+}
+
+fn check_largest_stanzas(host: web.Client, target: Target) {
+  lines = target.lines(host, 1)
+  if lines.map(line => line.variants.size) != [200, 200, 200, 200] { panic("a variant is lost") }
+  shown = lines.flat_map(line => copy line.variants)
+  if shown.count(variant => variant.text is not none) != 799 or not shown[799].withdrawn {
+    panic("the withdrawal is lost")
+  }
+
+  if [1, 2, 3].map(stanza => target.count_fits(host, stanza)) != [0, 200, 0] {
+    panic("the fits are wrong")
+  }
+
+  marks = target.show(host).stanzas.filter_map(stanza => stanza.reading?.sound)
+  if marks != [false, true, false] + List.filled(97, true) { panic("the readings are wrong") }
 }
 
 // Returns a word that's different for each number, and rhymes with all the others.
@@ -99,17 +173,14 @@ fn timed<E>(name: Str, limit: Duration, call: fn() fails E) {
 // Fills a poem of 100 stanzas that all have this pattern, with 200 variants of each line in the
 // last. Every line agrees with every other, so no comparison is cut short.
 fn check_tied_poem(
-  host: web.Client,
-  poets: [web.Client],
-  circle: Str,
+  circle: Circle,
   pattern: Str,
   meter: List<Int>,
   limit: Duration,
   text: fn(Int) -> Text,
 ) {
-  new = NewPoem { title: "Koşma", meter, patterns: List.filled(100, copy pattern) }
-  poem = host.post_json<Made>("/circles/{circle}/poems", json.encode(new)).id
-  target = Target { circle, poem }
+  Circle { host, poets, .. } = circle
+  target = circle.start_poem("Koşma", meter, pattern)
   for i in 0..800 { target.write_line(poets[i / 200], 100, i % 4 + 1, text(i)) }
   for stanza in 1..100 {
     for line in 1..=4 {
@@ -124,21 +195,11 @@ fn check_tied_poem(
   timed("writing", limit, () => target.write_line(host, 99, 4, text(1_300)))
   timed("fits", limit, () => if target.count_fits(host, 100) != 200 { panic("a fit is lost") })
   timed("trial", limit, () => {
-    trial = host.get_json<Reading>(
-      "/circles/{circle}/poems/{poem}/stanzas/100/trial?variants=200,200,200,200"
-    )
-    if not trial.sound { panic("the trial is wrong") }
+    if not target.trial(host, 100, "200,200,200,200").sound { panic("the trial is wrong") }
   })
 
-  timed("lines", limit, () => {
-    _ = host.get_json<Lines>("/circles/{circle}/poems/{poem}/stanzas/100/lines")
-  })
-
-  timed("poem", limit, () => {
-    if not host.get_json<Poem>("/circles/{circle}/poems/{poem}").sound {
-      panic("the poem isn't sound")
-    }
-  })
+  timed("lines", limit, () => { _ = target.lines(host, 100) })
+  timed("poem", limit, () => if not target.show(host).sound { panic("the poem isn't sound") })
 
   // Only the kept variant is left of each of the last three lines, so the whole search is made.
   timed(
@@ -150,7 +211,7 @@ fn check_tied_poem(
   )
 
   timed("fits of the rest", limit, () => {
-    page = host.get_json<Fits>("/circles/{circle}/poems/{poem}/stanzas/100/fits?limit=200")
+    page = target.fits(host, 100)
     if page.fits != List.filled_by<List<Int>>(200, i => [i + 1, 1, 1, 1]) or page.next is not none {
       panic("the fits are wrong")
     }
@@ -159,64 +220,26 @@ fn check_tied_poem(
 
 fn main() {
   var server = start()
-  host = join("ann")
-  circle = host.post_json<Made>("/circles", json.encode(Named { name: "Âşıklar" })).id
-  new = NewPoem { title: "Uzun", meter: [1, 1], patterns: List.filled(100, "aaaa") }
-  poem = host.post_json<Made>("/circles/{circle}/poems", json.encode(new)).id
-  target = Target { circle, poem }
+  circle = found_circle()
 
-  // Four poets fill the first three stanzas. Half of the third's lines have hyphens for spaces.
-  poets = ["bo", "can", "dan", "ece"].map(name => {
-    poet = join(name)
-    _ = host.post_json<Made>("/circles/{circle}/members", json.encode(Named { name }))
-    poet
-  })
-
-  for poet in poets {
-    for i in 0..50 {
-      target.write(poet, 1, hardest)
-      target.write(poet, 2, sound)
-      target.write(poet, 3, hardest, if i % 2 == 0 { "-" } else { " " })
-    }
-  }
-
-  for stanza in 1..=100 {
-    if stanza > 3 { target.write(host, stanza, sound) }
-    target.keep(host, stanza)
-  }
-
-  target.withdraw(poets[3], 1, 4, 200)
-
-  // It's all really on the disk.
+  // The server is killed between these two, to show that it's all really on the disk.
+  largest = write_largest_stanzas(circle)
   _ = exec.stop(server, :kill, 0s)
   server = start()
-  lines = host.get_json<Lines>("/circles/{circle}/poems/{poem}/stanzas/1/lines").lines
-  if lines.map(line => line.variants.size) != [200, 200, 200, 200] { panic("a variant is lost") }
-  shown = lines.flat_map(line => copy line.variants)
-  if shown.count(variant => variant.text is not none) != 799 or not shown[799].withdrawn {
-    panic("the withdrawal is lost")
-  }
-
-  if [1, 2, 3].map(stanza => target.count_fits(host, stanza)) != [0, 200, 0] {
-    panic("the fits are wrong")
-  }
-
-  stanzas = host.get_json<Poem>("/circles/{circle}/poems/{poem}").stanzas
-  marks = stanzas.filter_map(stanza => stanza.reading?.sound)
-  if marks != [false, true, false] + List.filled(97, true) { panic("the readings are wrong") }
+  check_largest_stanzas(circle.host, largest)
 
   // With ordinary lines no reply may take a second. The longest lines only have to be answered.
-  check_tied_poem(host, poets, circle, "AAAA", [6, 5], 1s, i => {
+  check_tied_poem(circle, "AAAA", [6, 5], 1s, i => {
     "Yüce dağ başında açan {rhyming_word(i)} olsun"
   })
 
-  check_tied_poem(host, poets, circle, "1111", [4, 4], 1s, _ => "Gidiyorum gündüz gece")
-  check_tied_poem(host, poets, circle, "AAAA", [1, 1], forever, i => {
+  check_tied_poem(circle, "1111", [4, 4], 1s, _ => "Gidiyorum gündüz gece")
+  check_tied_poem(circle, "AAAA", [1, 1], forever, i => {
     "{rhyming_word(i)} {"ş{if i % 2 == 0 { "-" } else { " " }}".repeat(95)}gül"
   })
 
   // One line in many spellings, each of 200 characters with its invisible ones.
-  check_tied_poem(host, poets, circle, "1111", [1, 1], forever, i => {
+  check_tied_poem(circle, "1111", [1, 1], forever, i => {
     "dağ {"ş{["-", " ", "\u{200b}"][i % 3]}".repeat(96)}gül\u{feff}"
   })
 
