@@ -6,7 +6,7 @@ import server/verbs { Verbs }
 import ./access { Viewer }
 import ./fits { comes_before }
 import ./meter { Line }
-import ./paging { PageSize, Wanted }
+import ./paging { PageSize, WantedFits }
 import ./readings { is_fit, parse, parse_message }
 import ./stanza { by_place, Reading }
 import ./state { database, State, Variant }
@@ -24,10 +24,9 @@ fn list(
   circle: Str,
   poem: Str,
   stanza: Int,
-  wanted: Wanted,
+  wanted: WantedFits,
 ) -> FitPage {
-  first: Reading? = if wanted.from.is_empty() { [1, 1, 1, 1] } else { parse(wanted.from) }
-  from = error.check_field("from", first, parse_message)
+  from = error.check_field("from", parse(wanted.from else "1,1,1,1"), parse_message)
   database.read(request, state => fit_page(state, caller, circle, poem, stanza, from, wanted.limit))
 }
 

@@ -13,7 +13,7 @@ test "the fits of a stanza are listed a page at a time" with scenarios {
     Gathering { bo, stanza, .. } = gather()
     expect bo.get("{stanza}/fits").body == `{"fits":[],"next":null}`
     write_rivals(bo, stanza)
-    for query in ["", "?from=", "?limit=2"] {
+    for query in ["", "?from=", "?from=&from=", "?limit=2"] {
       expect bo.get("{stanza}/fits{query}").body == `{"fits":[[1,1,2,1],[2,2,2,2]],"next":null}`
     }
 

@@ -113,6 +113,7 @@ test "an unreadable cursor gives the first page of circles or poems" with scenar
     for title in ["a", "b"] { _ = start_poem(ann, circle, title: title) }
     for list in ["/circles", "{circle}/poems"] {
       expect ann.get("{list}?limit=1&from=zzz!").body == ann.get("{list}?limit=1").body
+      expect ann.get("{list}?from=&from=").status() == 400
     }
   })
 }
