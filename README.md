@@ -1,31 +1,41 @@
 # Turkish Syllable Verse Circle
 
-An HTTP service where a circle of poets writes Turkish folk-style poems together. Every rewrite of a
-line is kept as a variant, unless its own poet withdraws it. The service finds the variants that meet
-the meter and rhyme together in each four-line stanza, and the host chooses the reading that the
-circle keeps. A rhyme or a repeated line can be carried through the whole poem.
+This is an HTTP service where a circle of poets writes Turkish folk-style poems together. Such a poem
+is made of four-line stanzas, with a set count of syllables, set pauses and a pattern of rhymes. The
+poets rewrite its lines as they like, and the service works out which of their versions go together.
 
-## Running it
-`stet build` writes the server to tmp/main. It listens on 127.0.0.1:8080 and saves its data in data/,
-unless you set HOST, PORT or DATA.
+- A **variant** is one poet's wording of one line. Every rewrite is kept as a new variant, beside the
+  others, unless its own poet withdraws it.
+- A **reading** is a choice of one variant for each of a stanza's four lines. The circle's founder is
+  its **host**, and chooses the reading that the circle keeps.
+- A **fit** is a reading that's **sound**, which means that its lines meet the meter and rhyme as the
+  poem asks.
+- A **mani** is a poem of one stanza, with seven syllables to a line. Its first, second and fourth
+  lines rhyme.
+- A **koşma** is a poem of several stanzas, with eleven syllables to a line. One rhyme, the ayak, comes
+  back at the end of every stanza.
+
+## Building and starting it
+```sh
+stet build
+tmp/main
+```
+
+The server listens on 127.0.0.1:8080 and saves its data in data/, unless you set HOST, PORT or DATA.
 
 **Set JOIN_CODE before others can reach the server,** or anyone can sign up and fill its memory, which
-stops every circle from writing. With it set, `POST /join` needs a `code` that is exactly that text,
-and otherwise gets 403 `bad_code`. Whoever has the code can still fill the memory, so choose one that
-can't be guessed, and give it only to poets you trust. The server won't start with a code of fewer
-than 16 characters, even an empty one. Changing it leaves accounts, sessions and logging in alone.
+stops every circle from writing. [The join code](#the-join-code) has the details.
 
-An address has 20 tries at the code, and gets one back every 30 seconds. Each `bad_code` uses one, and a
-right code uses none. With none left, `POST /join` gets 429 `too_many`, even with the right code. A
-restart resets the count. Behind a proxy, set STET_BEHIND_PROXY to `https` or `http`, or every caller
-shares the proxy's tries.
-
-While it runs without a code:
+## Writing a mani
+Run this in another terminal, against a new server that has no join code. It needs curl and Python.
+A poet signs up, founds a circle and starts a poem. The meter `[4,3]` asks for four syllables, a pause
+and three more, and the pattern `aaxa` leaves only the third line free of the rhyme. Her first try at
+line 1 doesn't rhyme, so she rewrites it, keeps the one fit, and withdraws the first try.
 
 ```sh
 field() { python3 -c "import json, sys; print(json.load(sys.stdin)['$1'])"; }
 token=$(curl -s 127.0.0.1:8080/join --json '{"name":"Ilgın","password":"a long password"}' | field token)
-call() { path=$1; shift; curl -s -w '\n' -H "Authorization: Bearer $token" "127.0.0.1:8080$path" "$@"; }
+call() { route=$1; shift; curl -s -w '\n' -H "Authorization: Bearer $token" "127.0.0.1:8080$route" "$@"; }
 
 circle=/circles/$(call /circles --json '{"name":"Âşıklar"}' | field id)
 poem=$circle/poems/$(call $circle/poems --json '{"title":"Mani","meter":[4,3],"patterns":["aaxa"]}' | field id)
@@ -44,8 +54,9 @@ call $stanza/lines/1/variants/1 -X DELETE
 call $stanza/lines                                          # …{"number":1,"withdrawn":true},…
 ```
 
-## A koşma from start to end
-The capital B carries one rhyme, the ayak, through both stanzas. This goes on in the same circle.
+## Writing a koşma
+This goes on in the same terminal. The capital B carries the ayak through both stanzas, so the last
+line of the second has a **tie** to the lines that were kept in the first, and has to rhyme with them.
 
 ```sh
 poem=$circle/poems/$(call $circle/poems --json '{"title":"Koşma","meter":[6,5],"patterns":["aBaB","cccB"]}' | field id)
@@ -69,13 +80,26 @@ keep 2 1,1,1,2                             # {"sound":true,…}
 call $poem | field sound                   # True
 ```
 
+## The join code
+With JOIN_CODE set, `POST /join` needs a `code` that is exactly that text, and otherwise gets 403
+`bad_code`. Whoever has the code can still fill the memory, so choose one that can't be guessed, and
+give it only to poets you trust. The server won't start with a code of fewer than 16 characters, even
+an empty one. Changing it leaves accounts, sessions and logging in alone.
+
+An address has 20 tries at the code, and gets one back every 30 seconds. Each `bad_code` uses one, and a
+right code uses none. With none left, `POST /join` gets 429 `too_many`, even with the right code. A
+restart resets the count. Behind a proxy, set STET_BEHIND_PROXY to `https` or `http`, or every caller
+shares the proxy's tries.
+
 ## Routes
 C is `/circles/:circle`, P is `C/poems/:poem` and S is `P/stanzas/:stanza`. Stanzas, lines and each
-line's variants are numbered from 1.
+line's variants are numbered from 1. A caller who is signed in sends their token in the header
+`Authorization: Bearer`.
 
 | Route | Who | What it does |
 |-|-|-|
-| `POST /join`, `POST /login` | anyone | Takes `name` and `password`, and returns a `token`. Joining also takes the `code`, if one is set |
+| `GET /healthz` | anyone | Answers 200 while the server is up |
+| `POST /join`, `POST /login` | anyone | Takes `name` and `password`, and returns a `token`. A new password needs at least 8 characters, and joining also takes the `code`, if one is set |
 | `POST /logout` | signed in | Ends the session |
 | `POST /circles` | signed in | Founds a circle with a `name`. Its founder is its host |
 | `GET /circles` | signed in | Lists your circles |
@@ -94,8 +118,10 @@ line's variants are numbered from 1.
 | `PUT S/reading` | host | Keeps these four `variants`, in place of any earlier choice |
 
 The lists of circles, poems and fits take a `limit` of up to 200, and `from`, which is the last page's
-`next`. A write that repeats an `idempotency-key` header is only done once. An error has an `error`
-code and a `message`.
+`next`. An error has an `error` code and a `message`.
+
+A write that repeats an `idempotency-key` header is only done once. A key lasts a day, and after that
+the same write is done again.
 
 A withdrawn variant keeps its place in `S/lines`, as just `{"number":1,"withdrawn":true}`, and is in
 no fit. Trying or keeping it gets 422 `withdrawn_variant`, or `unknown_variant` if another of the four
@@ -108,11 +134,13 @@ until the host keeps a reading without it.
 - **Pattern.** In `"abab"` or `"aaxa"`, every two lines with the same letter have to rhyme, and a line
   marked `x` is free. A small letter only means something inside its stanza. A capital from A to Z,
   other than X, asks for a rhyme through the whole poem, and `B` has nothing to do with `b`. A digit
-  from 1 to 9 asks for the same line through the whole poem, as in `"a1a1"`, and not for a rhyme.
+  from 1 to 9 asks for the same line through the whole poem, as in `"a1a1"`, and not for a rhyme. A
+  line that's repeated under a digit is what poets call the nakarat.
 - **Parts.** A word's parts are its runs of letters between single visible hyphens. An apostrophe or a
   soft hyphen divides nothing. No pause falls at a single hyphen.
-- **Refrain.** If both lines end in the same word, ignoring hyphens, it's set aside. Failing that, if
-  they end in the same part, that's set aside. This is repeated on what's left until neither applies.
+- **Refrain.** The `refrain` is the redif, the words that two lines both end in after their rhyme.
+  If both lines end in the same word, ignoring hyphens, it's set aside. Failing that, if they end in
+  the same part, that's set aside. This is repeated on what's left until neither applies.
   If what's then left of both has the same letters in the same order, it's set aside too, as one run.
   `refrain` shows what was set aside, in the line's order, with a space between each. So "geldi
   yavaş-yavaş" and "uçar yavaş yavaş" have the refrain "yavaş yavaş", and "bende her şey var" and
@@ -121,7 +149,7 @@ until the host keeps a reading without it.
   "tül ol-sun" have no refrain, and rhyme on "olsun". Another is that the text can't tell a slip from
   a pun like "güle naz" and "gülen az". So in lines that differ elsewhere, "her şey" and "herşey" rhyme.
 - **Rhyme.** The last letters before the refrain have to match: one if the `strength` is `half`, two
-  if it's `full` (the default), and three if it's `rich`.
+  if it's `full` (the default), and three if it's `rich`. The letters that do match are the `ending`.
 - **Repeat.** Two lines are the same if they have the same letters in the same order, so that setting
   their refrain aside leaves nothing of either. A trial or a kept reading lists its own pairs of
   letters in `rhymes`, and of digits in `repeats`.
@@ -150,103 +178,55 @@ NOTES.md has the finer points and any open question.
 - Data that's cut short after a crash may open with lines missing, so copy it only after a clean stop.
 
 ## What's proved and what's tested
-The proofs trust the library's store and sign-in, and say nothing of a call that panics.
+`stet prove` checks the proofs, and `stet test --scripts` runs the tests. The proofs trust the library's
+store and sign-in, and say nothing of a call that panics. Those about replies cover what a route works
+out, and not how it reads the request or writes the JSON. Nor do they cover the old reply that a
+repeated idempotency key gets.
 
-### Proved of the verse
-A letter or dash that was typed as two characters, such as `--`, is first made into one, and that step
-is only tested.
-- A line's words are the letters between its spaces and punctuation, in order, and a word's parts are
-  those between its hyphens. Every character that can't be sounded out is reported.
-- Two lines that differ only in those invisible characters are read alike, so they're judged alike.
-- I and ı are one letter, and İ and i (or Î and î) are another.
-- A line has as many syllables as vowels, and meets the meter exactly when its count is right, each
-  pause is between words, and it has no character that can't be sounded out.
-- Two lines rhyme exactly as described above. Lines with the same letters, in order, never rhyme, and
-  one that ends in ı never rhymes with one that ends in i.
-- Adding the same word to both lines after a space never makes a rhyme, whatever hyphens it has inside.
-  Nor does adding the same part, after a hyphen or a space. A word that's joined on in any other way
-  can make one: "su'olsun" and "su-ol-sun" each rhyme with "tül olsun".
-- Setting a part aside never makes a rhyme between lines that wouldn't rhyme otherwise.
-- What a poet is told is true of the text that's shown: its syllables, each missed pause, its unknown
-  characters and `meets_meter`, the refrain and ending of each two lines that have to rhyme, and
-  whether each two are the same that have to be.
-- Two lines count as the same exactly when they have the same letters, in order, and both can be
-  sounded out.
-- No rhyme, repeat or tie holds with a line that can't be sounded out, and no refrain or ending is shown.
-- A tie names the line described above, and its `holds`, `refrain` and `ending` are true of the two.
-- A reading is marked sound exactly when its four lines meet the meter, rhyme and repeat as their
-  pattern asks, and agree with every earlier line that they answer to.
+### Proved
+- **Lines are judged as described above.** That covers their words, syllables, pauses, unknown
+  characters, refrains, rhymes, repeats and ties, and what a poet is told of those. The invisible
+  characters change nothing, and I and ı are never taken for İ and i.
+- **Repetition makes no rhyme.** Lines with the same letters never rhyme. Adding the same word to two
+  lines after a space, or the same part after a hyphen or a space, never makes a rhyme, and nor does
+  setting a part aside. A word that's joined on in another way can: "su'olsun" and "su-ol-sun" each
+  rhyme with "tül olsun".
+- **A reading or a poem is marked sound exactly when it is.** In a sound poem, every two kept lines with
+  the same capital rhyme, and every two with the same digit are the same line.
+- **The pages of fits** have every sound reading of the variants that aren't withdrawn, in order, and
+  no other.
+- **No line is lost.** A member's line is stored as it was sent, whatever others wrote first, if it's
+  valid and within the quotas. It's shown under the number that its poet was told, and numbers have no
+  holes. Its only change is to be withdrawn, for good, which just its poet can do, and only while it
+  isn't in the kept reading. It's then shown only as withdrawn, and can't be tried or kept.
+- **The host decides.** Only the host starts a poem, adds a stanza, keeps a reading, or admits or
+  dismisses a member, and the host stays. A poem's form never changes. The host may keep any four
+  variants that aren't withdrawn, and the poem then shows those. Writing or withdrawing a variant changes
+  no kept reading, and keeping one changes no other.
+- **A stanza doesn't depend on later ones.** The variants and readings of later stanzas and other poems
+  make no difference to its lines, ties, fits, trials or kept reading.
+- **A circle's poems are private.** Its data is only opened for a member, or to check the rules. Its
+  variants and readings make no difference to what an outsider gets, even as a refusal, when they ask
+  for a stanza's lines, fits, trial or kept reading.
+- **Joining takes the code.** If one is set, no account is made until the code that was read from the
+  request matches it byte for byte. Each check takes a try, which only a right code gets back.
 
-### Proved of the stored data
-These hold for every route, and are also checked on every write.
-- A variant is never removed, and its only change is to be withdrawn, for good and by its own poet.
-- A poem's form is never changed or removed.
-- A variant is signed by a member, and is in one of the four lines of a stanza that exists. A rewrite
-  comes from an earlier variant of its line.
-- A line's variants, and a poem's stanzas, are numbered 1, 2, 3 with no hole.
-- Only the host sets a reading, and it names variants that its stanza has. None of them is withdrawn,
-  then or while it's kept.
-- Only the host starts a poem, adds a stanza, or admits or dismisses a member. The host stays.
-
-The rules look at what a write changes, so nothing checks rows that were saved before a rule was.
-
-### Proved of the replies
-These are about the function that each route calls, from its inputs to the value that it returns. They
-don't cover a write that's repeated with its idempotency key. That gets its first reply again, which
-may have old ties, an old `sound` mark, or words that have since been withdrawn.
-- A member's line for a stanza that exists is accepted, unless it rewrites a variant that doesn't. It's
-  stored as it was sent, under the number that its poet is told, and nothing else changes. One that's
-  blank or too long is refused before that, and a quota can still refuse it afterward.
-- A withdrawal is accepted exactly when a member asks it of their own variant, and that isn't in the
-  kept reading. It marks that variant and changes no other, nor any reading. A refused one changes
-  nothing.
-- A member is shown every variant of a stanza, each under the number that it's stored by. Of one that's
-  withdrawn, they're only shown that it is.
-- The pages of fits have only sound combinations of variants that aren't withdrawn, in order, and skip
-  none. A cursor reads back as the first fit of the next page.
-- A trial and a kept reading show the variants that were chosen, and are marked sound exactly when
-  those are a fit. The host's choice is accepted exactly when its four variants exist and aren't
-  withdrawn, and is stored as given. No trial or reading shows a withdrawn variant.
-- A poem is shown with its stored title and form, and with every stanza and its kept reading. It's
-  marked sound exactly when each stanza has a reading that is.
-- In a poem marked sound, every two kept lines with the same capital rhyme, and every two with the same
-  digit are the same line.
-- Each tie that's shown, and each fit, goes by the readings that are kept in the earlier stanzas.
-- A variant or a reading in a later stanza, or in another poem, makes no difference to a stanza's
-  lines, ties, fits, trials or kept reading (src/privacy.stet).
-- Keeping a reading changes nothing else that's stored, so every other stanza keeps its variants.
-
-### Proved of privacy
-- A circle's stored rows are only opened for one of its members, or to check the rules.
-- A circle's variants and readings make no difference to what an outsider gets, even as a refusal,
-  when they ask any circle for a stanza's lines, fits, trial or kept reading (src/privacy.stet).
-
-### Proved of joining
-- The check of a code passes exactly when none is set, or the one that was sent is the same, byte for
-  byte. Only `POST /join` calls the sign-up in the library, and only after that check has passed.
-- While a code is set, `POST /join` only checks one after the library has granted a try, and only gives
-  that back if the check passed.
+The rules on who may change what are also checked on every write. Nothing checks data that was saved
+before a rule was made.
 
 ### Only tested
-- Reading JOIN_CODE and a request's `code`, and passing those to the check. That the code stays out of
+- Reading requests and JOIN_CODE, writing JSON, and the status and code of each refusal are only
+  tested. Generated actions on the whole server are compared with a plain model.
+- So are making one character of a letter or dash that was typed as two, such as `--`, and the limits
+  on lines, titles and patterns.
+- So are the quotas, the order of a poem's stanzas, the poet's name on a new variant, and the rest of
+  the routes for accounts, circles, members and poems. That includes keeping the two I's apart in names.
+- Tests check how many tries an address has and when they come back, and that the code stays out of
   replies, the log and the saved data.
-- That the tries are counted by address, how many there are and when they come back, and that a right
-  code uses none.
-- Composing letters and dashes that were typed as two characters, and refusing a line that shows nothing.
-- That account names keep the two I's apart, and that the name a poet is shown by leads back to their
-  own account.
-- Reading a request's path, query and body, passing those to the proved functions, and writing the
-  JSON. Generated actions on the whole server are compared with a plain model (src/model.tests).
-- Which status and code a refusal has.
-- The order of a poem's stanzas, the poet's name on a new variant, and the routes for accounts,
-  circles, members, listing poems and making poems and stanzas, beyond the rules on the data.
-- That an outsider learns nothing from the other replies, or of a circle's other rows. The access test
-  tries every route. Another test compares what a poet who has left is sent, with and without the
-  circle's later writes. Nothing checks how long a reply takes.
-- Writes at the same time, crashes, power loss and a full disk.
-- The quotas, which are checked on every write, and that a withdrawn variant counts toward them.
-- Which marks a pattern may have.
-- How long the search for fits takes. With 200 variants of each line it's under 0.1 s, or about 0.5 s
-  if every variant has a hundred words or parts. In the last of 100 tied stanzas it's about 0.1 s, or
-  about 0.6 s with such lines. Showing a whole poem of 100 tied stanzas can take about 1.3 s, if its
-  lines are of symbols that are costly to compose.
+- Tests try every route as an outsider, to check that they learn nothing from the other replies or of
+  a circle's other data. Nothing checks whether a reply's timing gives something away.
+- Tests cover writes at the same time, crashes, power loss and a full disk.
+- Speed is only measured. With 200 variants of each line, finding the fits takes about 0.1 s or less,
+  even in the last of 100 tied stanzas, or about 0.6 s if every line has a hundred words or parts.
+  Showing a poem of 100 tied stanzas can take about 1.3 s, if its lines are of symbols that are costly
+  to compose.
