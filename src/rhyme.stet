@@ -87,7 +87,8 @@ inline fn divide(a: Line, b: Line, keeps_refrain: Bool) -> Division {
 }
 
 // If both lines end in the same word, or failing that the same part, takes it off and returns it.
-fn set_aside(edit left: Rest, edit right: Rest) -> [Char]? {
+// The search for fits spends most of its time here, so it's inlined.
+inline fn set_aside(edit left: Rest, edit right: Rest) -> [Char]? {
   spec whole = divided((old left).words(), (old right).words())
   claim match result {
     some(run) => whole == followed_by(divided(left.words(), right.words()), [run])
