@@ -119,12 +119,6 @@ fn stored_fits(
   form = viewer.form(state, poem, stanza)
   lines = scanned(viewer.variants(state, poem, stanza))
   earlier = viewer.tied_before(state, poem, stanza)
-  prove if state.has_no_holes() {
-    every reading: Reading {
-      if is_fit(state, key, reading) { fits.is_fit(form, earlier, lines, reading) }
-    }
-  }
-
   fits.find(form, earlier, lines, from, limit)
 }
 

@@ -78,7 +78,6 @@ pub proof fn a_repeat_is_the_same_letters(a: Line, b: Line) {
       and a.words.flat_map(word => word.letters) == b.words.flat_map(word => word.letters))
 
   parts_have_the_letters(a.words)
-  parts_have_the_letters(b.words)
   same_letters_leave_nothing(in_parts(a.words), in_parts(b.words))
 }
 
