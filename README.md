@@ -184,32 +184,33 @@ out, and not how it reads the request or writes the JSON. Nor do they cover the 
 repeated idempotency key gets.
 
 ### Proved
-- **Lines are judged as described above.** That covers their words, syllables, pauses, unknown
+- **Lines are judged as described above,** once a letter or dash that was typed as two characters
+  has been made one, which is only tested. That covers their words, syllables, pauses, unknown
   characters, refrains, rhymes, repeats and ties, and what a poet is told of those. The invisible
   characters change nothing, and I and ı are never taken for İ and i.
-- **Repetition makes no rhyme.** Lines with the same letters never rhyme. Adding the same word to two
-  lines after a space, or the same part after a hyphen or a space, never makes a rhyme, and nor does
-  setting a part aside. A word that's joined on in another way can: "su'olsun" and "su-ol-sun" each
-  rhyme with "tül olsun".
-- **A reading or a poem is marked sound exactly when it is.** In a sound poem, every two kept lines with
-  the same capital rhyme, and every two with the same digit are the same line.
-- **The pages of fits** have every sound reading of the variants that aren't withdrawn, in order, and
-  no other.
-- **No line is lost.** A member's line is stored as it was sent, whatever others wrote first, if it's
-  valid and within the quotas. It's shown under the number that its poet was told, and numbers have no
-  holes. Its only change is to be withdrawn, for good, which just its poet can do, and only while it
-  isn't in the kept reading. It's then shown only as withdrawn, and can't be tried or kept.
+- **Plain repetition makes no rhyme.** Lines with the same letters never rhyme. Adding the same word
+  to two lines after a space, or the same part after a hyphen or a space, never makes a rhyme, and
+  nor does setting a part aside. A word that's joined on in another way can: "su'olsun" and
+  "su-ol-sun" each rhyme with "tül olsun".
+- **A reading or a poem is marked sound exactly when it is.** In a sound poem, every two kept lines
+  with the same capital rhyme, and every two with the same digit are the same line.
+- **The pages of fits** have every sound reading of the variants that aren't withdrawn, in order,
+  and no other.
+- **No line is lost.** A member's line is stored as it was sent, whatever others wrote first, if
+  it's valid and within the quotas. It's shown under the number that its poet was told, and numbers
+  have no holes. Its only change is to be withdrawn, for good, which just its poet can do, and only
+  while it isn't in the kept reading. It's then shown only as withdrawn, and can't be tried or kept.
 - **The host decides.** Only the host starts a poem, adds a stanza, keeps a reading, or admits or
   dismisses a member, and the host stays. A poem's form never changes. The host may keep any four
-  variants that aren't withdrawn, and the poem then shows those. Writing or withdrawing a variant changes
-  no kept reading, and keeping one changes no other.
-- **A stanza doesn't depend on later ones.** The variants and readings of later stanzas and other poems
-  make no difference to its lines, ties, fits, trials or kept reading.
-- **A circle's poems are private.** Its data is only opened for a member, or to check the rules. Its
-  variants and readings make no difference to what an outsider gets, even as a refusal, when they ask
-  for a stanza's lines, fits, trial or kept reading.
-- **Joining takes the code.** If one is set, no account is made until the code that was read from the
-  request matches it byte for byte. Each check takes a try, which only a right code gets back.
+  variants that aren't withdrawn, and the poem then shows those. Writing or withdrawing a variant
+  changes no kept reading, and keeping one changes no other.
+- **A stanza doesn't depend on later ones.** The variants and readings of later stanzas and other
+  poems make no difference to its lines, ties, fits, trials or kept reading.
+- **Outsiders can't read a circle's lines.** Its data is only opened for a member, or to check the
+  rules. Its variants and readings make no difference to what an outsider gets, even as a refusal,
+  when they ask for a stanza's lines, fits, trial or kept reading.
+- **Joining takes the code.** If one is set, no account is made until the code that was read from
+  the request matches it byte for byte. Each check takes a try, which only a right code gets back.
 
 The rules on who may change what are also checked on every write. Nothing checks data that was saved
 before a rule was made.
